@@ -1,0 +1,78 @@
+// Who is calling, and which tables they may change. There's one ship, so everyone who's signed in
+// may read its stores. A statement takes each table from one of these functions, and those that
+// allow a write ask for the caller who may make it.
+
+import error
+import json { Json }
+import keys
+import sql { Row }
+import server/auth
+import server/http { SignedIn, Staff }
+import server/row_ids
+import server/tables
+import server/verbs { NoDatabase }
+
+// ## Callers
+
+// The library knows a role by its position, and takes the last for its staff.
+pub type Role = cook | watch_leader | skipper
+pub Role is Json
+pub Role is Row
+
+pub type Crew = SignedIn<Text>
+pub type Skipper = Staff<Text>
+
+// A watch leader, or the skipper.
+pub check WatchLeader { pub readonly account_id: Int }
+
+pub WatchLeader is verbs.Caller<Text> {
+  checks = ["not cook"]
+  fn admit(take by: Crew, _given: (), edit _tx: NoDatabase) -> WatchLeader {
+    require_role(by, :watch_leader)
+    WatchLeader { account_id: by.id.to_int() else panic("sign_in gives an account's id") }
+  }
+}
+
+// The skipper may do anyone's job.
+fn require_role(caller: Crew, role: Role) {
+  if caller.role != Int(role) and caller.role != Int(Role.skipper) { fail error.forbidden() }
+}
+
+// The first migration adds this account.
+const first_skipper_id: Str = "1"
+
+data TokenOwner is Row { id: Int, role: Role }
+
+// The first skipper's token is a setting. Every other is stored, as its hash.
+pub fn sign_in(request: http.SignInRequest, skipper_token: keys.Key) -> auth.SignIn<Text> {
+  proof = auth.verify_key("SKIPPER_TOKEN", request.bearer(), skipper_token) catch e {
+    return auth.key_unavailable(e)
+  }
+
+  if proof is not none {
+    return auth.by_proof_lookup(proof, _ => :found(copy first_skipper_id, Int(Role.skipper)))
+  }
+
+  auth.by_hash(request.bearer(), hash => {
+    owner = Accounts.whole().find_by_token<TokenOwner>("token_hash", hash) else return :unknown
+    :found("{owner.id}", Int(owner.role))
+  })
+}
+
+// ## Tables
+
+pub type Accounts {}
+Accounts is tables.Shared { name = "account" }
+
+pub fn accounts_to_change(_: Skipper) -> sql.Writable<Accounts, sql.Everyone> { Accounts.rows() }
+
+pub type Lockers {}
+Lockers is tables.Shared { name = "locker" }
+
+pub Lockers is row_ids.Table {
+  Key = Int
+  fn column() -> row_ids.Column { Lockers.whole().ids_in("id") }
+}
+
+pub fn lockers() -> sql.Rows<Lockers> { Lockers.rows().read_only() }
+pub fn lockers_to_change(_: WatchLeader) -> sql.Writable<Lockers, sql.Everyone> { Lockers.rows() }
