@@ -76,3 +76,16 @@ pub Lockers is row_ids.Table {
 
 pub fn lockers() -> sql.Rows<Lockers> { Lockers.rows().read_only() }
 pub fn lockers_to_change(_: WatchLeader) -> sql.Writable<Lockers, sql.Everyone> { Lockers.rows() }
+
+pub type Items {}
+Items is tables.Shared { name = "item" }
+
+pub Items is row_ids.Table {
+  Key = Int
+  fn column() -> row_ids.Column { Items.whole().ids_in("id") }
+}
+
+pub fn items() -> sql.Rows<Items> { Items.rows().read_only() }
+
+// The cook names a food for a recipe, and a watch leader to stow it.
+pub fn items_to_change(_: Crew) -> sql.Writable<Items, sql.Everyone> { Items.rows() }

@@ -25,5 +25,13 @@ pub Migrations is db.Schema {
       "create_locker",
       "create table locker (id bigserial primary key, name text not null unique)",
     ),
+    db.step(
+      "create_item",
+      """
+        create table item (id bigserial primary key, name text not null, unit text not null);
+        create unique index item_name on item (lower(name));
+        insert into item (name, unit) values ('water', 'ml'), ('gas', 'g')
+        """,
+    ),
   ]
 }

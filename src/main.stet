@@ -11,11 +11,13 @@ import server/http
 import ./access { Role }
 import ./accounts
 import ./database
+import ./items
 import ./lockers
 
 fn add_routes(edit router: http.Router<Text>) {
   accounts.add_routes(edit router)
   lockers.add_routes(edit router)
+  items.add_routes(edit router)
   router.health("/healthz", () => true)
 }
 

@@ -1,0 +1,25 @@
+import keys { KeyChecks }
+import server/scenarios
+import ./scene { is_refused, sign_on, skipper, with_server }
+
+with scenarios, Keys, KeyChecks = scene.fake_keys()
+
+test "a ship starts with water and gas, and the crew add foods" {
+  with_server(() => {
+    cook = sign_on("cookie", "cook")
+    expect cook.post("/items", `{"name":"Rice","unit":"g"}`).int_at("id") == 3
+
+    listed = cook.get("/items")
+    expect listed.int_at("items.size") == 3
+    expect listed.int_at("items.0.id") == units.water_id and listed.text_at("items.0.unit") == "ml"
+    expect listed.int_at("items.1.id") == units.gas_id and listed.text_at("items.1.unit") == "g"
+    expect listed.text_at("items.2.name") == "Rice"
+  })
+}
+
+test "a food can't pass for water, or have a unit that isn't known" {
+  with_server(() => {
+    expect is_refused(skipper().post("/items", `{"name":"WATER","unit":"ml"}`), "name_taken")
+    expect skipper().post("/items", `{"name":"Rice","unit":"sack"}`).status() == 400
+  })
+}
