@@ -89,3 +89,20 @@ pub fn items() -> sql.Rows<Items> { Items.rows().read_only() }
 
 // The cook names a food for a recipe, and a watch leader to stow it.
 pub fn items_to_change(_: Crew) -> sql.Writable<Items, sql.Everyone> { Items.rows() }
+
+pub type Stock {}
+Stock is tables.Shared { name = "stock" }
+
+pub fn stock() -> sql.Rows<Stock> { Stock.rows().read_only() }
+pub fn stock_to_change(_: WatchLeader) -> sql.Writable<Stock, sql.Everyone> { Stock.rows() }
+
+pub type Entries {}
+Entries is tables.Shared { name = "entry" }
+
+pub Entries is row_ids.Table {
+  Key = Int
+  fn column() -> row_ids.Column { Entries.whole().ids_in("id") }
+}
+
+pub fn entries() -> sql.Rows<Entries> { Entries.rows().read_only() }
+pub fn entries_to_change(_: WatchLeader) -> sql.Writable<Entries, sql.Everyone> { Entries.rows() }

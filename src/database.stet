@@ -1,5 +1,6 @@
 // The tables, and the rules that the database keeps whichever route writes to them.
 import server/db
+import server/db_rules
 import server/idempotency_sql
 
 pub type Migrations {}
@@ -33,5 +34,37 @@ pub Migrations is db.Schema {
         insert into item (name, unit) values ('water', 'ml'), ('gas', 'g')
         """,
     ),
+    db.step(
+      "create_stock_and_entry",
+      """
+        create table stock (
+          locker_id bigint not null references locker,
+          item_id bigint not null references item,
+          amount bigint not null check (amount >= 0),
+          primary key (locker_id, item_id));
+        create index stock_by_item on stock (item_id);
+        create table entry (
+          id bigserial primary key,
+          locker_id bigint not null,
+          item_id bigint not null,
+          kind text not null,
+          change bigint not null,
+          note text,
+          account_id bigint not null references account,
+          recorded_at timestamptz not null default now(),
+          foreign key (locker_id, item_id) references stock);
+        create index entry_by_stock on entry (locker_id, item_id)
+        """,
+    ),
+    db_rules.always(
+      "stock_adds_up",
+      "stock",
+      """
+        amount = (select coalesce(sum(change), 0) from entry
+          where locker_id = stock.locker_id and item_id = stock.item_id)
+        """,
+    ),
+    db_rules.on_update("entry_is_final", "entry", "false"),
+    db_rules.on_delete("entry_is_kept", "entry", "false"),
   ]
 }

@@ -8,7 +8,7 @@ import server/row
 import server/row_ids { Id }
 import server/verbs { Verbs }
 import ./access { Crew, Items }
-import ./units { Name, Unit }
+import ./units { Name, Total, Unit }
 
 const max_items = 300
 
@@ -17,10 +17,17 @@ pub fn add_routes(edit router: http.Router<Text>) {
   router.change("POST /items", add_food)
 }
 
-pub data Item is Json, Row { id: Int, name: Text, unit: Unit }
+// `aboard` is the total in all lockers.
+pub data Item is Json, Row { id: Int, name: Text, unit: Unit, aboard: Total }
 
 // In order of id, so water and gas come first.
-pub fn all(edit tx: Tx) -> List<Item> { tx.all<Item>("select * from {access.items()} order by id") }
+pub fn all(edit tx: Tx) -> List<Item> {
+  tx.all<Item>("""
+    select item.id, item.name, item.unit, coalesce(sum(stock.amount), 0)::bigint as aboard
+    from {access.items()} item left join {access.stock()} stock on stock.item_id = item.id
+    group by item.id, item.name, item.unit order by item.id
+    """)
+}
 
 data ItemList is Json { items: List<Item> }
 

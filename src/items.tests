@@ -23,3 +23,13 @@ test "a food can't pass for water, or have a unit that isn't known" {
     expect skipper().post("/items", `{"name":"Rice","unit":"sack"}`).status() == 400
   })
 }
+
+test "an item's total covers every locker" {
+  with_server(() => {
+    scene.put_in(scene.new_locker("Port tank"), units.water_id, 300)
+    scene.put_in(scene.new_locker("Starboard tank"), units.water_id, 400)
+    listed = skipper().get("/items")
+    expect listed.int_at("items.0.aboard") == 700 and listed.int_at("items.1.aboard") == 0
+    expect skipper().get("/lockers").text_at("lockers.1.name") == "Starboard tank"
+  })
+}

@@ -7,12 +7,16 @@ import server/http { Created }
 import server/row
 import server/row_ids { Id }
 import server/verbs { Verbs }
-import ./access { Lockers, WatchLeader }
-import ./units { Name }
+import ./access { Crew, Lockers, WatchLeader }
+import ./units { Amount, Name, Unit }
 
 const max_lockers = 200
 
-pub fn add_routes(edit router: http.Router<Text>) { router.change("POST /lockers", add_locker) }
+pub fn add_routes(edit router: http.Router<Text>) {
+  router.change("POST /lockers", add_locker)
+  router.query("GET /lockers", list_lockers)
+  router.query("GET /lockers/:id", show_locker)
+}
 
 data NewLocker is Json { name: Name }
 data Locker is Json, Row { id: Id<Lockers>, name: Text }
@@ -27,4 +31,23 @@ fn add_locker(leader: WatchLeader, edit tx: Tx, new: NewLocker) -> Created<Locke
     on conflict (name) do nothing returning *
     """)
   Created(added else fail error.conflict("Another locker has that name.", code: "name_taken"))
+}
+
+data LockerList is Json { lockers: List<Locker> }
+
+fn list_lockers(_: Crew, edit tx: Tx) -> LockerList {
+  LockerList { lockers: tx.all<Locker>("select * from {access.lockers()} order by id") }
+}
+
+data Holding is Json, Row { item_id: Int, name: Text, unit: Unit, amount: Amount }
+data Inventory is Json { id: Int, name: Text, contents: List<Holding> }
+
+fn show_locker(_: Crew, edit tx: Tx, id: Int) -> Inventory {
+  locker = error.found(tx.find<Locker>(access.lockers(), id))
+  contents = tx.all<Holding>("""
+    select stock.item_id, item.name, item.unit, stock.amount
+    from {access.stock()} stock join {access.items()} item on item.id = stock.item_id
+    where stock.locker_id = {id} and stock.amount > 0 order by item.id
+    """)
+  Inventory { id, name: locker.name, contents }
 }

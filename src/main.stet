@@ -13,11 +13,13 @@ import ./accounts
 import ./database
 import ./items
 import ./lockers
+import ./movements
 
 fn add_routes(edit router: http.Router<Text>) {
   accounts.add_routes(edit router)
   lockers.add_routes(edit router)
   items.add_routes(edit router)
+  movements.add_routes(edit router)
   router.health("/healthz", () => true)
 }
 

@@ -34,6 +34,29 @@ pub fn new_locker(name: Str) -> Int {
   skipper().post("/lockers", json.object().put("name", name).finish()).int_at("id")
 }
 
+pub fn new_food(name: Str) -> Int {
+  skipper().post("/items", json.object().put("name", name).put("unit", "g").finish()).int_at("id")
+}
+
+pub fn goods(item_id: Int, amount: Int) -> Text {
+  json.object().put("item_id", item_id).put("amount", amount).finish()
+}
+
+pub fn put_in(locker_id: Int, item_id: Int, amount: Int) {
+  expect skipper().post("/lockers/{locker_id}/stow", goods(item_id, amount)).status() == 201
+}
+
+pub fn held(locker_id: Int, item_id: Int) -> Int {
+  locker = skipper().get("/lockers/{locker_id}")
+  for at in 0..locker.int_at("contents.size") {
+    if locker.int_at("contents.{at}.item_id") == item_id {
+      return locker.int_at("contents.{at}.amount")
+    }
+  }
+
+  0
+}
+
 pub fn is_refused(reply: Reply, code: Str) -> Bool {
   reply.status() == 409 and reply.text_at("code") == code
 }

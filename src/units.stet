@@ -3,11 +3,20 @@ import json { Json }
 import sql { Row }
 
 pub type Name = Text where 1 <= it.char_count() <= 100 and not it.is_blank()
+pub type Note = Text where it.char_count() <= 500
 
 // Every amount is a whole number of its item's unit, so nothing is ever lost to rounding.
 pub type Unit = g | ml | piece
 pub Unit is Json
 pub Unit is Row
+
+pub const max_amount = 1_000_000_000  // a thousand tonnes
+
+pub type Amount = Int where 0 <= it <= max_amount
+pub type PositiveAmount = Int where 1 <= it <= max_amount
+
+// An amount for the whole ship, such as the sum over its lockers or its crew.
+pub type Total = Int where 0 <= it <= 1_000 * max_amount
 
 // A migration adds these two items. Every other is a food.
 pub const water_id = 1
