@@ -9,7 +9,7 @@ import server/row_ids { Id }
 import ./access { Entries, WatchLeader }
 import ./units { Amount, Note }
 
-pub type Kind = stowed
+pub type Kind = stowed | water_made | taken_for_drinking | taken_for_other | spoiled
 pub Kind is Json
 pub Kind is Row
 
@@ -29,7 +29,12 @@ pub data Entry is Json, Row {
 
 pub fn record(edit tx: Tx, leader: WatchLeader, movement: Movement) -> Entry {
   Movement { locker_id, item_id, kind, change, note } = movement
-  amount = Amount.of(held_in(edit tx, locker_id, item_id) + change)
+  held = held_in(edit tx, locker_id, item_id)
+  if held + change < 0 {
+    fail error.conflict("The records place only {held} in that locker.", code: "not_enough")
+  }
+
+  amount = Amount.of(held + change)
     else fail error.conflict("That's more than a locker can hold.", code: "too_much")
 
   tx.execute("""

@@ -1,4 +1,5 @@
 // The routes by which watch leaders record what happens to the stores.
+import error
 import json { Json }
 import server/db { Page, Tx }
 import server/http { Created }
@@ -10,6 +11,9 @@ import ./units { Note, PositiveAmount }
 
 pub fn add_routes(edit router: http.Router<Text>) {
   router.change("POST /lockers/:id/stow", stow)
+  router.change("POST /lockers/:id/water-made", add_water_made)
+  router.change("POST /lockers/:id/take", take_stores)
+  router.change("POST /lockers/:id/spoil", spoil)
   router.read("GET /entries", list_entries)
 }
 
@@ -25,8 +29,40 @@ fn Goods.into(self, locker_id: Int, kind: Kind) -> Movement {
   Movement { locker_id, item_id: @item_id, kind, change: @amount, note: @note }
 }
 
+fn Goods.out_of(self, locker_id: Int, kind: Kind) -> Movement {
+  Movement { locker_id, item_id: @item_id, kind, change: -@amount, note: @note }
+}
+
 fn stow(leader: WatchLeader, edit tx: Tx, id: Int, goods: Goods) -> Created<Recorded> {
   record_all(edit tx, leader, [goods.into(id, :stowed)])
+}
+
+data WaterMade is Json { amount: PositiveAmount, note: Note? = none }
+
+fn add_water_made(leader: WatchLeader, edit tx: Tx, id: Int, made: WaterMade) -> Created<Recorded> {
+  water = Goods { item_id: units.water_id, amount: made.amount, note: made.note }
+  record_all(edit tx, leader, [water.into(id, :water_made)])
+}
+
+// `other` covers an emergency, washing, and anything else.
+table Purpose | kind: Kind {
+  drinking    | :taken_for_drinking
+  other       | :taken_for_other
+}
+
+data Taking is Json { item_id: Int, amount: PositiveAmount, purpose: Purpose, note: Note? = none }
+
+fn take_stores(leader: WatchLeader, edit tx: Tx, id: Int, taking: Taking) -> Created<Recorded> {
+  if taking.purpose is :drinking and taking.item_id != units.water_id {
+    fail error.bad_request("Only water is taken for drinking.")
+  }
+
+  taken = Goods { item_id: taking.item_id, amount: taking.amount, note: taking.note }
+  record_all(edit tx, leader, [taken.out_of(id, taking.purpose.kind)])
+}
+
+fn spoil(leader: WatchLeader, edit tx: Tx, id: Int, goods: Goods) -> Created<Recorded> {
+  record_all(edit tx, leader, [goods.out_of(id, :spoiled)])
 }
 
 data Filter is http.Query { locker_id: Int? = none, item_id: Int? = none }

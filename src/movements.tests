@@ -1,6 +1,10 @@
 import keys { KeyChecks }
+import tasks
 import server/scenarios
-import ./scene { goods, held, is_refused, new_food, new_locker, sign_on, skipper, with_server }
+import ./scene {
+  goods, held, is_refused, new_food, new_locker, put_in, sign_on, skipper, take_out, with_server,
+}
+import ./units { water_id }
 
 with scenarios, Keys, KeyChecks = scene.fake_keys()
 
@@ -14,7 +18,7 @@ test "what's stowed adds up, and each record says who made it" {
     listed = ann.get("/entries?locker_id={locker}&item_id={rice}")
     expect listed.int_at("items.0.change") == 700 and listed.int_at("items.0.account_id") == 1
     expect listed.int_at("items.1.change") == 5_000 and listed.int_at("items.1.account_id") == 2
-    expect ann.get("/entries?item_id={units.water_id}").int_at("items.size") == 0
+    expect ann.get("/entries?item_id={water_id}").int_at("items.size") == 0
     expect ann.get("/entries?locker_id=99").int_at("items.size") == 0
   })
 }
@@ -28,7 +32,7 @@ test "stowing needs a real locker, a real item and an amount that fits" {
       expect skipper().post("/lockers/{locker}/stow", goods(rice, amount)).status() == 400
     }
 
-    scene.put_in(locker, rice, units.max_amount)
+    put_in(locker, rice, units.max_amount)
     expect is_refused(skipper().post("/lockers/{locker}/stow", goods(rice, 1)), "too_much")
     expect held(locker, rice) == units.max_amount
   })
@@ -41,5 +45,43 @@ test "a retry isn't counted twice, even if a reply is lost" {
     _ = simulate(only: [:lost_reply], () => retrying.post("/lockers/{locker}/stow", goods(rice, 5)))
     expect retrying.post("/lockers/{locker}/stow", goods(rice, 5)).status() == 201
     expect held(locker, rice) == 5
+  })
+}
+
+test "fresh water is made, and taken to drink" {
+  with_server(() => {
+    tank = new_locker("Port tank")
+    made = skipper().post("/lockers/{tank}/water-made", `{"amount":60000,"note":"two hours"}`)
+    expect made.text_at("entries.0.kind") == "water_made"
+    expect made.text_at("entries.0.note") == "two hours"
+
+    drunk = take_out(tank, water_id, 25_000, "drinking")
+    expect drunk.text_at("entries.0.kind") == "taken_for_drinking"
+    expect drunk.int_at("entries.0.change") == -25_000 and held(tank, water_id) == 35_000
+    expect take_out(tank, units.gas_id, 1, "drinking").status() == 400
+  })
+}
+
+test "nothing comes out of a locker that the records don't place in it" {
+  with_server(() => {
+    (net, bilge, apples) = (new_locker("Fruit net"), new_locker("Bilge"), new_food("Apples"))
+    put_in(net, apples, 10)
+    expect is_refused(skipper().post("/lockers/{net}/spoil", goods(apples, 11)), "not_enough")
+    expect is_refused(take_out(bilge, apples, 1, "other"), "not_enough")
+    expect skipper().post("/lockers/{net}/spoil", goods(apples, 4)).status() == 201
+    expect take_out(net, apples, 6, "other").status() == 201
+    expect skipper().get("/lockers/{net}").int_at("contents.size") == 0
+  })
+}
+
+test "when three watches take the last of something at once, it's only taken once" {
+  with_server(() => {
+    (locker, rice) = (new_locker("Bilge"), new_food("Rice"))
+    put_in(locker, rice, 10)
+    statuses = simulate(only: [], () => {
+      tasks.map_index(3, _ => take_out(locker, rice, 6, "other").status())
+    })
+
+    expect statuses.sorted() == [201, 409, 409] and held(locker, rice) == 4
   })
 }

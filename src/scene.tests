@@ -46,6 +46,11 @@ pub fn put_in(locker_id: Int, item_id: Int, amount: Int) {
   expect skipper().post("/lockers/{locker_id}/stow", goods(item_id, amount)).status() == 201
 }
 
+pub fn take_out(locker_id: Int, item_id: Int, amount: Int, purpose: Str) -> Reply {
+  body = json.object().put("item_id", item_id).put("amount", amount).put("purpose", purpose)
+  skipper().post("/lockers/{locker_id}/take", body.finish())
+}
+
 pub fn held(locker_id: Int, item_id: Int) -> Int {
   locker = skipper().get("/lockers/{locker_id}")
   for at in 0..locker.int_at("contents.size") {
