@@ -9,7 +9,15 @@ import server/row_ids { Id }
 import ./access { Entries, WatchLeader }
 import ./units { Amount, Note }
 
-pub type Kind = stowed | water_made | taken_for_drinking | taken_for_other | spoiled
+pub type Kind =
+  | stowed
+  | water_made
+  | taken_for_drinking
+  | taken_for_other
+  | spoiled
+  | moved
+  | counted
+
 pub Kind is Json
 pub Kind is Row
 

@@ -7,13 +7,15 @@ import server/owned
 import server/verbs { Verbs }
 import ./access { Crew, WatchLeader }
 import ./ledger { Entry, Kind, Movement }
-import ./units { Note, PositiveAmount }
+import ./units { Amount, Note, PositiveAmount }
 
 pub fn add_routes(edit router: http.Router<Text>) {
   router.change("POST /lockers/:id/stow", stow)
   router.change("POST /lockers/:id/water-made", add_water_made)
   router.change("POST /lockers/:id/take", take_stores)
   router.change("POST /lockers/:id/spoil", spoil)
+  router.change("POST /lockers/:id/move", move_stores)
+  router.change("POST /lockers/:id/count", count_stores)
   router.read("GET /entries", list_entries)
 }
 
@@ -63,6 +65,32 @@ fn take_stores(leader: WatchLeader, edit tx: Tx, id: Int, taking: Taking) -> Cre
 
 fn spoil(leader: WatchLeader, edit tx: Tx, id: Int, goods: Goods) -> Created<Recorded> {
   record_all(edit tx, leader, [goods.out_of(id, :spoiled)])
+}
+
+data Move is Json { item_id: Int, amount: PositiveAmount, to_locker_id: Int, note: Note? = none }
+
+fn move_stores(leader: WatchLeader, edit tx: Tx, id: Int, move: Move) -> Created<Recorded> {
+  if move.to_locker_id == id { fail error.bad_request("Those are the same locker.") }
+
+  moved = Goods { item_id: move.item_id, amount: move.amount, note: move.note }
+  record_all(edit tx, leader, [moved.out_of(id, :moved), moved.into(move.to_locker_id, :moved)])
+}
+
+data Count is Json { item_id: Int, amount: Amount, note: Note? = none }
+
+// A record is never edited, so this is how a mistake is put right. It records the difference
+// between what was found in the locker and what the records said, even if that's nothing.
+fn count_stores(leader: WatchLeader, edit tx: Tx, id: Int, count: Count) -> Created<Recorded> {
+  change = count.amount - ledger.held_in(edit tx, id, count.item_id)
+  found = Movement {
+    locker_id: id,
+    item_id: count.item_id,
+    kind: :counted,
+    change,
+    note: count.note,
+  }
+
+  record_all(edit tx, leader, [found])
 }
 
 data Filter is http.Query { locker_id: Int? = none, item_id: Int? = none }

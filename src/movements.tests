@@ -2,7 +2,8 @@ import keys { KeyChecks }
 import tasks
 import server/scenarios
 import ./scene {
-  goods, held, is_refused, new_food, new_locker, put_in, sign_on, skipper, take_out, with_server,
+  goods, held, is_refused, move_to, new_food, new_locker, put_in, sign_on, skipper, take_out,
+  with_server,
 }
 import ./units { water_id }
 
@@ -83,5 +84,30 @@ test "when three watches take the last of something at once, it's only taken onc
     })
 
     expect statuses.sorted() == [201, 409, 409] and held(locker, rice) == 4
+  })
+}
+
+test "a move changes both lockers or neither" {
+  with_server(() => {
+    (bilge, galley, rice) = (new_locker("Bilge"), new_locker("Galley"), new_food("Rice"))
+    put_in(bilge, rice, 10)
+    expect move_to(bilge, rice, 4, 99).status() == 404
+    expect move_to(bilge, rice, 4, bilge).status() == 400
+    expect is_refused(move_to(bilge, rice, 11, galley), "not_enough")
+    expect held(bilge, rice) == 10 and held(galley, rice) == 0
+
+    expect move_to(bilge, rice, 4, galley).int_at("entries.size") == 2
+    expect held(bilge, rice) == 6 and held(galley, rice) == 4
+  })
+}
+
+test "a count puts a mistake right, and keeps it on record" {
+  with_server(() => {
+    tank = new_locker("Port tank")
+    put_in(tank, water_id, 600_000)
+    counted = skipper().post("/lockers/{tank}/count", goods(water_id, 60_000))
+    expect counted.int_at("entries.0.change") == -540_000 and held(tank, water_id) == 60_000
+    expect skipper().post("/lockers/{tank}/count", goods(water_id, 0)).status() == 201
+    expect held(tank, water_id) == 0 and skipper().get("/entries").int_at("items.size") == 3
   })
 }

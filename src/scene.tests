@@ -51,6 +51,11 @@ pub fn take_out(locker_id: Int, item_id: Int, amount: Int, purpose: Str) -> Repl
   skipper().post("/lockers/{locker_id}/take", body.finish())
 }
 
+pub fn move_to(locker_id: Int, item_id: Int, amount: Int, to_locker_id: Int) -> Reply {
+  body = json.object().put("item_id", item_id).put("amount", amount)
+  skipper().post("/lockers/{locker_id}/move", body.put("to_locker_id", to_locker_id).finish())
+}
+
 pub fn held(locker_id: Int, item_id: Int) -> Int {
   locker = skipper().get("/lockers/{locker_id}")
   for at in 0..locker.int_at("contents.size") {
