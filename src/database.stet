@@ -66,5 +66,13 @@ pub Migrations is db.Schema {
     ),
     db_rules.on_update("entry_is_final", "entry", "false"),
     db_rules.on_delete("entry_is_kept", "entry", "false"),
+    db_rules.on_insert(
+      "write_off_empties_locker",
+      "entry",
+      """
+        new.kind <> 'written_off'
+          or not exists (select 1 from stock where locker_id = new.locker_id and amount <> 0)
+        """,
+    ),
   ]
 }

@@ -38,3 +38,17 @@ test "stock is always the sum of its records, which can't be altered" {
     expect held(1, 3) == 11
   })
 }
+
+test "a write-off can't leave anything in its locker" {
+  with_server(() => {
+    locker = new_locker("Bilge")
+    put_in(locker, new_food("Rice"), 10)
+    expect not is_saved([add_entry("written_off", -9), set_stock(1)])
+    expect is_saved([add_entry("written_off", -10), set_stock(0)])
+
+    put_in(locker, 3, 10)
+    put_in(locker, new_food("Beans"), 5)
+    only_rice: sql.Statement = "update stock set amount = 0 where item_id = 3"
+    expect not is_saved([add_entry("written_off", -10), only_rice])
+  })
+}

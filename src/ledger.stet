@@ -17,6 +17,7 @@ pub type Kind =
   | spoiled
   | moved
   | counted
+  | written_off
 
 pub Kind is Json
 pub Kind is Row

@@ -39,10 +39,13 @@ fn list_lockers(_: Crew, edit tx: Tx) -> LockerList {
   LockerList { lockers: tx.all<Locker>("select * from {access.lockers()} order by id") }
 }
 
-data Holding is Json, Row { item_id: Int, name: Text, unit: Unit, amount: Amount }
-data Inventory is Json { id: Int, name: Text, contents: List<Holding> }
+pub data Holding is Json, Row { item_id: Int, name: Text, unit: Unit, amount: Amount }
+pub data Inventory is Json { id: Int, name: Text, contents: List<Holding> }
 
-fn show_locker(_: Crew, edit tx: Tx, id: Int) -> Inventory {
+fn show_locker(_: Crew, edit tx: Tx, id: Int) -> Inventory { inventory(edit tx, id) }
+
+// Fails with 404 if there's no such locker.
+pub fn inventory(edit tx: Tx, id: Int) -> Inventory {
   locker = error.found(tx.find<Locker>(access.lockers(), id))
   contents = tx.all<Holding>("""
     select stock.item_id, item.name, item.unit, stock.amount

@@ -7,6 +7,7 @@ import server/owned
 import server/verbs { Verbs }
 import ./access { Crew, WatchLeader }
 import ./ledger { Entry, Kind, Movement }
+import ./lockers
 import ./units { Amount, Note, PositiveAmount }
 
 pub fn add_routes(edit router: http.Router<Text>) {
@@ -16,6 +17,7 @@ pub fn add_routes(edit router: http.Router<Text>) {
   router.change("POST /lockers/:id/spoil", spoil)
   router.change("POST /lockers/:id/move", move_stores)
   router.change("POST /lockers/:id/count", count_stores)
+  router.change("POST /lockers/:id/write-off", write_off)
   router.read("GET /entries", list_entries)
 }
 
@@ -91,6 +93,22 @@ fn count_stores(leader: WatchLeader, edit tx: Tx, id: Int, count: Count) -> Crea
   }
 
   record_all(edit tx, leader, [found])
+}
+
+data WriteOff is Json { note: Note? = none }
+
+// The contents are read in the transaction that removes them, so nothing can be stowed or taken in
+// between. The locker can be used again afterward.
+fn write_off(leader: WatchLeader, edit tx: Tx, id: Int, reason: WriteOff) -> Created<Recorded> {
+  losses = lockers.inventory(edit tx, id).contents.map(held => Movement {
+    locker_id: id,
+    item_id: held.item_id,
+    kind: :written_off,
+    change: -held.amount,
+    note: reason.note,
+  })
+
+  record_all(edit tx, leader, losses)
 }
 
 data Filter is http.Query { locker_id: Int? = none, item_id: Int? = none }

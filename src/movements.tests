@@ -111,3 +111,43 @@ test "a count puts a mistake right, and keeps it on record" {
     expect held(tank, water_id) == 0 and skipper().get("/entries").int_at("items.size") == 3
   })
 }
+
+test "writing off a locker removes what the records place in it, and nothing else" {
+  with_server(() => {
+    (bilge, galley) = (new_locker("Bilge"), new_locker("Galley"))
+    (rice, beans, flour) = (new_food("Rice"), new_food("Beans"), new_food("Flour"))
+    for food in [rice, beans, flour] { put_in(bilge, food, 100) }
+    _ = take_out(bilge, rice, 30, "other")
+    _ = move_to(bilge, beans, 25, galley)
+    _ = move_to(bilge, flour, 100, galley)
+
+    lost = skipper().post("/lockers/{bilge}/write-off", `{"note":"flooded"}`)
+    expect lost.int_at("entries.size") == 2 and lost.text_at("entries.0.kind") == "written_off"
+    expect lost.int_at("entries.0.item_id") == rice and lost.int_at("entries.0.change") == -70
+    expect lost.int_at("entries.1.item_id") == beans and lost.int_at("entries.1.change") == -75
+    expect skipper().get("/lockers/{bilge}").int_at("contents.size") == 0
+    expect held(galley, beans) == 25 and held(galley, flour) == 100
+
+    expect skipper().post("/lockers/{bilge}/write-off", `{}`).int_at("entries.size") == 0
+    expect skipper().post("/lockers/99/write-off", `{}`).status() == 404
+  })
+}
+
+test "what's rescued during a write-off is either saved or lost, and never both" {
+  with_server(() => {
+    (bilge, galley, rice) = (new_locker("Bilge"), new_locker("Galley"), new_food("Rice"))
+    put_in(bilge, rice, 100)
+    (lost, rescue) = simulate(
+      only: [],
+      () => tasks.all(
+        () => skipper().post("/lockers/{bilge}/write-off", `{}`),
+        () => move_to(bilge, rice, 40, galley),
+      ),
+    )
+
+    saved = if rescue.status() == 201 { 40 } else { 0 }
+    expect saved == 40 or is_refused(rescue, "not_enough")
+    expect lost.int_at("entries.0.change") == saved - 100
+    expect held(bilge, rice) == 0 and held(galley, rice) == saved
+  })
+}
