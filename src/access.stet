@@ -106,3 +106,9 @@ pub Entries is row_ids.Table {
 
 pub fn entries() -> sql.Rows<Entries> { Entries.rows().read_only() }
 pub fn entries_to_change(_: WatchLeader) -> sql.Writable<Entries, sql.Everyone> { Entries.rows() }
+
+pub type Voyages {}
+Voyages is tables.Shared { name = "voyage" }
+
+pub fn voyage() -> sql.Rows<Voyages> { Voyages.rows().read_only() }
+pub fn voyage_to_change(_: Skipper) -> sql.Writable<Voyages, sql.Everyone> { Voyages.rows() }

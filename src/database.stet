@@ -74,5 +74,17 @@ pub Migrations is db.Schema {
           or not exists (select 1 from stock where locker_id = new.locker_id and amount <> 0)
         """,
     ),
+    db.step(
+      "create_voyage",
+      """
+        create table voyage (
+          is_the_one boolean primary key default true check (is_the_one),
+          people bigint not null check (people > 0),
+          drinking_ml_per_person bigint not null check (drinking_ml_per_person > 0),
+          earliest_arrival date not null,
+          latest_arrival date not null check (latest_arrival >= earliest_arrival),
+          utc_offset_hours bigint not null)
+        """,
+    ),
   ]
 }

@@ -14,12 +14,14 @@ import ./database
 import ./items
 import ./lockers
 import ./movements
+import ./voyage
 
 fn add_routes(edit router: http.Router<Text>) {
   accounts.add_routes(edit router)
   lockers.add_routes(edit router)
   items.add_routes(edit router)
   movements.add_routes(edit router)
+  voyage.add_routes(edit router)
   router.health("/healthz", () => true)
 }
 

@@ -67,6 +67,22 @@ pub fn held(locker_id: Int, item_id: Int) -> Int {
   0
 }
 
+// Each person drinks two litres a day.
+pub fn set_sail(people: Int, latest: Str, utc_offset_hours: Int = 0) {
+  body = json.object()
+    .put("people", people)
+    .put("drinking_ml_per_person", 2_000)
+    .put("earliest_arrival", latest)
+    .put("latest_arrival", latest)
+    .put("utc_offset_hours", utc_offset_hours)
+  expect skipper().put("/voyage", body.finish()).status() == 200
+}
+
+pub fn arrive_between(earliest: Str, latest: Str) -> Reply {
+  body = json.object().put("earliest", earliest).put("latest", latest)
+  skipper().put("/voyage/arrival", body.finish())
+}
+
 pub fn is_refused(reply: Reply, code: Str) -> Bool {
   reply.status() == 409 and reply.text_at("code") == code
 }

@@ -21,3 +21,9 @@ pub type Total = Int where 0 <= it <= 1_000 * max_amount
 // A migration adds these two items. Every other is a food.
 pub const water_id = 1
 pub const gas_id = 2
+
+pub type People = Int where 1 <= it <= 1_000
+
+// The service looks a year ahead.
+pub const max_days = 366
+pub type Days = Int where 0 <= it <= max_days

@@ -1,0 +1,71 @@
+// What the skipper knows of the crossing: who's aboard, what they drink, and when they'll arrive.
+import error
+import json { Json }
+import sql { Row }
+import time { Date }
+import server/db { Tx }
+import server/http
+import server/verbs { Verbs }
+import ./access { Crew, Skipper }
+import ./units { Days, People }
+
+pub fn add_routes(edit router: http.Router<Text>) {
+  router.query("GET /voyage", show_voyage)
+  router.change("PUT /voyage", set_voyage)
+  router.change("PUT /voyage/arrival", set_arrival)
+}
+
+pub type Ration = Int where 1 <= it <= 100_000
+pub type UtcOffset = Int where -12 <= it <= 14
+
+pub data Voyage is Json, Row {
+  people: People,
+  drinking_ml_per_person: Ration,  // each day
+  earliest_arrival: Date,
+  latest_arrival: Date,
+  utc_offset_hours: UtcOffset = 0,
+}
+
+// The date by the ship's clock.
+pub fn Voyage.today(self, now: Moment) -> Date { time.date(now + 1h * @utc_offset_hours) }
+
+// Counts both today and the latest day of arrival. It's none once that day has passed, or if it's
+// too far off to plan for.
+pub fn Voyage.days_to_go(self, today: Date) -> Days? {
+  days = time.days_between(today, @latest_arrival) + 1
+  if days >= 1 { Days.of(days) } else { none }
+}
+
+fn find(edit tx: Tx) -> Voyage? { tx.one<Voyage>("select * from {access.voyage()}") }
+
+pub fn current(edit tx: Tx) -> Voyage {
+  find(edit tx) else fail error.conflict("The skipper hasn't set the voyage.", code: "no_voyage")
+}
+
+fn show_voyage(_: Crew, edit tx: Tx) -> Voyage { error.found(find(edit tx)) }
+
+fn set_voyage(skipper: Skipper, edit tx: Tx, new: Voyage) -> Voyage {
+  if new.earliest_arrival > new.latest_arrival {
+    fail error.bad_request("The earliest arrival can't be after the latest.")
+  }
+
+  if new.days_to_go(new.today(Clock.now())) is none {
+    fail error.bad_request("The latest arrival has to be today, or within a year.")
+  }
+
+  tx.execute("delete from {access.voyage_to_change(skipper)}")
+  tx.insert(access.voyage_to_change(skipper), new)
+  new
+}
+
+data Arrival is Json { earliest: Date, latest: Date }
+
+fn set_arrival(skipper: Skipper, edit tx: Tx, new: Arrival) -> Voyage {
+  revised = Voyage {
+    ..current(edit tx),
+    earliest_arrival: new.earliest,
+    latest_arrival: new.latest,
+  }
+
+  set_voyage(skipper, edit tx, revised)
+}

@@ -1,0 +1,45 @@
+import keys { KeyChecks }
+import server/scenarios
+import ./scene { arrive_between, is_refused, set_sail, sign_on, skipper, with_server }
+
+with scenarios, Keys, KeyChecks = scene.fake_keys()
+
+test "the skipper updates the range of arrival dates, and the rest is kept" {
+  with_server(() => {
+    expect skipper().get("/voyage").status() == 404
+    expect is_refused(arrive_between("2027-03-08", "2027-03-10"), "no_voyage")
+
+    set_sail(people: 10, latest: "2027-03-10")
+    expect arrive_between("2027-03-12", "2027-03-15").status() == 200
+    shown = sign_on("cookie", "cook").get("/voyage")
+    expect shown.text_at("earliest_arrival") == "2027-03-12"
+    expect shown.text_at("latest_arrival") == "2027-03-15" and shown.int_at("people") == 10
+  })
+}
+
+test "the latest arrival is neither before the earliest, nor past, nor over a year off" {
+  with_server(() => {
+    set_sail(people: 10, latest: "2027-03-10")
+    expect arrive_between("2027-03-11", "2027-03-10").status() == 400
+    expect arrive_between("2027-02-20", "2027-02-28").status() == 400
+    expect arrive_between("2027-03-10", "9999-12-31").status() == 400
+    expect arrive_between("2027-03-10", "2028-03-01").status() == 400
+    expect arrive_between("2027-03-10", "2028-02-29").status() == 200
+    expect arrive_between("2027-02-20", "2027-03-01").status() == 200
+  })
+}
+
+test "the day changes at midnight by the ship's clock" {
+  now = time.parse("2027-03-02T02:30:00Z") else panic("that's a time")
+  day = time.date(now)
+  at_sea = Voyage {
+    people: 1,
+    drinking_ml_per_person: 1,
+    earliest_arrival: day,
+    latest_arrival: day,
+    utc_offset_hours: -3,
+  }
+
+  expect "{at_sea.today(now)}" == "2027-03-01" and "{at_sea.today(now + 30m)}" == "2027-03-02"
+  expect at_sea.days_to_go(at_sea.today(now)) == 2
+}
