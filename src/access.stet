@@ -112,3 +112,9 @@ Voyages is tables.Shared { name = "voyage" }
 
 pub fn voyage() -> sql.Rows<Voyages> { Voyages.rows().read_only() }
 pub fn voyage_to_change(_: Skipper) -> sql.Writable<Voyages, sql.Everyone> { Voyages.rows() }
+
+pub type Reserves {}
+Reserves is tables.Shared { name = "reserve" }
+
+pub fn reserves() -> sql.Rows<Reserves> { Reserves.rows().read_only() }
+pub fn reserves_to_change(_: Skipper) -> sql.Writable<Reserves, sql.Everyone> { Reserves.rows() }

@@ -86,5 +86,14 @@ pub Migrations is db.Schema {
           utc_offset_hours bigint not null)
         """,
     ),
+    db.step(
+      "create_reserve",
+      """
+        create table reserve (
+          item_id bigint primary key references item,
+          amount bigint not null check (amount >= 0));
+        create index entry_by_time on entry (recorded_at)
+        """,
+    ),
   ]
 }

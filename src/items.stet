@@ -7,25 +7,27 @@ import server/http { Created }
 import server/row
 import server/row_ids { Id }
 import server/verbs { Verbs }
-import ./access { Crew, Items }
-import ./units { Name, Total, Unit }
+import ./access { Crew, Items, Skipper }
+import ./units { Amount, Name, Total, Unit }
 
 const max_items = 300
 
 pub fn add_routes(edit router: http.Router<Text>) {
   router.query("GET /items", list_items)
   router.change("POST /items", add_food)
+  router.change("PUT /items/:id/reserve", set_reserve)
 }
 
-// `aboard` is the total in all lockers.
-pub data Item is Json, Row { id: Int, name: Text, unit: Unit, aboard: Total }
+// `aboard` is the total in all lockers, including the reserve.
+pub data Item is Json, Row { id: Int, name: Text, unit: Unit, aboard: Total, reserve: Amount }
 
 // In order of id, so water and gas come first.
 pub fn all(edit tx: Tx) -> List<Item> {
   tx.all<Item>("""
-    select item.id, item.name, item.unit, coalesce(sum(stock.amount), 0)::bigint as aboard
-    from {access.items()} item left join {access.stock()} stock on stock.item_id = item.id
-    group by item.id, item.name, item.unit order by item.id
+    select item.id, item.name, item.unit, coalesce(reserve.amount, 0) as reserve,
+      (select coalesce(sum(amount), 0)::bigint from {access.stock()} where item_id = item.id) as aboard
+    from {access.items()} item left join {access.reserves()} reserve on reserve.item_id = item.id
+    order by item.id
     """)
 }
 
@@ -46,4 +48,16 @@ fn add_food(crew: Crew, edit tx: Tx, new: NewFood) -> Created<AddedFood> {
     on conflict do nothing returning *
     """)
   Created(added else fail error.conflict("Another item has that name.", code: "name_taken"))
+}
+
+data Reserve is Json { amount: Amount }
+
+// It may be more than is aboard, and then none of the item is left for cooking.
+fn set_reserve(skipper: Skipper, edit tx: Tx, id: Int, new: Reserve) -> Reserve {
+  _ = error.found(tx.one<Int>("select id from {access.items()} where id = {id}"))
+  tx.execute("""
+    insert into {access.reserves_to_change(skipper)} (item_id, amount) values ({id}, {new.amount})
+    on conflict (item_id) do update set amount = excluded.amount
+    """)
+  new
 }

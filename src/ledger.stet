@@ -7,11 +7,13 @@ import server/db { Tx }
 import server/row
 import server/row_ids { Id }
 import ./access { Entries, WatchLeader }
+import ./set_aside
 import ./units { Amount, Note }
 
 pub type Kind =
   | stowed
   | water_made
+  | taken_for_cooking
   | taken_for_drinking
   | taken_for_other
   | spoiled
@@ -41,6 +43,16 @@ pub fn record(edit tx: Tx, leader: WatchLeader, movement: Movement) -> Entry {
   held = held_in(edit tx, locker_id, item_id)
   if held + change < 0 {
     fail error.conflict("The records place only {held} in that locker.", code: "not_enough")
+  }
+
+  if kind is :taken_for_cooking {
+    free = set_aside.free_for_cooking(edit tx, item_id)
+    if -change > free {
+      fail error.conflict(
+        "Only {free} may be used for cooking. The rest is set aside.",
+        code: "set_aside",
+      )
+    }
   }
 
   amount = Amount.of(held + change)

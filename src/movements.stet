@@ -50,6 +50,7 @@ fn add_water_made(leader: WatchLeader, edit tx: Tx, id: Int, made: WaterMade) ->
 
 // `other` covers an emergency, washing, and anything else.
 table Purpose | kind: Kind {
+  cooking     | :taken_for_cooking
   drinking    | :taken_for_drinking
   other       | :taken_for_other
 }

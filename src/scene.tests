@@ -83,6 +83,11 @@ pub fn arrive_between(earliest: Str, latest: Str) -> Reply {
   skipper().put("/voyage/arrival", body.finish())
 }
 
+pub fn keep_back(item_id: Int, amount: Int) {
+  body = json.object().put("amount", amount).finish()
+  expect skipper().put("/items/{item_id}/reserve", body).status() == 200
+}
+
 pub fn is_refused(reply: Reply, code: Str) -> Bool {
   reply.status() == 409 and reply.text_at("code") == code
 }

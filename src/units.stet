@@ -23,6 +23,7 @@ pub const water_id = 1
 pub const gas_id = 2
 
 pub type People = Int where 1 <= it <= 1_000
+pub type Ration = Int where 1 <= it <= 100_000  // one person's millilitres a day
 
 // The service looks a year ahead.
 pub const max_days = 366

@@ -7,7 +7,7 @@ import server/db { Tx }
 import server/http
 import server/verbs { Verbs }
 import ./access { Crew, Skipper }
-import ./units { Days, People }
+import ./units { Days, People, Ration }
 
 pub fn add_routes(edit router: http.Router<Text>) {
   router.query("GET /voyage", show_voyage)
@@ -15,12 +15,11 @@ pub fn add_routes(edit router: http.Router<Text>) {
   router.change("PUT /voyage/arrival", set_arrival)
 }
 
-pub type Ration = Int where 1 <= it <= 100_000
 pub type UtcOffset = Int where -12 <= it <= 14
 
 pub data Voyage is Json, Row {
   people: People,
-  drinking_ml_per_person: Ration,  // each day
+  drinking_ml_per_person: Ration,
   earliest_arrival: Date,
   latest_arrival: Date,
   utc_offset_hours: UtcOffset = 0,
@@ -28,6 +27,8 @@ pub data Voyage is Json, Row {
 
 // The date by the ship's clock.
 pub fn Voyage.today(self, now: Moment) -> Date { time.date(now + 1h * @utc_offset_hours) }
+
+pub fn Voyage.start_of(self, day: Date) -> Moment { day.start_of_day() - 1h * @utc_offset_hours }
 
 // Counts both today and the latest day of arrival. It's none once that day has passed, or if it's
 // too far off to plan for.

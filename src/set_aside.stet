@@ -1,0 +1,47 @@
+// Finds what's set aside from cooking, which is the emergency reserve and the crew's drinking
+// water.
+import error
+import server/db { Tx }
+import server/row
+import ./access
+import ./ledger { Kind }
+import ./supply { Drinking, Stock }
+import ./units { Amount, Total }
+import ./voyage { Voyage }
+
+// Fails with 409 once the latest arrival has passed, since nobody then knows how much to keep.
+pub fn drinking(edit tx: Tx, crossing: Voyage, now: Moment) -> Drinking {
+  today = crossing.today(now)
+  days_to_go = crossing.days_to_go(today)
+    else fail error.conflict("The skipper has to update the arrival dates.", code: "stale_arrival")
+
+  drawn_today = row.required(tx.one<Size>("""
+    select coalesce(-sum(change), 0)::bigint from {access.entries()}
+    where recorded_at >= {crossing.start_of(today)} and recorded_at <= {now}
+      and kind = {Kind.taken_for_drinking}
+    """))
+  Drinking {
+    people: crossing.people,
+    ml_per_person: crossing.drinking_ml_per_person,
+    drawn_today,
+    days_to_go,
+  }
+}
+
+// How much of an item may be taken for cooking now, from all lockers together.
+pub fn free_for_cooking(edit tx: Tx, item_id: Int) -> Total {
+  stock = Stock {
+    aboard: row.required(
+      tx.one<Total>(
+        "select coalesce(sum(amount), 0)::bigint from {access.stock()} where item_id = {item_id}"
+      )
+    ),
+    reserve: tx.one<Amount>("select amount from {access.reserves()} where item_id = {item_id}")
+      else 0,
+  }
+
+  if item_id != units.water_id { return stock.for_cooking(0) }
+
+  crew = drinking(edit tx, voyage.current(edit tx), Clock.now())
+  stock.for_cooking(crew.needed_for(crew.days_to_go))
+}

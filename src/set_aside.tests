@@ -1,0 +1,91 @@
+import keys { KeyChecks }
+import tasks
+import server/scenarios { move_clock }
+import ./scene {
+  arrive_between, held, is_refused, keep_back, new_food, new_locker, put_in, set_sail, skipper,
+  take_out, with_server,
+}
+import ./units { water_id }
+
+with scenarios, Keys, KeyChecks = scene.fake_keys()
+
+// Ten people drink 100 litres in the five days to landfall, and 30 are in reserve. So of the 150
+// in the tank, 20 are for cooking.
+fn fill_tank(utc_offset_hours: Int = 0) -> Int {
+  tank = new_locker("Tank")
+  put_in(tank, water_id, 150_000)
+  set_sail(people: 10, latest: "2027-03-05", utc_offset_hours)
+  keep_back(water_id, 30_000)
+  tank
+}
+
+fn expect_free(tank: Int, ml: Int) {
+  expect is_refused(take_out(tank, water_id, ml + 1, "cooking"), "set_aside")
+  expect take_out(tank, water_id, ml, "cooking").status() == 201
+}
+
+test "cooking stops at the drinking water and the reserve, and drinking doesn't" {
+  with_server(() => {
+    tank = fill_tank()
+    expect_free(tank, 20_000)
+    expect take_out(tank, water_id, 110_000, "drinking").status() == 201
+    expect take_out(tank, water_id, 20_000, "other").status() == 201
+  })
+}
+
+test "a later arrival sets more drinking water aside" {
+  with_server(() => {
+    tank = fill_tank()
+    _ = arrive_between("2027-03-02", "2027-03-06")
+    expect is_refused(take_out(tank, water_id, 1, "cooking"), "set_aside")
+  })
+}
+
+test "today's drinking water isn't set aside again once it's drawn, until the ship's midnight" {
+  with_server(() => {
+    tank = fill_tank(utc_offset_hours: -3)
+    _ = take_out(tank, water_id, 20_000, "drinking")
+    move_clock(17h)  // 23:00 aboard
+    expect_free(tank, 20_000)
+
+    move_clock(2h)
+    put_in(tank, water_id, 5_000)
+    expect_free(tank, 5_000)
+  })
+}
+
+test "no water goes to the galley while the arrival is unknown" {
+  with_server(() => {
+    tank = new_locker("Tank")
+    put_in(tank, water_id, 150_000)
+    expect is_refused(take_out(tank, water_id, 1, "cooking"), "no_voyage")
+
+    set_sail(people: 10, latest: "2027-03-01")
+    move_clock(24h)
+    expect is_refused(take_out(tank, water_id, 1, "cooking"), "stale_arrival")
+    expect take_out(tank, water_id, 1, "drinking").status() == 201
+  })
+}
+
+test "two watches at two lockers can't break into the reserve between them" {
+  with_server(() => {
+    (both, rice) = ([new_locker("Bilge"), new_locker("Galley")], new_food("Rice"))
+    for locker in both { put_in(locker, rice, 10) }
+    keep_back(rice, 10)
+    statuses = simulate(only: [], () => {
+      tasks.map_index(2, i => take_out(both[i], rice, 6, "cooking").status())
+    })
+
+    expect statuses.sorted() == [201, 409] and held(both[0], rice) + held(both[1], rice) == 14
+  })
+}
+
+test "the skipper can lower the reserve" {
+  with_server(() => {
+    tank = fill_tank()
+    keep_back(water_id, 0)
+    expect skipper().get("/items").int_at("items.0.reserve") == 0
+    expect_free(tank, 50_000)
+    expect skipper().put("/items/99/reserve", `{"amount":1}`).status() == 404
+  })
+}
