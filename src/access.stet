@@ -33,6 +33,17 @@ pub WatchLeader is verbs.Caller<Text> {
   }
 }
 
+// The cook, or the skipper.
+pub check Cook {}
+
+pub Cook is verbs.Caller<Text> {
+  checks = ["not watch_leader"]
+  fn admit(take by: Crew, _given: (), edit _tx: NoDatabase) -> Cook {
+    require_role(by, :cook)
+    Cook {}
+  }
+}
+
 // The skipper may do anyone's job.
 fn require_role(caller: Crew, role: Role) {
   if caller.role != Int(role) and caller.role != Int(Role.skipper) { fail error.forbidden() }
@@ -118,3 +129,18 @@ Reserves is tables.Shared { name = "reserve" }
 
 pub fn reserves() -> sql.Rows<Reserves> { Reserves.rows().read_only() }
 pub fn reserves_to_change(_: Skipper) -> sql.Writable<Reserves, sql.Everyone> { Reserves.rows() }
+
+pub type Meals {}
+Meals is tables.Shared { name = "meal" }
+
+pub fn meals() -> sql.Rows<Meals> { Meals.rows().read_only() }
+pub fn meals_to_change(_: Cook) -> sql.Writable<Meals, sql.Everyone> { Meals.rows() }
+
+pub type Ingredients {}
+Ingredients is tables.Shared { name = "ingredient" }
+
+pub fn ingredients() -> sql.Rows<Ingredients> { Ingredients.rows().read_only() }
+
+pub fn ingredients_to_change(_: Cook) -> sql.Writable<Ingredients, sql.Everyone> {
+  Ingredients.rows()
+}

@@ -95,5 +95,22 @@ pub Migrations is db.Schema {
         create index entry_by_time on entry (recorded_at)
         """,
     ),
+    db.step(
+      "create_meal",
+      """
+        create table meal (
+          id bigserial primary key,
+          name text not null unique,
+          suits text[] not null,
+          serves bigint not null check (serves > 0),
+          water_ml bigint not null check (water_ml >= 0),
+          gas_g bigint not null check (gas_g >= 0));
+        create table ingredient (
+          meal_id bigint not null references meal on delete cascade,
+          item_id bigint not null references item,
+          amount bigint not null check (amount > 0),
+          primary key (meal_id, item_id))
+        """,
+    ),
   ]
 }

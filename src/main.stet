@@ -13,6 +13,7 @@ import ./accounts
 import ./database
 import ./items
 import ./lockers
+import ./meals
 import ./movements
 import ./voyage
 
@@ -22,6 +23,7 @@ fn add_routes(edit router: http.Router<Text>) {
   items.add_routes(edit router)
   movements.add_routes(edit router)
   voyage.add_routes(edit router)
+  meals.add_routes(edit router)
   router.health("/healthz", () => true)
 }
 

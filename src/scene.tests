@@ -88,6 +88,29 @@ pub fn keep_back(item_id: Int, amount: Int) {
   expect skipper().put("/items/{item_id}/reserve", body).status() == 200
 }
 
+// A meal for one person. `foods` has each item's id and amount.
+pub data Dish {
+  name: Text,
+  suits: List<Text> = ["breakfast", "lunch", "dinner"],
+  water_ml: Int = 0,
+  gas_g: Int = 0,
+  foods: List<(Int, Int)>,
+}
+
+pub fn Dish.body(self) -> Text {
+  foods = @foods.map(((item_id, amount)) => goods(item_id, amount)).join(",")
+  json.object()
+    .put("name", @name)
+    .put("suits", @suits)
+    .put("serves", 1)
+    .put("water_ml", @water_ml)
+    .put("gas_g", @gas_g)
+    .put("foods", json.decode<json.RawJson>("[{foods}]"))
+    .finish()
+}
+
+pub fn new_meal(dish: Dish) -> Int { skipper().post("/meals", dish.body()).int_at("id") }
+
 pub fn is_refused(reply: Reply, code: Str) -> Bool {
   reply.status() == 409 and reply.text_at("code") == code
 }
