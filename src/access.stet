@@ -144,3 +144,12 @@ pub fn ingredients() -> sql.Rows<Ingredients> { Ingredients.rows().read_only() }
 pub fn ingredients_to_change(_: Cook) -> sql.Writable<Ingredients, sql.Everyone> {
   Ingredients.rows()
 }
+
+pub type RotationDays {}
+RotationDays is tables.Shared { name = "rotation_day" }
+
+pub fn rotation() -> sql.Rows<RotationDays> { RotationDays.rows().read_only() }
+
+pub fn rotation_to_change(_: Cook) -> sql.Writable<RotationDays, sql.Everyone> {
+  RotationDays.rows()
+}

@@ -112,5 +112,15 @@ pub Migrations is db.Schema {
           primary key (meal_id, item_id))
         """,
     ),
+    db.step(
+      "create_rotation_day",
+      """
+        create table rotation_day (
+          first_on date primary key,
+          breakfast bigint not null references meal,
+          lunch bigint not null references meal,
+          dinner bigint not null references meal)
+        """,
+    ),
   ]
 }

@@ -15,6 +15,7 @@ import ./items
 import ./lockers
 import ./meals
 import ./movements
+import ./rotation
 import ./voyage
 
 fn add_routes(edit router: http.Router<Text>) {
@@ -24,6 +25,7 @@ fn add_routes(edit router: http.Router<Text>) {
   movements.add_routes(edit router)
   voyage.add_routes(edit router)
   meals.add_routes(edit router)
+  rotation.add_routes(edit router)
   router.health("/healthz", () => true)
 }
 

@@ -8,6 +8,7 @@ import server/row
 import server/verbs { Verbs }
 import ./access { Cook, Crew }
 import ./recipe { Foods, Ingredient, Recipe, Sitting }
+import ./rotation
 import ./units { Amount, Name, People }
 
 const max_meals = 200
@@ -125,5 +126,9 @@ fn save_foods(edit tx: Tx, cook: Cook, meal_id: Int, foods: [Ingredient]) {
 }
 
 fn remove_meal(cook: Cook, edit tx: Tx, id: Int) {
+  if rotation.has_meal(edit tx, id) {
+    fail error.conflict("Take that meal out of the rotation first.", code: "in_rotation")
+  }
+
   tx.must_change("delete from {access.meals_to_change(cook)} where id = {id}")
 }

@@ -7,6 +7,7 @@ import server/scenarios { Reply, TestClient, as_user }
 import server/test_db
 import ./database
 import ./main
+import ./rotation
 
 const skipper_token: Str = "the skipper's token for tests"
 
@@ -110,6 +111,12 @@ pub fn Dish.body(self) -> Text {
 }
 
 pub fn new_meal(dish: Dish) -> Int { skipper().post("/meals", dish.body()).int_at("id") }
+
+// Each day has the ids of its breakfast, lunch and dinner.
+pub fn rotate(days: [[Int; 3]], starts_on: Str = "2027-03-01") -> Reply {
+  listed = days.map(day => rotation.UsualDay { breakfast: day[0], lunch: day[1], dinner: day[2] })
+  skipper().put("/rotation", json.object().put("starts_on", starts_on).put("days", listed).finish())
+}
 
 pub fn is_refused(reply: Reply, code: Str) -> Bool {
   reply.status() == 409 and reply.text_at("code") == code

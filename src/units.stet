@@ -1,6 +1,7 @@
 // The plain values that every part of the service shares.
 import json { Json }
 import sql { Row }
+import time { Date }
 
 pub type Name = Text where 1 <= it.char_count() <= 100 and not it.is_blank()
 pub type Note = Text where it.char_count() <= 500
@@ -28,3 +29,10 @@ pub type Ration = Int where 1 <= it <= 100_000  // one person's millilitres a da
 // The service looks a year ahead.
 pub const max_days = 366
 pub type Days = Int where 0 <= it <= max_days
+
+// Postgres has no year 0, and a Date can't be counted past 9999.
+pub type ShipDate = Date where 1 <= it.year <= 9_000, "must be in the years 1 to 9000"
+
+pub fn days_after(date: ShipDate, days: Days) -> Date {
+  date.plus_days(days) else panic("a ShipDate has a year to spare")
+}

@@ -7,7 +7,7 @@ import server/db { Tx }
 import server/http
 import server/verbs { Verbs }
 import ./access { Crew, Skipper }
-import ./units { Days, People, Ration }
+import ./units { Days, People, Ration, ShipDate }
 
 pub fn add_routes(edit router: http.Router<Text>) {
   router.query("GET /voyage", show_voyage)
@@ -20,8 +20,8 @@ pub type UtcOffset = Int where -12 <= it <= 14
 pub data Voyage is Json, Row {
   people: People,
   drinking_ml_per_person: Ration,
-  earliest_arrival: Date,
-  latest_arrival: Date,
+  earliest_arrival: ShipDate,
+  latest_arrival: ShipDate,
   utc_offset_hours: UtcOffset = 0,
 }
 
@@ -59,7 +59,7 @@ fn set_voyage(skipper: Skipper, edit tx: Tx, new: Voyage) -> Voyage {
   new
 }
 
-data Arrival is Json { earliest: Date, latest: Date }
+data Arrival is Json { earliest: ShipDate, latest: ShipDate }
 
 fn set_arrival(skipper: Skipper, edit tx: Tx, new: Arrival) -> Voyage {
   revised = Voyage {

@@ -22,6 +22,7 @@ test "the latest arrival is neither before the earliest, nor past, nor over a ye
     set_sail(people: 10, latest: "2027-03-10")
     expect arrive_between("2027-03-11", "2027-03-10").status() == 400
     expect arrive_between("2027-02-20", "2027-02-28").status() == 400
+    expect arrive_between("0000-01-01", "2027-03-10").status() == 400
     expect arrive_between("2027-03-10", "9999-12-31").status() == 400
     expect arrive_between("2027-03-10", "2028-03-01").status() == 400
     expect arrive_between("2027-03-10", "2028-02-29").status() == 200
