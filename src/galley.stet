@@ -1,0 +1,43 @@
+// All that a plan depends on, as plain numbers. An item or a meal is known here by its position.
+//
+// A slot is one sitting on one day. Slot 0 is the next sitting that hasn't been served, and day 0
+// is today.
+import ./supply { Drinking, Stock }
+import ./units { Days, Total }
+
+pub const water = 0  // its position among the items
+pub const sittings_a_day = 3
+
+pub type SittingCount = Int where 0 <= it <= sittings_a_day
+
+pub data Galley {
+  stocks: List<Stock>,
+  drinking: Drinking,
+  needs: List<List<Total>>,  // for each meal, how much of each item it takes for everyone aboard
+  usual: List<[Size; 3]>,    // one turn of the usual rotation, from today
+  options: [List<Size>; 3],  // for each sitting, the meals that may be served at it
+  served_today: SittingCount,
+} where not stocks.is_empty() and not usual.is_empty()
+
+// How many slots so many days have.
+pub fn Galley.slot_count(self, days: Days) -> Size {
+  if days == 0 { 0 } else { days * sittings_a_day - @served_today }
+}
+
+pub fn Galley.sitting_of(self, slot: Size) -> Size { (slot + @served_today) % sittings_a_day }
+
+pub fn Galley.usual_at(self, slot: Size) -> Size {
+  day = (slot + @served_today) / sittings_a_day
+  @usual[day % @usual.size][@sitting_of(slot)]
+}
+
+// How much of an item the meals of so many days may use. Drinking water is kept until the latest
+// arrival even if the meals end sooner, and for as long as the meals if they go on past it.
+pub fn Galley.allowance(self, item: Size, days: Days) -> Total {
+  kept = if item == water { @drinking.needed_for(max(days, @drinking.days_to_go)) } else { 0 }
+  @stocks[item].for_cooking(kept)
+}
+
+pub fn Galley.can_drink_for(self, days: Days) -> Bool {
+  @drinking.needed_for(days) <= max(@stocks[water].aboard - @stocks[water].reserve, 0)
+}

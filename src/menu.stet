@@ -1,0 +1,89 @@
+// A Menu is a run of complete days, starting today. Whatever chooses the meals has to add them
+// here, so the rules for a plan are kept in this one place.
+import ./galley { Galley, sittings_a_day, water }
+import ./supply { thirst }
+import ./units { Days, Total, max_days }
+
+pub type Menu {
+  pub readonly galley: Frozen<Galley>,
+  pub readonly days: Days,
+  pub readonly meals: List<Size>,  // one for each slot
+  pub readonly used: List<Total>,  // for each item
+}
+  claim @used.size == @galley.stocks.size
+  claim every item in 0..@used.size { @used[item] == cooked(@galley, @meals, item) }
+  claim is_complete(@galley, @meals, @days)
+  claim every item in 0..@used.size { is_spare(@galley, item, @used[item], @days) }
+
+// How much of an item some meals take, for everyone aboard.
+spec fn cooked(galley: Galley, meals: [Size], item: Int) -> Int {
+  meals.sum(meal => galley.needs.get(meal)?.get(item) else 0)
+}
+
+// Each day has its three meals and its drinking water, without the reserve.
+spec fn is_complete(galley: Galley, meals: [Size], days: Int) -> Bool {
+  if days == 0 { return meals.size == 0 }
+  tanks = galley.stocks[water]
+  drink = thirst(galley.drinking, days)
+  galley.served_today + meals.size == 3 * days
+    and (drink == 0 or tanks.aboard - drink >= tanks.reserve)
+}
+
+// The amount is aboard, and cooking it leaves the reserve and the drinking water whole.
+spec fn is_spare(galley: Galley, item: Int, amount: Int, days: Int) -> Bool {
+  stock = galley.stocks.get(item) else return false
+  left = stock.aboard - amount - stock.reserve
+  if amount == 0 { return true }
+  if item != water { return left >= 0 }
+  left >= thirst(galley.drinking, galley.drinking.days_to_go)
+    and left >= thirst(galley.drinking, days)
+}
+
+pub fn Menu.new(galley: Frozen<Galley>) -> Menu {
+  Menu { galley, days: 0, meals: [], used: List.filled(galley.stocks.size, 0) }
+}
+
+// Adds a day with these meals, or returns false if the stores don't support it.
+pub fn Menu.add_day(edit self, meals: [Size]) -> Bool {
+  require @days < max_days
+  require @meals.size + meals.size == @galley.slot_count(@days + 1)
+
+  // No day that the stores support is refused.
+  claim result
+    == (is_complete(@galley, old @meals + meals, old @days + 1) and every item in 0..@used.size {
+      is_spare(@galley, item, cooked(@galley, old @meals + meals, item), old @days + 1)
+    })
+
+  claim if result {
+    @meals == old @meals + meals and @days == old @days + 1
+  } else {
+    identical(self, old self)
+  }
+
+  days = @days + 1
+  if not @galley.can_drink_for(days) { return false }
+
+  var used = List<Total>()
+  for item in 0..@used.size {
+    invariant used.size == item
+    invariant every done in 0..item { used[done] == cooked(@galley, @meals + meals, done) }
+    invariant every done in 0..item { is_spare(@galley, done, used[done], days) }
+
+    total = @used[item] + need_of(@galley, meals, item)
+    if total > @galley.allowance(item, days) { return false }
+    used.push(total)
+  }
+
+  @days = days
+  @meals.extend(meals)
+  @used = used
+  true
+}
+
+pub fn need_of(galley: Galley, meals: [Size], item: Size) -> Size {
+  claim result == cooked(galley, meals, item)
+
+  var total = 0
+  for meal in meals { total += galley.needs[meal][item] }
+  total
+}
