@@ -1,0 +1,93 @@
+// Chooses the meals. Nothing here has to be trusted, since a Menu refuses a day that breaks a rule.
+import ./galley { Galley, water }
+import ./menu { Menu }
+import ./units { Days, max_days }
+
+pub data Forecast {
+  complete_days: Days,  // the most that the stores support, swapping meals freely from today
+  usual_days: Days,     // how many they support with no swap at all
+  runs_out: Size?,      // the item that ends the complete days, unless they fill the year
+  revised: Menu,        // what to cook until the latest arrival, or for as long as there is
+}
+
+pub fn forecast(galley: Frozen<Galley>) -> Forecast {
+  usual_meals = List.filled_by(galley.slot_count(max_days), slot => galley.usual_at(slot))
+  usual = supported_part(galley, usual_meals, max_days)
+
+  var longest = copy usual
+  runs_out = extend(edit longest)
+
+  revised = supported_part(galley, longest.meals, min(longest.days, galley.drinking.days_to_go))
+  Forecast { complete_days: longest.days, usual_days: usual.days, runs_out, revised }
+}
+
+// Serves these meals for up to so many days, and stops at the first that the stores don't support.
+fn supported_part(galley: Frozen<Galley>, meals: [Size], days: Days) -> Menu {
+  var part = Menu.new(galley)
+  while part.days < days {
+    if not part.add_day(meals[part.meals.size..galley.slot_count(part.days + 1)]) { break }
+  }
+
+  part
+}
+
+// Adds days for as long as each sitting has some meal left. Returns the item that puts a stop to
+// it.
+fn extend(edit longest: Menu) -> Size? {
+  while longest.days < max_days {
+    match next_day(longest) {
+      :meals(meals) => if not longest.add_day(meals) { panic("next_day keeps to the allowances") }
+      :short_of(item) => return item
+    }
+  }
+
+  none
+}
+
+type NextDay = meals(List<Size>) | short_of(Size)
+
+fn next_day(so_far: Menu) -> NextDay {
+  (galley, days) = (so_far.galley, so_far.days + 1)
+  var left =
+    List.filled_by(so_far.used.size, item => galley.allowance(item, days) - so_far.used[item])
+  if not galley.can_drink_for(days) or left[water] < 0 { return :short_of(water) }
+
+  var meals = List<Size>()
+  for slot in so_far.meals.size..galley.slot_count(days) {
+    sitting = galley.sitting_of(slot)
+    meal = ([galley.usual_at(slot)] + galley.options[sitting]).first_where(
+      each => fits(galley.needs[each], left)
+    ) else return :short_of(most_missed(so_far, sitting, left))
+
+    for item, need in galley.needs[meal] { left[item] -= need }
+    meals.push(meal)
+  }
+
+  :meals(meals)
+}
+
+fn fits(needs: [units.Total], left: [Int]) -> Bool {
+  for item, need in needs {
+    if need > left[item] { return false }
+  }
+
+  true
+}
+
+// No meal is left for this sitting, and each may lack something else. The item to name is the one
+// that the menu relied on most there, and then the one that the most meals lack. Water and gas come
+// first among the items, so they win a tie.
+fn most_missed(so_far: Menu, sitting: Size, left: [Int]) -> Size {
+  galley = so_far.galley
+  var times_served = List.filled(galley.needs.size, 0)
+  for slot, meal in so_far.meals {
+    if galley.sitting_of(slot) == sitting { times_served[meal] += 1 }
+  }
+
+  scores = List.filled_by(left.size, item => {
+    lacking = galley.options[sitting].filter(meal => galley.needs[meal][item] > left[item])
+    (lacking.sum(meal => times_served[meal]), lacking.size, -item)
+  })
+
+  scores.find_max_by(score => score) else panic("there's always water among the items")
+}

@@ -1,0 +1,54 @@
+import ./supply { Drinking, Stock }
+
+const gas = 1
+const rice = 2
+const biscuit = 3
+
+const boiled_rice = 0
+const dry_biscuit = 1
+
+// The crew drink 20 a day. `aboard` and each of `needs` have water, gas, rice and biscuit.
+fn at_sea(aboard: [Int], days_to_go: Days) -> Galley {
+  Galley {
+    stocks: aboard.map(amount => Stock { aboard: amount, reserve: 0 }),
+    drinking: Drinking { people: 10, ml_per_person: 2, drawn_today: 0, days_to_go },
+    needs: [[5, 2, 1, 0], [0, 0, 0, 1]],
+    usual: [[boiled_rice; 3]],
+    options: [[boiled_rice, dry_biscuit], [boiled_rice, dry_biscuit], [boiled_rice, dry_biscuit]],
+    served_today: 0,
+  }
+}
+
+fn planned(galley: Galley) -> Forecast { forecast(Frozen.of(galley)) }
+
+test "while there's enough, the usual rotation is served until the latest arrival" {
+  found = planned(at_sea([9_000, 60, 900, 6], days_to_go: 4))
+  expect found.usual_days == 10 and found.complete_days == 12 and found.runs_out == gas
+  expect found.revised.meals == List.filled(12, boiled_rice)
+}
+
+test "whichever of food, water and gas is shortest runs out first" {
+  for (aboard, item) in [
+    ([115, 99, 99, 0], water),
+    ([999, 7, 99, 0], gas),
+    ([999, 99, 5, 0], rice),
+  ] {
+    found = planned(at_sea(aboard, days_to_go: 5))
+    expect found.complete_days == 1 and found.runs_out == item
+  }
+}
+
+test "with nothing to drink, there are no complete days" {
+  found = planned(at_sea([19, 99, 99, 99], days_to_go: 5))
+  expect found.complete_days == 0 and found.runs_out == water and found.revised.meals.is_empty()
+}
+
+test "what runs out is something that the crew were living on" {
+  found = planned(at_sea([999, 99, 0, 7], days_to_go: 5))
+  expect found.usual_days == 0 and found.complete_days == 2 and found.runs_out == biscuit
+}
+
+test "nothing runs out if the stores last the year" {
+  found = planned(at_sea([99_000, 9_000, 9_000, 0], days_to_go: 5))
+  expect found.complete_days == max_days and found.runs_out is none
+}
