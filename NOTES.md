@@ -7,7 +7,7 @@ SPEC.md is a brief, so these were decided without asking.
 - **How much water is "the crew's drinking water"?** Everyone's daily ration up to and including the *latest* arrival date. Water that the watermaker hasn't made yet isn't counted.
 - **What if the latest arrival date has passed?** Then nobody knows how much drinking water to keep. There's no plan, and no water may be taken for cooking, until the skipper gives new dates.
 - **Should a record ever be refused for breaking into the reserve?** Taking stores *for cooking* is. Taking them for drinking or for any other purpose isn't, so the records can always say what really happened.
-- **Which resource "runs out first" if meals can be swapped?** The one that ends the complete days. Running out of eggs isn't that, as long as there's porridge.
+- **Which resource "runs out first" if meals can be swapped?** The one that ends the complete days. That's water if there's none to drink. Otherwise, at the first sitting with no meal left, it's what the usual rotation's meals most often lack there. So a ship that lives on biscuit for want of gas is told "gas".
 
 ## Rules that must always hold
 1. Our drinking water and the emergency reserve are never spent on cooking.

@@ -15,6 +15,7 @@ import ./items
 import ./lockers
 import ./meals
 import ./movements
+import ./plan
 import ./rotation
 import ./voyage
 
@@ -26,6 +27,7 @@ fn add_routes(edit router: http.Router<Text>) {
   voyage.add_routes(edit router)
   meals.add_routes(edit router)
   rotation.add_routes(edit router)
+  plan.add_routes(edit router)
   router.health("/healthz", () => true)
 }
 

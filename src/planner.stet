@@ -57,7 +57,7 @@ fn next_day(so_far: Menu) -> NextDay {
     sitting = galley.sitting_of(slot)
     meal = ([galley.usual_at(slot)] + galley.options[sitting]).first_where(
       each => fits(galley.needs[each], left)
-    ) else return :short_of(most_missed(so_far, sitting, left))
+    ) else return :short_of(most_missed(galley, sitting, left))
 
     for item, need in galley.needs[meal] { left[item] -= need }
     meals.push(meal)
@@ -75,19 +75,16 @@ fn fits(needs: [units.Total], left: [Int]) -> Bool {
 }
 
 // No meal is left for this sitting, and each may lack something else. The item to name is the one
-// that the menu relied on most there, and then the one that the most meals lack. Water and gas come
-// first among the items, so they win a tie.
-fn most_missed(so_far: Menu, sitting: Size, left: [Int]) -> Size {
-  galley = so_far.galley
-  var times_served = List.filled(galley.needs.size, 0)
-  for slot, meal in so_far.meals {
-    if galley.sitting_of(slot) == sitting { times_served[meal] += 1 }
-  }
-
-  scores = List.filled_by(left.size, item => {
-    lacking = galley.options[sitting].filter(meal => galley.needs[meal][item] > left[item])
-    (lacking.sum(meal => times_served[meal]), lacking.size, -item)
-  })
-
+// that the usual rotation lacks most often there, since the stand-ins were only eaten for want of
+// it. A tie goes to the one that more meals lack, and then to water and gas.
+fn most_missed(galley: Galley, sitting: Size, left: [Int]) -> Size {
+  scores = List.filled_by(
+    left.size,
+    item => (
+      galley.usual.count(day => galley.needs[day[sitting]][item] > left[item]),
+      galley.options[sitting].count(meal => galley.needs[meal][item] > left[item]),
+      -item,
+    ),
+  )
   scores.find_max_by(score => score) else panic("there's always water among the items")
 }

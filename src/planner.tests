@@ -2,7 +2,6 @@ import ./supply { Drinking, Stock }
 
 const gas = 1
 const rice = 2
-const biscuit = 3
 
 const boiled_rice = 0
 const dry_biscuit = 1
@@ -43,9 +42,15 @@ test "with nothing to drink, there are no complete days" {
   expect found.complete_days == 0 and found.runs_out == water and found.revised.meals.is_empty()
 }
 
-test "what runs out is something that the crew were living on" {
-  found = planned(at_sea([999, 99, 0, 7], days_to_go: 5))
-  expect found.usual_days == 0 and found.complete_days == 2 and found.runs_out == biscuit
+test "what runs out first is what the usual meals lack, however long the stand-ins last" {
+  for (aboard, item) in [
+    ([999, 99, 0, 7], rice),
+    ([100, 99, 99, 7], water),
+    ([999, 2, 99, 7], gas),
+  ] {
+    found = planned(at_sea(aboard, days_to_go: 5))
+    expect found.usual_days == 0 and found.complete_days == 2 and found.runs_out == item
+  }
 }
 
 test "nothing runs out if the stores last the year" {

@@ -1,0 +1,123 @@
+import keys { KeyChecks }
+import server/scenarios { Reply, move_clock }
+import ./scene {
+  Dish, arrive_between, is_refused, keep_back, new_food, new_locker, new_meal, put_in, rotate,
+  set_sail, skipper, with_server,
+}
+import ./units { gas_id, water_id }
+
+with scenarios, Keys, KeyChecks = scene.fake_keys()
+
+// These are the ids that `provision` leaves.
+const tank = 1
+const gas_locker = 2
+const dry_store = 3
+const forepeak = 4
+const rice = 3
+const biscuit = 4
+
+// Ten people have five days to go. The gas will boil rice for six, and there's biscuit for two.
+fn provision() {
+  for name in ["Tank", "Gas locker", "Dry store", "Forepeak"] { _ = new_locker(name) }
+  for name in ["Rice", "Biscuit"] { _ = new_food(name) }
+  put_in(tank, water_id, 400_000)
+  put_in(gas_locker, gas_id, 2_300)
+  put_in(dry_store, rice, 90_000)
+  put_in(forepeak, biscuit, 9_000)
+  keep_back(water_id, 50_000)
+  keep_back(gas_id, 500)
+
+  boiled = new_meal(Dish {
+    name: "Boiled rice",
+    suits: [],
+    water_ml: 200,
+    gas_g: 10,
+    foods: [(rice, 100)],
+  })
+
+  _ = new_meal(Dish { name: "Dry biscuit", foods: [(biscuit, 150)] })
+  _ = rotate([[boiled; 3]])
+  set_sail(people: 10, latest: "2027-03-05")
+}
+
+fn shown() -> Reply { skipper().get("/plan") }
+
+test "the rotation is revised when the crossing takes longer" {
+  with_server(() => {
+    provision()
+    before = shown()
+    expect before.text_at("outlook") == "enough" and before.int_at("rotation.size") == 5
+    expect before.int_at("complete_days") == 8 and before.int_at("usual_rotation_days") == 6
+    expect before.json_at("runs_out_first") == `{"item_id":2,"name":"gas"}`
+    expect before.text_at("first_short_day") == "2027-03-09"
+    expect not before.contains("Dry biscuit")
+
+    _ = arrive_between("2027-03-06", "2027-03-07")
+    after = shown()
+    expect after.text_at("outlook") == "enough" and after.int_at("rotation.size") == 7
+    expect after.text_at("rotation.5.meals.2.name") == "Boiled rice"
+    expect after.text_at("rotation.6.date") == "2027-03-07"
+    expect after.json_at("rotation.6.meals.0")
+      == `{"sitting":"breakfast","meal_id":2,"name":"Dry biscuit","instead_of":"Boiled rice"}`
+  })
+}
+
+test "the outlook sets the complete days against both arrival dates" {
+  with_server(() => {
+    provision()
+    _ = arrive_between("2027-03-08", "2027-03-08")
+    expect shown().text_at("outlook") == "enough"
+    _ = arrive_between("2027-03-08", "2027-03-09")
+    expect shown().text_at("outlook") == "enough_if_early"
+    _ = arrive_between("2027-03-09", "2027-03-09")
+    expect shown().text_at("outlook") == "short" and shown().int_at("rotation.size") == 8
+  })
+}
+
+test "a long delay leaves no water to cook with, until more is made" {
+  with_server(() => {
+    provision()
+    _ = arrive_between("2027-03-10", "2027-03-18")  // The crew will drink 360 litres of the 350.
+    thirsty = shown()
+    expect thirsty.int_at("complete_days") == 2 and thirsty.int_at("usual_rotation_days") == 0
+    expect thirsty.text_at("rotation.1.meals.2.name") == "Dry biscuit"
+    expect thirsty.text_at("runs_out_first.name") == "water"
+
+    _ = skipper().post("/lockers/{tank}/water-made", `{"amount":16000}`)
+    expect shown().int_at("complete_days") == 3
+  })
+}
+
+test "a flooded locker and an extra hand each shorten the plan" {
+  with_server(() => {
+    provision()
+    _ = skipper().post("/lockers/{forepeak}/write-off", `{}`)
+    expect shown().int_at("complete_days") == 6
+    set_sail(people: 11, latest: "2027-03-05")
+    expect shown().int_at("complete_days") == 5
+  })
+}
+
+test "a meal only stands in at a sitting that it suits" {
+  with_server(() => {
+    provision()
+    only_lunch = Dish { name: "Dry biscuit", suits: ["lunch"], foods: [(biscuit, 150)] }
+    _ = skipper().put("/meals/2", only_lunch.body())
+    _ = skipper().post("/lockers/{gas_locker}/write-off", `{}`)
+    expect shown().int_at("complete_days") == 0 and shown().text_at("runs_out_first.name") == "gas"
+  })
+}
+
+test "there's no plan without a voyage, a rotation and an arrival that's still to come" {
+  with_server(() => {
+    expect is_refused(shown(), "no_voyage")
+    set_sail(people: 10, latest: "2027-03-05")
+    expect is_refused(shown(), "no_rotation")
+
+    provision()
+    move_clock(24h * 4)
+    expect shown().int_at("rotation.size") == 1
+    move_clock(24h)
+    expect is_refused(shown(), "stale_arrival")
+  })
+}

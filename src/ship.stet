@@ -1,0 +1,68 @@
+// The records that a plan depends on, read at one moment and put in the planner's terms.
+import arrays
+import error
+import time { Date }
+import server/db { Tx }
+import ./galley { Galley }
+import ./items { Item }
+import ./meals { Meal }
+import ./recipe { Sitting }
+import ./rotation { UsualDay }
+import ./set_aside
+import ./supply { Drinking, Stock }
+import ./voyage { Voyage }
+
+pub data Ship {
+  today: Date,
+  voyage: Voyage,
+  drinking: Drinking,
+  items: List<Item>,  // in order of id, so water comes first, as a Galley expects
+  meals: List<Meal>,
+  usual: List<UsualDay>,  // one turn of the rotation, from today
+}
+
+// Fails with 409 if the voyage or the rotation isn't set, or if the latest arrival has passed.
+pub fn load(edit tx: Tx, now: Moment) -> Ship {
+  crossing = voyage.current(edit tx)
+  usual = rotation.find(edit tx)
+    else fail error.conflict("The cook hasn't set the rotation.", code: "no_rotation")
+
+  today = crossing.today(now)
+  Ship {
+    today,
+    voyage: crossing,
+    drinking: set_aside.drinking(edit tx, crossing, now),
+    items: items.all(edit tx),
+    meals: meals.all(edit tx),
+    usual: usual.turn_from(today),
+  }
+}
+
+pub fn Ship.galley(self) -> Galley {
+  Galley {
+    stocks: @items.map(item => Stock { aboard: item.aboard, reserve: item.reserve }),
+    drinking: @drinking,
+    needs: @meals.map(meal => {
+      cooked_by = meal.recipe()
+      @items.map(item => cooked_by.need(item.id, @voyage.people))
+    }),
+    usual: @usual.map(day => arrays.map(day.meal_ids(), id => @position_of(id))),
+    options: [@options_at(:breakfast), @options_at(:lunch), @options_at(:dinner)],
+    served_today: 0,
+  }
+}
+
+fn Ship.position_of(self, meal_id: Int) -> Size {
+  @meals.find_where(meal => meal.id == meal_id) else panic("the rotation refers to its meals")
+}
+
+// A meal that the rotation has at a sitting on any day suits that sitting too.
+fn Ship.options_at(self, sitting: Sitting) -> List<Size> {
+  var options = List<Size>()
+  for at, meal in @meals {
+    is_usual = @usual.any(day => day.meal_ids()[Int(sitting)] == meal.id)
+    if is_usual or meal.suits.has(sitting) { options.push(at) }
+  }
+
+  options
+}
