@@ -80,7 +80,13 @@ pub fn Menu.add_day(edit self, meals: [Size]) -> Bool {
   true
 }
 
-pub fn need_of(galley: Galley, meals: [Size], item: Size) -> Size {
+// How much of each item one day's meals take.
+pub fn Menu.needs_on(self, day: Days) -> List<Size> {
+  meals = @meals[@galley.slot_count(day)..@galley.slot_count(day + 1)]
+  List.filled_by(@used.size, item => need_of(@galley, meals, item))
+}
+
+fn need_of(galley: Galley, meals: [Size], item: Size) -> Size {
   claim result == cooked(galley, meals, item)
 
   var total = 0

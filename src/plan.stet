@@ -6,10 +6,11 @@ import server/http
 import server/verbs { Verbs }
 import ./access { Crew }
 import ./menu { Menu }
+import ./picking { Pick }
 import ./planner
 import ./recipe { Sitting }
 import ./ship { Ship }
-import ./units { Days }
+import ./units { Days, Unit }
 
 pub fn add_routes(edit router: http.Router<Text>) { router.read("GET /plan", show_plan) }
 
@@ -32,10 +33,13 @@ type Outlook = enough | enough_if_early | short
 
 data Shortage { item_id: Int, name: Text }
 
-data PlannedDay { date: Date, meals: List<PlannedMeal> }
+data PlannedDay { date: Date, meals: List<PlannedMeal>, lockers: List<LockerToOpen> }
 
 // `instead_of` names the usual meal, if this one stands in for it.
 data PlannedMeal { sitting: Sitting, meal_id: Int, name: Text, instead_of: Text? }
+
+data LockerToOpen { locker_id: Int, name: Text, items: List<ItemToTake> }
+data ItemToTake { item_id: Int, name: Text, amount: Int, unit: Unit }
 
 // The planning is done after the snapshot has ended, so that it holds no connection.
 fn show_plan(_: Crew, request: http.Request) -> Plan {
@@ -60,7 +64,7 @@ fn plan_for(records: Ship) -> Plan {
       item_id: records.items[item].id,
       name: records.items[item].name,
     }),
-    rotation: List.filled_by(found.revised.days, day => planned_day(records, found.revised, day)),
+    rotation: planned_days(records, found.revised),
   }
 }
 
@@ -69,7 +73,20 @@ fn outlook(complete_days: Int, to_earliest: Int, to_latest: Int) -> Outlook {
   if complete_days >= to_earliest { :enough_if_early } else { :short }
 }
 
-fn planned_day(records: Ship, revised: Menu, day: Days) -> PlannedDay {
+fn planned_days(records: Ship, revised: Menu) -> List<PlannedDay> {
+  var shelves = records.shelves(), days = List<PlannedDay>()
+  for day in 0..revised.days {
+    days.push(PlannedDay {
+      date: units.days_after(records.today, day),
+      meals: planned_meals(records, revised, day),
+      lockers: lockers_to_open(records, shelves.pick_day(revised.needs_on(day))),
+    })
+  }
+
+  days
+}
+
+fn planned_meals(records: Ship, revised: Menu, day: Days) -> List<PlannedMeal> {
   galley = revised.galley
   var meals = List<PlannedMeal>()
   for slot in galley.slot_count(day)..galley.slot_count(day + 1) {
@@ -82,5 +99,20 @@ fn planned_day(records: Ship, revised: Menu, day: Days) -> PlannedDay {
     })
   }
 
-  PlannedDay { date: units.days_after(records.today, day), meals }
+  meals
+}
+
+fn lockers_to_open(records: Ship, picks: [Pick]) -> List<LockerToOpen> {
+  var lockers = List<LockerToOpen>()
+  for from_one in picks.chunks_by(pick => pick.locker) {
+    locker = records.lockers[from_one[0].locker]
+    items = from_one.map(pick => {
+      item = records.items[pick.item]
+      ItemToTake { item_id: item.id, name: item.name, amount: pick.amount, unit: item.unit }
+    })
+
+    lockers.push(LockerToOpen { locker_id: locker.id, name: locker.name, items })
+  }
+
+  lockers
 }

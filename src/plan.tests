@@ -121,3 +121,52 @@ test "there's no plan without a voyage, a rotation and an arrival that's still t
     expect is_refused(shown(), "stale_arrival")
   })
 }
+
+test "the cook is sent to the lockers that hold each day's food, water and gas" {
+  with_server(() => {
+    provision()
+    _ = scene.move_to(dry_store, rice, 4_000, forepeak)
+    plan = shown()
+    expect plan.json_at("rotation.0.lockers.0")
+      == `{"locker_id":1,"name":"Tank","items":`
+        + `[{"item_id":1,"name":"water","amount":6000,"unit":"ml"}]}`
+    expect plan.int_at("rotation.0.lockers.1.items.0.amount") == 300
+    expect plan.int_at("rotation.0.lockers.size") == 3
+    expect plan.text_at("rotation.0.lockers.2.name") == "Forepeak"
+    expect plan.text_at("rotation.1.lockers.2.name") == "Dry store"
+    expect plan.int_at("rotation.1.lockers.2.items.0.amount") == 2_000
+    expect plan.int_at("rotation.1.lockers.3.items.0.amount") == 1_000
+
+    _ = skipper().post("/lockers/{forepeak}/write-off", `{}`)
+    expect not shown().contains("Forepeak")
+  })
+}
+
+fn draw_todays_stores(plan: Reply) {
+  for at in 0..plan.int_at("rotation.0.lockers.size") {
+    locker = "rotation.0.lockers.{at}"
+    for line in 0..plan.int_at("{locker}.items.size") {
+      item_id = plan.int_at("{locker}.items.{line}.item_id")
+      amount = plan.int_at("{locker}.items.{line}.amount")
+      taken = scene.take_out(plan.int_at("{locker}.locker_id"), item_id, amount, "cooking")
+      expect taken.status() == 201
+    }
+  }
+}
+
+test "a crew that follows a tight plan makes landfall with just the reserve" {
+  with_server(() => {
+    provision()
+    _ = arrive_between("2027-03-08", "2027-03-08")
+    _ = skipper().post("/lockers/{tank}/count", scene.goods(water_id, 50_000 + 160_000 + 36_000))
+    for day in 0..8 {
+      expect scene.take_out(tank, water_id, 20_000, "drinking").status() == 201
+      plan = shown()
+      expect plan.int_at("complete_days") == 8 - day and plan.text_at("outlook") == "enough"
+      draw_todays_stores(plan)
+      move_clock(24h)
+    }
+
+    expect scene.held(tank, water_id) == 50_000 and scene.held(gas_locker, gas_id) == 500
+  })
+}

@@ -1,15 +1,19 @@
 // The records that a plan depends on, read at one moment and put in the planner's terms.
 import arrays
 import error
+import sql { Row }
 import time { Date }
 import server/db { Tx }
+import ./access
 import ./galley { Galley }
 import ./items { Item }
 import ./meals { Meal }
+import ./picking { Shelves }
 import ./recipe { Sitting }
 import ./rotation { UsualDay }
 import ./set_aside
 import ./supply { Drinking, Stock }
+import ./units { Amount }
 import ./voyage { Voyage }
 
 pub data Ship {
@@ -19,7 +23,12 @@ pub data Ship {
   items: List<Item>,  // in order of id, so water comes first, as a Galley expects
   meals: List<Meal>,
   usual: List<UsualDay>,  // one turn of the rotation, from today
+  lockers: List<Locker>,
+  lots: List<Lot>,
 }
+
+pub data Locker is Row { id: Int, name: Text }
+pub data Lot is Row { locker_id: Int, item_id: Int, amount: Amount }
 
 // Fails with 409 if the voyage or the rotation isn't set, or if the latest arrival has passed.
 pub fn load(edit tx: Tx, now: Moment) -> Ship {
@@ -35,6 +44,8 @@ pub fn load(edit tx: Tx, now: Moment) -> Ship {
     items: items.all(edit tx),
     meals: meals.all(edit tx),
     usual: usual.turn_from(today),
+    lockers: tx.all<Locker>("select * from {access.lockers()} order by id"),
+    lots: tx.all<Lot>("select * from {access.stock()} where amount > 0"),
   }
 }
 
@@ -65,4 +76,11 @@ fn Ship.options_at(self, sitting: Sitting) -> List<Size> {
   }
 
   options
+}
+
+pub fn Ship.shelves(self) -> Shelves {
+  amounts = Map.of(@lots, lot => ((lot.item_id, lot.locker_id), lot.amount))
+  Shelves {
+    held: @items.map(item => @lockers.map(locker => amounts.get((item.id, locker.id)) else 0)),
+  }
 }

@@ -1,0 +1,61 @@
+// Which lockers to open for a day's meals. A locker is known here by its position.
+import ./units { Amount }
+
+// `held[item][locker]` is what the records place there.
+pub data Shelves { held: List<List<Amount>> }
+
+pub data Pick { locker: Size, item: Size, amount: Amount }
+
+// Takes a day's needs, which have an amount for each item, off the shelves. They have to be there.
+// The picks are in order of locker, and then of item.
+pub fn Shelves.pick_day(edit self, needs: [Size]) -> List<Pick> {
+  var wanted = List.filled_by(needs.size, item => item).filter(item => needs[item] > 0)
+
+  // An item that's only in one locker leaves no choice, and that locker may then do for others.
+  wanted.sort_by_int(item => @held[item].count(amount => amount > 0))
+
+  var picks = List<Pick>(), opened = Set<Int>()
+  for item in wanted {
+    for locker, amount in draw(edit @held[item], needs[item], opened) {
+      if amount == 0 { continue }
+      picks.push(Pick { locker, item, amount })
+      opened.add(locker)
+    }
+  }
+
+  picks.sorted_by(pick => (pick.locker, pick.item))
+}
+
+// Returns how much of one item to take from each locker.
+fn draw(edit held: List<Amount>, need: Size, opened: Set<Int>) -> List<Amount> {
+  claim result.sum() == need
+  claim result.size == held.size and held.size == (old held).size
+  claim every locker in 0..held.size { result[locker] + held[locker] == (old held)[locker] }
+
+  var taken: List<Amount> = List.filled(held.size, 0), missing = need
+  while missing > 0 {
+    invariant taken.sum() + missing == need and missing >= 0
+    invariant taken.size == held.size and held.size == (old held).size
+    invariant every locker in 0..held.size { taken[locker] + held[locker] == (old held)[locker] }
+
+    from = next_locker(held, opened)
+    amount = min(held[from], missing)
+    held[from] -= amount
+    taken[from] += amount
+    missing -= amount
+  }
+
+  taken
+}
+
+// A locker that's open anyway comes first, and then the one with least, so that it's finished
+// before a full one is broached.
+fn next_locker(held: [Amount], opened: Set<Int>) -> Size {
+  var stocked = List<Size>()
+  for locker, amount in held {
+    if amount > 0 { stocked.push(locker) }
+  }
+
+  stocked.min_by(locker => (not opened.has(locker), held[locker]))
+    else panic("a menu only uses what's aboard")
+}
