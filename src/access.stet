@@ -153,3 +153,9 @@ pub fn rotation() -> sql.Rows<RotationDays> { RotationDays.rows().read_only() }
 pub fn rotation_to_change(_: Cook) -> sql.Writable<RotationDays, sql.Everyone> {
   RotationDays.rows()
 }
+
+pub type ServedDays {}
+ServedDays is tables.Shared { name = "served" }
+
+pub fn served() -> sql.Rows<ServedDays> { ServedDays.rows().read_only() }
+pub fn served_to_change(_: Cook) -> sql.Writable<ServedDays, sql.Everyone> { ServedDays.rows() }

@@ -122,5 +122,6 @@ pub Migrations is db.Schema {
           dinner bigint not null references meal)
         """,
     ),
+    db.step("create_served", "create table served (date date primary key, through text)"),
   ]
 }

@@ -17,6 +17,7 @@ import ./meals
 import ./movements
 import ./plan
 import ./rotation
+import ./served
 import ./voyage
 
 fn add_routes(edit router: http.Router<Text>) {
@@ -28,6 +29,7 @@ fn add_routes(edit router: http.Router<Text>) {
   meals.add_routes(edit router)
   rotation.add_routes(edit router)
   plan.add_routes(edit router)
+  served.add_routes(edit router)
   router.health("/healthz", () => true)
 }
 

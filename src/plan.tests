@@ -170,3 +170,27 @@ test "a crew that follows a tight plan makes landfall with just the reserve" {
     expect scene.held(tank, water_id) == 50_000 and scene.held(gas_locker, gas_id) == 500
   })
 }
+
+test "a sitting that's over isn't planned again, until the next day" {
+  with_server(() => {
+    provision()
+    _ = scene.take_out(gas_locker, gas_id, 200, "cooking")
+    expect shown().int_at("usual_rotation_days") == 5
+
+    expect skipper().put("/served", `{"date":"2027-03-01","through":"lunch"}`).status() == 200
+    plan = shown()
+    expect plan.int_at("usual_rotation_days") == 6 and plan.int_at("rotation.0.meals.size") == 1
+    expect plan.text_at("rotation.0.meals.0.sitting") == "dinner"
+    expect plan.int_at("rotation.0.lockers.1.items.0.amount") == 100
+    expect plan.text_at("rotation.1.meals.0.sitting") == "breakfast"
+
+    _ = skipper().put("/served", `{"date":"2027-03-01","through":null}`)
+    expect shown().int_at("rotation.0.meals.size") == 3
+    _ = skipper().put("/served", `{"date":"2027-03-01","through":"dinner"}`)
+    expect shown().int_at("rotation.0.meals.size") == 0
+
+    move_clock(24h)
+    late = skipper().put("/served", `{"date":"2027-03-01","through":"dinner"}`)
+    expect is_refused(late, "not_today") and shown().int_at("rotation.0.meals.size") == 3
+  })
+}

@@ -5,12 +5,13 @@ import sql { Row }
 import time { Date }
 import server/db { Tx }
 import ./access
-import ./galley { Galley }
+import ./galley { Galley, SittingCount }
 import ./items { Item }
 import ./meals { Meal }
 import ./picking { Shelves }
 import ./recipe { Sitting }
 import ./rotation { UsualDay }
+import ./served
 import ./set_aside
 import ./supply { Drinking, Stock }
 import ./units { Amount }
@@ -18,6 +19,7 @@ import ./voyage { Voyage }
 
 pub data Ship {
   today: Date,
+  served_today: SittingCount,
   voyage: Voyage,
   drinking: Drinking,
   items: List<Item>,  // in order of id, so water comes first, as a Galley expects
@@ -39,6 +41,7 @@ pub fn load(edit tx: Tx, now: Moment) -> Ship {
   today = crossing.today(now)
   Ship {
     today,
+    served_today: served.count_on(edit tx, today),
     voyage: crossing,
     drinking: set_aside.drinking(edit tx, crossing, now),
     items: items.all(edit tx),
@@ -59,7 +62,7 @@ pub fn Ship.galley(self) -> Galley {
     }),
     usual: @usual.map(day => arrays.map(day.meal_ids(), id => @position_of(id))),
     options: [@options_at(:breakfast), @options_at(:lunch), @options_at(:dinner)],
-    served_today: 0,
+    served_today: @served_today,
   }
 }
 
