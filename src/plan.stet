@@ -19,6 +19,7 @@ data Plan {
   today: Date,
   outlook: Outlook,
   complete_days: Int,
+  complete_days_at_most: Int,
   usual_rotation_days: Int,
   days_to_earliest_arrival: Int,
   days_to_latest_arrival: Int,
@@ -56,6 +57,7 @@ fn plan_for(records: Ship) -> Plan {
     today: records.today,
     outlook: outlook(found.complete_days, to_earliest, to_latest),
     complete_days: found.complete_days,
+    complete_days_at_most: found.at_most_days,
     usual_rotation_days: found.usual_days,
     days_to_earliest_arrival: to_earliest,
     days_to_latest_arrival: to_latest,

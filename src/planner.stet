@@ -1,24 +1,37 @@
 // Chooses the meals. Nothing here has to be trusted, since a Menu refuses a day that breaks a rule.
 import ./galley { Galley, water }
 import ./menu { Menu }
+import ./servings
 import ./units { Days, max_days }
+
+// How long one search may go on. It's counted in steps, so the same records give the same plan.
+const search_steps = 10_000
 
 pub data Forecast {
   complete_days: Days,  // the most that the stores support, swapping meals freely from today
+  at_most_days: Days,   // the same, unless a search gave up before it could rule out more
   usual_days: Days,     // how many they support with no swap at all
   runs_out: Size?,      // the item that ends the complete days, unless they fill the year
   revised: Menu,        // what to cook until the latest arrival, or for as long as there is
 }
 
-pub fn forecast(galley: Frozen<Galley>) -> Forecast {
+pub fn forecast(galley: Frozen<Galley>, steps: Size = search_steps) -> Forecast {
   usual_meals = List.filled_by(galley.slot_count(max_days), slot => galley.usual_at(slot))
   usual = supported_part(galley, usual_meals, max_days)
 
   var longest = copy usual
+  _ = extend(edit longest)  // This much is sure, even if every search gives up.
+  at_most_days = stretch(edit longest, steps)
   runs_out = extend(edit longest)
 
   revised = supported_part(galley, longest.meals, min(longest.days, galley.drinking.days_to_go))
-  Forecast { complete_days: longest.days, usual_days: usual.days, runs_out, revised }
+  Forecast {
+    complete_days: longest.days,
+    at_most_days: max(at_most_days, longest.days),
+    usual_days: usual.days,
+    runs_out,
+    revised,
+  }
 }
 
 // Serves these meals for up to so many days, and stops at the first that the stores don't support.
@@ -29,6 +42,29 @@ fn supported_part(galley: Frozen<Galley>, meals: [Size], days: Days) -> Menu {
   }
 
   part
+}
+
+// Replaces the menu with the longest that a search finds, and returns the most days that weren't
+// ruled out. Stores that support some days support any fewer, so this halves the range each time.
+fn stretch(edit longest: Menu, steps: Size) -> Days {
+  galley = longest.galley
+  var to_try: Days = max_days, at_most: Days = max_days
+  while longest.days < to_try {
+    days = (longest.days + to_try + 1) / 2
+    match servings.any_for(galley, days, steps) {
+      :found(found) => longest = menu_of(galley, found, days)
+      :impossible => (to_try, at_most) = (days - 1, days - 1)
+      :gave_up => to_try = days - 1
+    }
+  }
+
+  at_most
+}
+
+fn menu_of(galley: Frozen<Galley>, found: servings.Servings, days: Days) -> Menu {
+  laid_out = supported_part(galley, found.lay_out(galley, days), days)
+  if laid_out.days < days { panic("a search keeps to the allowances") }
+  laid_out
 }
 
 // Adds days for as long as each sitting has some meal left. Returns the item that puts a stop to

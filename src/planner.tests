@@ -57,3 +57,20 @@ test "nothing runs out if the stores last the year" {
   found = planned(at_sea([99_000, 9_000, 9_000, 0], days_to_go: 5))
   expect found.complete_days == max_days and found.runs_out is none
 }
+
+// Breakfast has to be cooked, and the other meals needn't be.
+fn with_hot_breakfasts(aboard: [Int], days_to_go: Days) -> Galley {
+  either: List<Size> = [boiled_rice, dry_biscuit]
+  Galley { ..at_sea(aboard, days_to_go), options: [[boiled_rice], either, either] }
+}
+
+test "gas is saved for the meals that can't do without it" {
+  found = planned(with_hot_breakfasts([999, 12, 99, 99], days_to_go: 9))
+  expect found.usual_days == 2 and found.complete_days == 6 and found.at_most_days == 6
+  expect found.runs_out == gas
+}
+
+test "a search that gives up leaves a safe count, and says that there may be more" {
+  found = forecast(Frozen.of(with_hot_breakfasts([999, 12, 99, 99], days_to_go: 9)), steps: 1)
+  expect found.complete_days == 2 and found.at_most_days >= 6
+}
