@@ -82,7 +82,7 @@ fn fewest_swaps(ship: Galley, days: Int) -> Int? {
 
 fn usual_meal(ship: Galley, at: Int) -> Size { ship.usual[at / 3 % ship.usual.size][at % 3] }
 
-test "the planner finds as many days as trying everything does" (_seed: u64) {
+test "the planner finds as many days, and as few swaps, as trying everything does" (_seed: u64) {
   ship = draw_ship()
   found = planner.forecast(Frozen.of(ship))
   days = found.complete_days
@@ -93,11 +93,12 @@ test "the planner finds as many days as trying everything does" (_seed: u64) {
   listed = found.revised
   expect listed.days == min(days, ship.drinking.days_to_go)
 
-  var used = [0, 0, 0]
+  var used = [0, 0, 0], swaps = 0
   for slot, meal in listed.meals {
     expect ship.options[(ship.served_today + slot) % 3].has(meal)
     used = with_meal(ship, used, meal)
+    if meal != usual_meal(ship, ship.served_today + slot) { swaps += 1 }
   }
 
-  expect is_supported(ship, listed.days, used)
+  expect is_supported(ship, listed.days, used) and fewest_swaps(ship, listed.days) == swaps
 }

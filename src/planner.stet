@@ -24,13 +24,25 @@ pub fn forecast(galley: Frozen<Galley>, steps: Size = search_steps) -> Forecast 
   at_most_days = stretch(edit longest, steps)
   runs_out = extend(edit longest)
 
-  revised = supported_part(galley, longest.meals, min(longest.days, galley.drinking.days_to_go))
+  revised = revise(usual, longest, steps)
   Forecast {
     complete_days: longest.days,
     at_most_days: max(at_most_days, longest.days),
     usual_days: usual.days,
     runs_out,
     revised,
+  }
+}
+
+// The longest menu may go without more than it needs to, if the ship will arrive before it ends.
+fn revise(usual: Menu, longest: Menu, steps: Size) -> Menu {
+  galley = longest.galley
+  days = min(longest.days, galley.drinking.days_to_go)
+  if usual.days >= days { return supported_part(galley, usual.meals, days) }
+
+  match servings.fewest_swaps_for(galley, days, steps) {
+    :found(found) => menu_of(galley, found, days)
+    :impossible | :gave_up => supported_part(galley, longest.meals, days)
   }
 }
 

@@ -74,3 +74,11 @@ test "a search that gives up leaves a safe count, and says that there may be mor
   found = forecast(Frozen.of(with_hot_breakfasts([999, 12, 99, 99], days_to_go: 9)), steps: 1)
   expect found.complete_days == 2 and found.at_most_days >= 6
 }
+
+test "only as many meals are swapped as the latest arrival calls for, and they come last" {
+  found = planned(with_hot_breakfasts([999, 14, 99, 99], days_to_go: 3))
+  (hot, cold) = (boiled_rice, dry_biscuit)
+  expect found.complete_days == 7
+  expect found.revised.meals[..3] == [hot, hot, hot] and found.revised.meals[6] == hot
+  expect found.revised.meals.count(meal => meal == cold) == 2
+}

@@ -11,36 +11,72 @@ pub type Search = found(Servings) | impossible | gave_up
 
 // Looks for any servings that the stores support.
 pub fn any_for(galley: Galley, days: Days, steps: Size) -> Search {
-  if not galley.can_drink_for(days) { return :impossible }
+  solve(galley, days, stand_ins(galley, days), :first_found, steps)
+}
 
-  var choices = List<Choice>()
-  for sitting, options in galley.options {
-    for meal in options {
-      choices.push(Choice { sitting, meal, most: galley.slot_count(days) })
-    }
-  }
-
-  solve(galley, days, choices, F64.infinity(), steps)
+// Looks for the servings that keep the most of the usual rotation.
+pub fn fewest_swaps_for(galley: Galley, days: Days, steps: Size) -> Search {
+  solve(galley, days, usual_meals(galley, days) + stand_ins(galley, days), :fewest_swaps, steps)
 }
 
 // The servings of one meal at one sitting, of which there may be up to `most`.
-data Choice { sitting: Size, meal: Size, most: Size }
+data Choice { sitting: Size, meal: Size, most: Size, is_swap: Bool }
 
-fn solve(galley: Galley, days: Days, offered: [Choice], least_saving: F64, steps: Size) -> Search {
+fn stand_ins(galley: Galley, days: Days) -> List<Choice> {
+  var choices = List<Choice>()
+  for sitting, options in galley.options {
+    for meal in options {
+      choices.push(Choice { sitting, meal, most: days, is_swap: true })
+    }
+  }
+
+  choices
+}
+
+fn usual_meals(galley: Galley, days: Days) -> List<Choice> {
+  var times = Map<(Size, Size), Int>()
+  for slot in 0..galley.slot_count(days) {
+    times.increment((galley.sitting_of(slot), galley.usual_at(slot)))
+  }
+
+  times.map(((sitting, meal), most) => Choice { sitting, meal, most, is_swap: false })
+}
+
+type Goal = first_found | fewest_swaps
+
+// A swap costs 1. Strain only breaks ties: a whole menu's is at most 1 for each item, so at this
+// weight it comes to less than the 0.01 that `least_saving` leaves for it.
+fn Goal.cost(self, choice: Choice, its_strain: F64, item_count: Size) -> F64 {
+  match self {
+    :first_found => its_strain
+    :fewest_swaps => (if choice.is_swap { 1.0 } else { 0.0 }) + its_strain * 0.009 / F64(item_count)
+  }
+}
+
+fn Goal.least_saving(self) -> F64 {
+  match self {
+    :first_found => F64.infinity()
+    :fewest_swaps => 0.99
+  }
+}
+
+fn solve(galley: Galley, days: Days, offered: [Choice], goal: Goal, steps: Size) -> Search {
+  if not galley.can_drink_for(days) { return :impossible }
+
   allowances = List.filled_by(galley.stocks.size, item => Size(galley.allowance(item, days)))
   most_by_meal =
     galley.needs.map(needs => most_servings(needs, allowances, galley.slot_count(days)))
   choices = offered.filter(choice => most_by_meal[choice.meal] > 0)
   variables = choices.map(choice => Variable {
     most: min(choice.most, most_by_meal[choice.meal]),
-    cost: strain(galley.needs[choice.meal], allowances),
+    cost: goal.cost(choice, strain(galley.needs[choice.meal], allowances), allowances.size),
   })
 
   limits = every_slot_filled(galley, days, choices)
     + each_meal_within(most_by_meal, choices)
     + each_item_within(galley, allowances, choices)
 
-  answer = whole_numbers.search(variables, limits, least_saving, steps)
+  answer = whole_numbers.search(variables, limits, goal.least_saving(), steps)
   values = answer.values else return if answer.is_final { :impossible } else { :gave_up }
 
   var servings = Servings.none_yet(galley)
