@@ -1,0 +1,42 @@
+// Ships with too many meals for the model to try. Each is stocked for a menu that's drawn at
+// random, so the stores are known to support that many days, with little to spare.
+import arrays
+import random
+import ./galley { Galley }
+import ./planner
+import ./supply { Drinking, Stock }
+import ./units { Days, Total }
+
+const item_count = 120
+const meal_count = 60
+
+fn stocked_for(days: Days, seed: u64) -> Galley {
+  var rng = random.new(seed)
+  needs = List.filled_by(meal_count, _ => {
+    var amounts: List<Total> = List.filled(item_count, 0)
+    for _ in 0..8 { amounts[rng.below(item_count)] = 100 + rng.below(4_000) }
+    amounts
+  })
+
+  var stocks = List.filled_by(item_count, _ => Stock { aboard: rng.below(2_000), reserve: 0 })
+  stocks[galley.water].aboard += days * 60_000
+  for _ in 0..3 * days {
+    for item, need in needs[rng.below(meal_count)] { stocks[item].aboard += need }
+  }
+
+  every_meal = List.filled_by(meal_count, meal => Size(meal))
+  Galley {
+    stocks,
+    drinking: Drinking { people: 30, ml_per_person: 2_000, drawn_today: 0, days_to_go: days },
+    needs,
+    usual: List.filled_by(7, _ => arrays.map([0; 3], _ => Size(rng.below(meal_count)))),
+    options: [every_meal, every_meal, every_meal],
+    served_today: 0,
+  }
+}
+
+test "days that the stores support are never ruled out" {
+  set_time_limit(120s)
+  found = planner.forecast(Frozen.of(stocked_for(25, seed: u64(each(0..12)))))
+  expect found.at_most_days >= 25
+}
