@@ -31,6 +31,10 @@ pub fn Galley.usual_at(self, slot: Size) -> Size {
   @usual[day % @usual.size][@sitting_of(slot)]
 }
 
+pub fn Galley.usual_meals(self, days: Days) -> List<Size> {
+  List.filled_by(@slot_count(days), slot => @usual_at(slot))
+}
+
 // How much of an item the meals of so many days may use. Drinking water is kept until the latest
 // arrival even if the meals end sooner, and for as long as the meals if they go on past it.
 pub fn Galley.allowance(self, item: Size, days: Days) -> Total {

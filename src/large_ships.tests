@@ -35,8 +35,8 @@ fn stocked_for(days: Days, seed: u64) -> Galley {
   }
 }
 
-test "days that the stores support are never ruled out" {
+test "days that the stores support are never ruled out, and are nearly all found" {
   set_time_limit(120s)
   found = planner.forecast(Frozen.of(stocked_for(25, seed: u64(each(0..12)))))
-  expect found.at_most_days >= 25
+  expect found.at_most_days >= 25 and found.complete_days >= 23
 }

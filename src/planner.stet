@@ -1,11 +1,13 @@
 // Chooses the meals. Nothing here has to be trusted, since a Menu refuses a day that breaks a rule.
 import ./galley { Galley, water }
 import ./menu { Menu }
+import ./repair
 import ./servings
 import ./units { Days, max_days }
 
 // How long one search may go on. It's counted in steps, so the same records give the same plan.
 const search_steps = 10_000
+const repairs_per_step = 20  // A repair's steps are much cheaper.
 
 pub data Forecast {
   complete_days: Days,  // the most that the stores support, swapping meals freely from today
@@ -16,22 +18,16 @@ pub data Forecast {
 }
 
 pub fn forecast(galley: Frozen<Galley>, steps: Size = search_steps) -> Forecast {
-  usual_meals = List.filled_by(galley.slot_count(max_days), slot => galley.usual_at(slot))
-  usual = supported_part(galley, usual_meals, max_days)
+  usual = supported_part(galley, galley.usual_meals(max_days), max_days)
 
   var longest = copy usual
   _ = extend(edit longest)  // This much is sure, even if every search gives up.
   at_most_days = stretch(edit longest, steps)
+  lengthen_by_repair(edit longest, at_most_days, steps * repairs_per_step)
   runs_out = extend(edit longest)
 
   revised = revise(usual, longest, steps)
-  Forecast {
-    complete_days: longest.days,
-    at_most_days: max(at_most_days, longest.days),
-    usual_days: usual.days,
-    runs_out,
-    revised,
-  }
+  Forecast { complete_days: longest.days, at_most_days, usual_days: usual.days, runs_out, revised }
 }
 
 // The longest menu may go without more than it needs to, if the ship will arrive before it ends.
@@ -41,7 +37,7 @@ fn revise(usual: Menu, longest: Menu, steps: Size) -> Menu {
   if usual.days >= days { return supported_part(galley, usual.meals, days) }
 
   match servings.fewest_swaps_for(galley, days, steps) {
-    :found(found) => menu_of(galley, found, days)
+    :found(found) => menu_of(galley, found.lay_out(galley, days), days)
     :impossible | :gave_up => supported_part(galley, longest.meals, days)
   }
 }
@@ -60,23 +56,33 @@ fn supported_part(galley: Frozen<Galley>, meals: [Size], days: Days) -> Menu {
 // ruled out. Stores that support some days support any fewer, so this halves the range each time.
 fn stretch(edit longest: Menu, steps: Size) -> Days {
   galley = longest.galley
-  var to_try: Days = max_days, at_most: Days = max_days
-  while longest.days < to_try {
-    days = (longest.days + to_try + 1) / 2
-    match servings.any_for(galley, days, steps) {
-      :found(found) => longest = menu_of(galley, found, days)
-      :impossible => (to_try, at_most) = (days - 1, days - 1)
-      :gave_up => to_try = days - 1
-    }
+  var not_ruled_out: Days = longest.days, at_most: Days = max_days
+  while not_ruled_out < at_most {
+    days = (not_ruled_out + at_most + 1) / 2
+    search = servings.any_for(galley, days, steps)
+    if search is :found(found) { longest = menu_of(galley, found.lay_out(galley, days), days) }
+    if search is :impossible { at_most = days - 1 } else { not_ruled_out = days }
   }
 
   at_most
 }
 
-fn menu_of(galley: Frozen<Galley>, found: servings.Servings, days: Days) -> Menu {
-  laid_out = supported_part(galley, found.lay_out(galley, days), days)
-  if laid_out.days < days { panic("a search keeps to the allowances") }
-  laid_out
+// Where the search gave up, this adds one usual day at a time, and swaps meals until they fit.
+fn lengthen_by_repair(edit longest: Menu, at_most: Days, steps: Size) {
+  (galley, usual) = (longest.galley, longest.galley.usual_meals(at_most))
+  var steps_left = steps
+  while longest.days < at_most {
+    days = longest.days + 1
+    longer = longest.meals + usual[longest.meals.size..galley.slot_count(days)]
+    longest =
+      menu_of(galley, repair.fitted(galley, days, longer, edit steps_left) else return, days)
+  }
+}
+
+fn menu_of(galley: Frozen<Galley>, meals: [Size], days: Days) -> Menu {
+  whole = supported_part(galley, meals, days)
+  if whole.days < days { panic("searches and repairs keep to the allowances") }
+  whole
 }
 
 // Adds days for as long as each sitting has some meal left. Returns the item that puts a stop to

@@ -71,7 +71,7 @@ test "gas is saved for the meals that can't do without it" {
 }
 
 test "a search that gives up leaves a safe count, and says that there may be more" {
-  found = forecast(Frozen.of(with_hot_breakfasts([999, 12, 99, 99], days_to_go: 9)), steps: 1)
+  found = forecast(Frozen.of(with_hot_breakfasts([999, 12, 99, 99], days_to_go: 9)), steps: 0)
   expect found.complete_days == 2 and found.at_most_days >= 6
 }
 
