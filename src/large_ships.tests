@@ -40,3 +40,18 @@ test "days that the stores support are never ruled out, and are nearly all found
   found = planner.forecast(Frozen.of(stocked_for(25, seed: u64(each(0..12)))))
   expect found.at_most_days >= 25 and found.complete_days >= 23
 }
+
+test "no meal is swapped that could be put back" {
+  set_time_limit(120s)
+  ship = stocked_for(25, seed: u64(each(0..4)))
+  revised = planner.forecast(Frozen.of(ship), steps: each(50, 2_000)).revised
+  for slot, meal in revised.meals {
+    usual = ship.usual_at(slot)
+    would_overspend = List.filled_by(item_count, item => {
+      revised.used[item] - ship.needs[meal][item] + ship.needs[usual][item]
+        > ship.allowance(item, revised.days)
+    })
+
+    expect meal == usual or would_overspend.has(true)
+  }
+}

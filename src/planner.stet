@@ -1,6 +1,7 @@
 // Chooses the meals. Nothing here has to be trusted, since a Menu refuses a day that breaks a rule.
 import ./galley { Galley, water }
 import ./menu { Menu }
+import ./polish
 import ./repair
 import ./servings
 import ./units { Days, max_days }
@@ -36,10 +37,14 @@ fn revise(usual: Menu, longest: Menu, steps: Size) -> Menu {
   days = min(longest.days, galley.drinking.days_to_go)
   if usual.days >= days { return supported_part(galley, usual.meals, days) }
 
-  match servings.fewest_swaps_for(galley, days, steps) {
-    :found(found) => menu_of(galley, found.lay_out(galley, days), days)
-    :impossible | :gave_up => supported_part(galley, longest.meals, days)
+  var repairs_left: Size = steps * repairs_per_step
+  meals = match servings.fewest_swaps_for(galley, days, steps) {
+    :found(found) => found.lay_out(galley, days)
+    :impossible | :gave_up =>
+      repair.fitted(galley, days, galley.usual_meals(days), edit repairs_left) else longest.meals
   }
+
+  menu_of(galley, polish.polished(menu_of(galley, meals, days)), days)
 }
 
 // Serves these meals for up to so many days, and stops at the first that the stores don't support.

@@ -82,3 +82,17 @@ test "only as many meals are swapped as the latest arrival calls for, and they c
   expect found.revised.meals[..3] == [hot, hot, hot] and found.revised.meals[6] == hot
   expect found.revised.meals.count(meal => meal == cold) == 2
 }
+
+test "stand-ins take turns, even if there's enough of one for every slot" {
+  stocked = at_sea([999, 0, 50, 900], days_to_go: 4)
+  (biscuit, rice_cakes) = (Size(1), Size(2))
+  any_meal: List<Size> = [boiled_rice, biscuit, rice_cakes]
+  found = planned(Galley {
+    ..stocked,
+    needs: stocked.needs + [[0, 0, 1, 0]],
+    options: [any_meal, any_meal, any_meal],
+  })
+
+  expect found.revised.meals.count(meal => meal == rice_cakes) >= 5
+  expect found.revised.meals.count(meal => meal == biscuit) >= 5
+}

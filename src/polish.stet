@@ -1,0 +1,77 @@
+// Makes a revised menu better to eat, out of the stores that it leaves over.
+import ./galley { Galley }
+import ./menu { Menu }
+
+// Nobody minds the same meal again after this many slots, which is three days.
+const wide_gap = 9
+
+pub fn polished(revised: Menu) -> List<Size> {
+  galley = revised.galley
+  var draft = Draft {
+    meals: revised.meals,
+    left: List.filled_by(
+      revised.used.size,
+      item => galley.allowance(item, revised.days) - revised.used[item],
+    ),
+  }
+
+  draft.restore_usual_meals(galley)
+  draft.vary_stand_ins(galley)
+  draft.restore_usual_meals(galley)  // Another stand-in may have freed what one lacked.
+  draft.meals
+}
+
+type Draft { meals: List<Size>, left: List<Int> }
+
+// A search that gave up may have swapped more than it had to.
+fn Draft.restore_usual_meals(edit self, galley: Galley) {
+  var has_changed = true
+  while has_changed {
+    has_changed = false
+    for slot in 0..@meals.size {
+      usual = galley.usual_at(slot)
+      if @meals[slot] == usual or not @can_serve(galley, slot, usual) { continue }
+      @serve(galley, slot, usual)
+      has_changed = true
+    }
+  }
+}
+
+fn Draft.vary_stand_ins(edit self, galley: Galley) {
+  for slot in 0..@meals.size {
+    if @meals[slot] == galley.usual_at(slot) { continue }
+
+    by_appeal = galley.options[galley.sitting_of(slot)].sorted_by(
+      meal => (-@gap(galley, slot, meal), meal != @meals[slot])
+    )
+    best = copy (by_appeal.first_where(meal => @can_serve(galley, slot, meal))
+      else panic("its own meal fits"))
+    @serve(galley, slot, best)
+  }
+}
+
+// How far it is to another serving of this meal. Later stand-ins don't count, since they may
+// change.
+fn Draft.gap(self, galley: Galley, slot: Size, meal: Size) -> Int {
+  for distance in 1..wide_gap {
+    (earlier, later) = (slot - distance, slot + distance)
+    if @meals.get(earlier) == meal { return distance }
+    if @meals.get(later) == meal and galley.usual_at(later) == meal { return distance }
+  }
+
+  wide_gap
+}
+
+fn Draft.can_serve(self, galley: Galley, slot: Size, meal: Size) -> Bool {
+  freed = galley.needs[@meals[slot]]
+  for item, need in galley.needs[meal] {
+    if need > @left[item] + freed[item] { return false }
+  }
+
+  true
+}
+
+fn Draft.serve(edit self, galley: Galley, slot: Size, meal: Size) {
+  for item, freed in galley.needs[@meals[slot]] { @left[item] += freed - galley.needs[meal][item] }
+  @meals[slot] = meal
+}
