@@ -75,6 +75,7 @@ pub fn sign_in(request: http.SignInRequest, skipper_token: keys.Key) -> auth.Sig
 pub type Accounts {}
 Accounts is tables.Shared { name = "account" }
 
+pub fn accounts() -> sql.Rows<Accounts> { Accounts.rows().read_only() }
 pub fn accounts_to_change(_: Skipper) -> sql.Writable<Accounts, sql.Everyone> { Accounts.rows() }
 
 pub type Lockers {}

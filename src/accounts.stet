@@ -2,15 +2,18 @@
 import json { Json }
 import sql { Row }
 import server/auth
-import server/db { Tx }
+import server/db { Page, Tx }
 import server/http { Created }
+import server/owned
 import server/row
 import server/verbs { Verbs }
-import ./access { Role, Skipper }
+import ./access { Crew, Role, Skipper }
 import ./units { Name }
 
 pub fn add_routes(edit router: http.Router<Text>) {
   router.change("POST /accounts", add_account)
+  router.read("GET /accounts", list_accounts)
+  router.change("DELETE /accounts/:id/token", end_token)
 
   // A token is never stored, so a retry can't be sent the same one. It gets a new one.
   router.change("POST /accounts/:id/token", replace_token, key: :ignored)
@@ -26,6 +29,14 @@ fn add_account(skipper: Skipper, edit tx: Tx, new: NewAccount) -> Created<Added>
     """)))
 }
 
+data Account is Json, Row { id: Int, name: Text, role: Role }
+
+// Anyone aboard may see who made a record.
+fn list_accounts(_: Crew, paging: owned.Wanted<200>) -> Page<Account> {
+  rows: sql.Rows<Account> = "select id, name, role from {access.accounts()}"
+  db.page<Account>(rows, "id", paging.page())
+}
+
 // The account's last token stops working.
 fn replace_token(skipper: Skipper, edit tx: Tx, id: Int) -> http.Response {
   token = auth.new_token()
@@ -33,4 +44,11 @@ fn replace_token(skipper: Skipper, edit tx: Tx, id: Int) -> http.Response {
     "update {access.accounts_to_change(skipper)} set token_hash = {token.hash} where id = {id}"
   )
   http.json_with_token(201, "token", token)
+}
+
+// The account is kept, since its records name it.
+fn end_token(skipper: Skipper, edit tx: Tx, id: Int) {
+  tx.must_change(
+    "update {access.accounts_to_change(skipper)} set token_hash = null where id = {id}"
+  )
 }

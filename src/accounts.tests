@@ -13,3 +13,13 @@ test "only the skipper hands out tokens, and a new token ends the last one" {
     expect ann.post("/lockers", `{"name":"Forepeak"}`).status() == 401
   })
 }
+
+test "someone who signs off loses their token, and keeps their name" {
+  with_server(() => {
+    ann = sign_on("ann", "watch_leader")
+    expect ann.get("/accounts").json_at("items.1") == `{"id":2,"name":"ann","role":"watch_leader"}`
+    expect skipper().delete("/accounts/2/token").status() == 204
+    expect ann.get("/accounts").status() == 401
+    expect skipper().get("/accounts").int_at("items.size") == 2
+  })
+}

@@ -98,15 +98,18 @@ pub data Dish {
   foods: List<(Int, Int)>,
 }
 
+// Unlike an Ingredient, this can have an amount that the server refuses.
+data Portion is json.Json { item_id: Int, amount: Int }
+
 pub fn Dish.body(self) -> Text {
-  foods = @foods.map(((item_id, amount)) => goods(item_id, amount)).join(",")
+  foods = @foods.map(((item_id, amount)) => Portion { item_id, amount })
   json.object()
     .put("name", @name)
     .put("suits", @suits)
     .put("serves", 1)
     .put("water_ml", @water_ml)
     .put("gas_g", @gas_g)
-    .put("foods", json.decode<json.RawJson>("[{foods}]"))
+    .put("foods", foods)
     .finish()
 }
 
