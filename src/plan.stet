@@ -12,7 +12,10 @@ import ./recipe { Sitting }
 import ./ship { Ship }
 import ./units { Days, Unit }
 
-pub fn add_routes(edit router: http.Router<Text>) { router.read("GET /plan", show_plan) }
+pub fn add_routes(edit router: http.Router<Text>) {
+  // The largest ship's plan takes some seconds to find, and is megabytes long.
+  router.with(http.Options { cpu: 2s, slow: :finish }, group => group.read("GET /plan", show_plan))
+}
 
 // Every count of days includes today.
 data Plan {
