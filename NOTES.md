@@ -7,7 +7,7 @@ SPEC.md is a brief, so these were decided without asking.
 - **How much water is "the crew's drinking water"?** Everyone's daily ration up to and including the *latest* arrival date. Water that the watermaker hasn't made yet isn't counted.
 - **What if the latest arrival date has passed?** Then nobody knows how much drinking water to keep. There's no plan, and no water may be taken for cooking, until the skipper gives new dates.
 - **Should a record ever be refused for breaking into the reserve?** Taking stores *for cooking* is. Taking them for drinking or for any other purpose isn't, so the records can always say what really happened.
-- **Which resource "runs out first" if meals can be swapped?** The one that ends the complete days. That's water if there's none to drink. Otherwise, at the first sitting with no meal left, it's what the usual rotation's meals most often lack there. So a ship that lives on biscuit for want of gas is told "gas".
+- **Which resource "runs out first" if meals can be swapped?** The one that ends the complete days. That's water if there's none to drink. Otherwise, at the first sitting with no meal left, it's what the usual rotation's meals most often lack there. So a ship that lives on biscuit for want of gas is told "gas". If water and gas are both lacking, it's told "water".
 
 ## Rules that must always hold
 1. Our drinking water and the emergency reserve are never spent on cooking.
@@ -17,3 +17,17 @@ SPEC.md is a brief, so these were decided without asking.
 5. What a locker holds is the sum of its records, and is never less than nothing. No record is lost, changed or counted twice.
 6. The cook is only sent to a locker for what's in it.
 7. Only the skipper changes the arrival dates, the number aboard, the ration or the reserve.
+
+## Other rules
+- Food and cooking water are scaled to the number aboard and rounded up. Gas is counted for each batch that's begun.
+- Every day has breakfast, lunch and dinner, and everyone eats the same meal. A meal may stand in at the sittings that it `suits`, and at any where the rotation has it.
+- If the water won't cover drinking until the latest arrival, only meals that need no water are planned. A day past the latest arrival needs drinking water too, and no complete day drinks the reserve.
+- Water that's recorded as taken for drinking today counts toward today's ration, and never toward tomorrow's. A later count doesn't undo that.
+- The plan has all of today's sittings until the cook marks them as served. Till then, stores that were already taken for them are counted twice, which errs on the safe side.
+- At each sitting, a usual meal keeps its earliest days and its stand-ins come later, so an early arrival spares the crew some swaps. Stand-ins take turns as far as the stores allow.
+- An item is picked from a locker that's open that day anyway, and otherwise from the one that has least of it. The lockers to open are for the meals, and not for drinking water.
+- Nothing can be taken, spoiled or moved beyond what the records place in a locker. Count the locker first if there's more in it.
+- A locker that's been written off can be used again, as for what's salvaged.
+- The latest arrival has to be today or within a year. An earliest arrival that has passed counts as today.
+- A meal can't be removed while it's in the rotation. Lockers and items are never removed, and a locker holds at most 1,000,000,000 of an item.
+- `SKIPPER_TOKEN` always signs in as account 1, and only changing that setting ends it.
