@@ -65,6 +65,7 @@ pub fn Menu.add_day(edit self, meals: [Size]) -> Bool {
 
   var used = List<Total>()
   for item in 0..@used.size {
+    // The items so far have their new totals, and each of those can be spared.
     invariant used.size == item
     invariant every done in 0..item { used[done] == cooked(@galley, @meals + meals, done) }
     invariant every done in 0..item { is_spare(@galley, done, used[done], days) }

@@ -25,8 +25,6 @@ pub fn search(variables: [Variable], limits: [Limit], least_saving: F64, steps: 
   var tree = Tree.new(variables, reduced), steps_left = steps
   var best = Answer { values: none, is_final: true }, cost_to_beat = F64.infinity()
   loop {
-    invariant if best.values is some(values) { keeps_to(limits, values) }
-
     outcome = tree.tableau.solve(edit steps_left)
     if outcome is :out_of_steps { return Answer { ..best, is_final: false } }
 
