@@ -1,6 +1,5 @@
 // Ships with too many meals for the model to try. Each is stocked for a menu that's drawn at
 // random, so the stores are known to support that many days, with little to spare.
-import arrays
 import random
 import ./galley { Galley }
 import ./planner
@@ -29,7 +28,11 @@ fn stocked_for(days: Days, seed: u64) -> Galley {
     stocks,
     drinking: Drinking { people: 30, ml_per_person: 2_000, drawn_today: 0, days_to_go: days },
     needs,
-    usual: List.filled_by(7, _ => arrays.map([0; 3], _ => Size(rng.below(meal_count)))),
+    usual: List.filled_by(7, _ => [
+      rng.below(meal_count),
+      rng.below(meal_count),
+      rng.below(meal_count),
+    ]),
     options: [every_meal, every_meal, every_meal],
     served_today: 0,
   }

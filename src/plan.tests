@@ -194,3 +194,14 @@ test "a sitting that's over isn't planned again, until the next day" {
     expect is_refused(late, "not_today") and shown().int_at("rotation.0.meals.size") == 3
   })
 }
+
+test "each day has the meals that the rotation gives its date" {
+  with_server(() => {
+    provision()
+    (boiled, dry) = (1, 2)
+    _ = rotate([[dry, boiled, boiled], [boiled, boiled, dry]], starts_on: "2027-02-28")
+    plan = shown()
+    ids = List.filled_by(6, at => plan.int_at("rotation.{at / 3}.meals.{at % 3}.meal_id"))
+    expect ids == [boiled, boiled, dry, dry, boiled, boiled]
+  })
+}

@@ -1,5 +1,4 @@
 // The records that a plan depends on, read at one moment and put in the planner's terms.
-import arrays
 import error
 import sql { Row }
 import time { Date }
@@ -60,7 +59,11 @@ pub fn Ship.galley(self) -> Galley {
       cooked_by = meal.recipe()
       @items.map(item => cooked_by.need(item.id, @voyage.people))
     }),
-    usual: @usual.map(day => arrays.map(day.meal_ids(), id => @position_of(id))),
+    usual: @usual.map(day => [
+      @position_of(day.breakfast),
+      @position_of(day.lunch),
+      @position_of(day.dinner),
+    ]),
     options: [@options_at(:breakfast), @options_at(:lunch), @options_at(:dinner)],
     served_today: @served_today,
   }
