@@ -8,3 +8,12 @@ test "food and water are scaled and rounded up, and gas goes by the batch" {
   expect risotto().need(units.gas_id, each(9..=12)) == 150
   expect risotto().need(units.gas_id, 1) == 50
 }
+
+test "a recipe can't give an item a second amount" {
+  rice = Ingredient { item_id: 3, amount: 1 }
+  expect lists_each_once([rice, Ingredient { item_id: 4, amount: 1 }])
+  expect not lists_each_once([
+    rice,
+    Ingredient { item_id: each(units.water_id, units.gas_id, 3), amount: 2 },
+  ])
+}
