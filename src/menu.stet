@@ -13,6 +13,7 @@ pub type Menu {
   claim @used.size == @galley.stocks.size
   claim every item in 0..@used.size { @used[item] == cooked(@galley, @meals, item) }
   claim is_complete(@galley, @meals, @days)
+  claim suit_their_sittings(@galley, @meals)
   claim every item in 0..@used.size { is_spare(@galley, item, @used[item], @days) }
 
 // How much of an item some meals take, for everyone aboard.
@@ -29,6 +30,11 @@ spec fn is_complete(galley: Galley, meals: [Size], days: Int) -> Bool {
     and (drink == 0 or tanks.aboard - drink >= tanks.reserve)
 }
 
+// Each meal is one that may be served at its slot's sitting.
+spec fn suit_their_sittings(galley: Galley, meals: [Size]) -> Bool {
+  every slot, meal in meals { galley.options[(galley.served_today + slot) % 3].has(meal) }
+}
+
 // The amount is aboard, and cooking it leaves the reserve and the drinking water whole.
 spec fn is_spare(galley: Galley, item: Int, amount: Int, days: Int) -> Bool {
   stock = galley.stocks.get(item) else return false
@@ -43,16 +49,19 @@ pub fn Menu.new(galley: Frozen<Galley>) -> Menu {
   Menu { galley, days: 0, meals: [], used: List.filled(galley.stocks.size, 0) }
 }
 
-// Adds a day with these meals, or returns false if the stores don't support it.
+// Adds a day with these meals. Returns false if the stores don't support it, or if a meal isn't for
+// its sitting.
 pub fn Menu.add_day(edit self, meals: [Size]) -> Bool {
   require @days < max_days
   require @meals.size + meals.size == @galley.slot_count(@days + 1)
 
-  // No day that the stores support is refused.
+  // No day of suitable meals that the stores support is refused.
   claim result
-    == (is_complete(@galley, old @meals + meals, old @days + 1) and every item in 0..@used.size {
-      is_spare(@galley, item, cooked(@galley, old @meals + meals, item), old @days + 1)
-    })
+    == (is_complete(@galley, old @meals + meals, old @days + 1)
+      and suit_their_sittings(@galley, old @meals + meals)
+      and every item in 0..@used.size {
+        is_spare(@galley, item, cooked(@galley, old @meals + meals, item), old @days + 1)
+      })
 
   claim if result {
     @meals == old @meals + meals and @days == old @days + 1
@@ -62,6 +71,12 @@ pub fn Menu.add_day(edit self, meals: [Size]) -> Bool {
 
   days = @days + 1
   if not @galley.can_drink_for(days) { return false }
+
+  for at, meal in meals {
+    invariant suit_their_sittings(@galley, @meals + meals[..at])
+
+    if not @galley.options[@galley.sitting_of(@meals.size + at)].has(meal) { return false }
+  }
 
   var used = List<Total>()
   for item in 0..@used.size {

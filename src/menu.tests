@@ -39,3 +39,16 @@ test "a day past the latest arrival needs drinking water that hasn't been cooked
   var menu = Menu.new(Frozen.of(at_sea(50 + 40, 100, days_to_go: 1)))
   expect menu.add_day([0, 1, 1]) and not menu.add_day([1, 1, 1])
 }
+
+test "a meal is only added at a sitting where it may be served" {
+  // Biscuit will only do for lunch, which is today's next sitting.
+  only_at_lunch = Galley {
+    ..at_sea(1_000, 100, days_to_go: 5),
+    options: [[0], [0, 1], [0]],
+    served_today: 1,
+  }
+
+  var menu = Menu.new(Frozen.of(only_at_lunch))
+  expect not menu.add_day([0, 1]) and menu.add_day([1, 0])
+  expect not menu.add_day([1, 0, 0]) and menu.add_day([0, 1, 0])
+}
