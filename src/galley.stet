@@ -17,7 +17,13 @@ pub data Galley {
   usual: List<[Size; 3]>,    // one turn of the usual rotation, from today
   options: [List<Size>; 3],  // for each sitting, the meals that may be served at it
   served_today: SittingCount,
-} where not stocks.is_empty() and not usual.is_empty()
+} where not stocks.is_empty() and not usual.is_empty() and has_no_gaps(needs, options, stocks.size)
+
+// Each meal that may be served has an amount for every item, so none is ever taken to need nothing.
+fn has_no_gaps(needs: [List<Total>], options: [List<Size>; 3], item_count: Size) -> Bool {
+  needs.all(amounts => amounts.size == item_count)
+    and options.all(meals => meals.all(meal => meal < needs.size))
+}
 
 // How many slots so many days have.
 pub fn Galley.slot_count(self, days: Days) -> Size {

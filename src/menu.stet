@@ -14,10 +14,14 @@ pub type Menu {
   claim every item in 0..@used.size { @used[item] == cooked(@galley, @meals, item) }
   claim is_complete(@galley, @meals, @days)
   claim suit_their_sittings(@galley, @meals)
+  claim every meal in @meals {
+    meal < @galley.needs.size and @galley.needs[meal].size == @used.size
+  }
   claim every item in 0..@used.size { is_spare(@galley, item, @used[item], @days) }
 
-// How much of an item some meals take, for everyone aboard.
-spec fn cooked(galley: Galley, meals: [Size], item: Int) -> Int {
+// How much of an item some meals take, for everyone aboard. A Menu's own meals never reach the
+// `else`, since its claims say that the table has an amount of every item for each of them.
+pub spec fn cooked(galley: Galley, meals: [Size], item: Int) -> Int {
   meals.sum(meal => galley.needs.get(meal)?.get(item) else 0)
 }
 
@@ -96,8 +100,20 @@ pub fn Menu.add_day(edit self, meals: [Size]) -> Bool {
   true
 }
 
+// The meals of one day, where day 0 is today and lacks the sittings that are over.
+pub spec fn meals_on(menu: Menu, day: Int) -> [Size] {
+  require 0 <= day < menu.days
+
+  over = menu.galley.served_today
+  menu.meals[max(3 * day - over, 0)..3 * day + 3 - over]
+}
+
 // How much of each item one day's meals take.
 pub fn Menu.needs_on(self, day: Days) -> List<Size> {
+  require day < @days
+  claim result.size == @galley.stocks.size
+  claim every item, need in result { need == cooked(@galley, meals_on(self, day), item) }
+
   meals = @meals[@galley.slot_count(day)..@galley.slot_count(day + 1)]
   List.filled_by(@used.size, item => need_of(@galley, meals, item))
 }
