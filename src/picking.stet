@@ -6,17 +6,68 @@ pub data Shelves { held: List<List<Amount>> }
 
 pub data Pick { locker: Size, item: Size, amount: Amount }
 
+// How much of an item some picks take from all lockers together.
+pub spec fn picked(picks: [Pick], item: Int) -> Int {
+  picks.sum(pick => if pick.item == item { pick.amount } else { 0 })
+}
+
+pub spec fn picked_from(picks: [Pick], locker: Int, item: Int) -> Int {
+  picks.sum(pick => if pick.locker == locker and pick.item == item { pick.amount } else { 0 })
+}
+
+// `after` is what's left of `before` once the picks have been taken. No amount is negative, so no
+// locker has given more than it had.
+pub spec fn is_left_by(after: Shelves, picks: [Pick], before: Shelves) -> Bool {
+  after.held.size == before.held.size and every item, amounts in before.held {
+    after.held[item].size == amounts.size and every locker, amount in amounts {
+      after.held[item][locker] == amount - picked_from(picks, locker, item)
+    }
+  }
+}
+
 // Takes a day's needs, which have an amount for each item, off the shelves. They have to be there.
 // The picks are in order of locker, and then of item.
 pub fn Shelves.pick_day(edit self, needs: [Size]) -> List<Pick> {
+  claim every item, need in needs { picked(result, item) == need }
+  claim every pick in result { pick.item < needs.size and pick.amount > 0 }
+  claim is_left_by(self, result, old self)
+
   var wanted = List.filled_by(needs.size, item => item).filter(item => needs[item] > 0)
 
   // An item that's only in one locker leaves no choice, and that locker may then do for others.
   wanted.sort_by_int(item => @held[item].count(amount => amount > 0))
 
   var picks = List<Pick>(), opened = Set<Int>()
-  for item in wanted {
-    for locker, amount in draw(edit @held[item], needs[item], opened) {
+  prove every item, need in needs {
+    wanted.count_of(item) == if need > 0 { 1 } else { 0 }
+  }
+
+  for at, item in wanted {
+    invariant every each, need in needs {
+      picked(picks, each) == wanted[..at].count_of(each) * need
+    }
+
+    invariant every pick in picks { pick.item < needs.size and pick.amount > 0 }
+    invariant is_left_by(self, picks, old self)
+
+    spec before = picks
+    taken = draw(edit @held[item], needs[item], opened)
+    for locker, amount in taken {
+      invariant every each: Int {
+        picked(picks, each)
+          == picked(before, each) + if each == item { taken[..locker].sum() } else { 0 }
+      }
+
+      invariant every each: Int {
+        every from: Int {
+          picked_from(picks, from, each)
+            == picked_from(before, from, each)
+              + if each == item and 0 <= from < locker { taken[from] } else { 0 }
+        }
+      }
+
+      invariant every pick in picks { pick.item < needs.size and pick.amount > 0 }
+
       if amount == 0 { continue }
       picks.push(Pick { locker, item, amount })
       opened.add(locker)

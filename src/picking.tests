@@ -1,17 +1,17 @@
-fn picked(edit shelves: Shelves, needs: [Size]) -> List<(Int, Int, Int)> {
+fn picks_for(edit shelves: Shelves, needs: [Size]) -> List<(Int, Int, Int)> {
   shelves.pick_day(needs).map(pick => (Int(pick.locker), Int(pick.item), Int(pick.amount)))
 }
 
 test "the emptiest locker is finished first, and isn't opened again" {
   var shelves = Shelves { held: [[50, 0, 7]] }
-  expect picked(edit shelves, [5]) == [(2, 0, 5)]
-  expect picked(edit shelves, [5]) == [(0, 0, 3), (2, 0, 2)]
-  expect picked(edit shelves, [5]) == [(0, 0, 5)]
+  expect picks_for(edit shelves, [5]) == [(2, 0, 5)]
+  expect picks_for(edit shelves, [5]) == [(0, 0, 3), (2, 0, 2)]
+  expect picks_for(edit shelves, [5]) == [(0, 0, 5)]
 }
 
 test "a locker that has to be opened for one item gives the others too" {
   var shelves = Shelves { held: [[10, 90], [0, 90]] }
-  expect picked(edit shelves, [5, 5]) == [(1, 0, 5), (1, 1, 5)]
+  expect picks_for(edit shelves, [5, 5]) == [(1, 0, 5), (1, 1, 5)]
 }
 
 test "each day's picks are just what it needs, and are there to take" (
