@@ -29,6 +29,15 @@ pub data Meal is Json {
   water_ml: Amount,
   gas_g: Amount,
   foods: Foods,
+} where recipe.lists_each_once(foods)
+
+// What it takes of an item to serve this meal to so many people.
+pub spec fn Meal.takes(self, item_id: Int, people: Int) -> Int {
+  recipe.needed(
+    Recipe { serves: @serves, water_ml: @water_ml, gas_g: @gas_g, foods: @foods },
+    item_id,
+    people,
+  )
 }
 
 pub fn Meal.recipe(self) -> Recipe {

@@ -16,7 +16,7 @@ pub data Recipe { serves: People, water_ml: Amount, gas_g: Amount, foods: Foods 
   where lists_each_once(foods)
 
 // No item has two amounts, so none of a recipe's can be overlooked.
-fn lists_each_once(foods: [Ingredient]) -> Bool {
+pub fn lists_each_once(foods: [Ingredient]) -> Bool {
   every at, food in foods {
     food.item_id != units.water_id
       and food.item_id != units.gas_id
@@ -24,25 +24,19 @@ fn lists_each_once(foods: [Ingredient]) -> Bool {
   }
 }
 
-// Whether `total` is what it takes of an item to serve a recipe to so many people.
-pub spec fn is_need(total: Int, recipe: Recipe, item_id: Int, people: Int) -> Bool {
-  if item_id == units.water_id {
-    return is_by_head(total, recipe.water_ml, recipe.serves, people)
-  }
-
-  if item_id == units.gas_id {
-    return total == recipe.gas_g * batches_begun(recipe.serves, people)
-  }
-
-  if not recipe.foods.any(food => food.item_id == item_id) { return total == 0 }
-  every food in recipe.foods {
-    if food.item_id == item_id { is_by_head(total, food.amount, recipe.serves, people) }
-  }
+// What it takes of an item to serve a recipe to so many people.
+pub spec fn needed(recipe: Recipe, item_id: Int, people: Int) -> Int {
+  if item_id == units.water_id { return by_head(recipe.water_ml, recipe.serves, people) }
+  if item_id == units.gas_id { return recipe.gas_g * batches_begun(recipe.serves, people) }
+  recipe.foods.sum(food => if food.item_id == item_id {
+    by_head(food.amount, recipe.serves, people)
+  } else {
+    0
+  })
 }
 
-// Everyone gets a full portion, and one unit less wouldn't do.
-spec fn is_by_head(total: Int, amount: Int, serves: People, people: Int) -> Bool {
-  (total - 1) * serves < amount * people <= total * serves
+spec fn by_head(amount: Int, serves: People, people: Int) -> Int {
+  (amount * people + serves - 1) / serves
 }
 
 spec fn batches_begun(serves: People, people: Int) -> Int {
@@ -51,7 +45,7 @@ spec fn batches_begun(serves: People, people: Int) -> Int {
 
 // How much of an item it takes to serve this to so many people.
 pub fn Recipe.need(self, item_id: Int, people: People) -> Total {
-  claim is_need(result, self, item_id, people)
+  claim result == needed(self, item_id, people)
 
   // Nothing that the recipe calls for is ever short, however it's rounded.
   claim if item_id == units.water_id { result * @serves >= @water_ml * people }
@@ -68,7 +62,11 @@ pub fn Recipe.need(self, item_id: Int, people: People) -> Total {
 }
 
 fn scaled(amount: Amount, serves: People, people: People) -> Total {
-  claim is_by_head(result, amount, serves, people)
+  claim result == by_head(amount, serves, people)
+
+  // Everyone gets a full portion, and one unit less wouldn't do.
+  claim result * serves >= amount * people
+  claim (result - 1) * serves < amount * people
 
   (amount * people).ceil_div(serves)
 }
