@@ -19,6 +19,13 @@ pub data Forecast {
 }
 
 pub fn forecast(galley: Frozen<Galley>, steps: Size = search_steps) -> Forecast {
+  // Some Menu for these very stores has as many days as each count says.
+  claim any menu: Menu { menu.galley == galley and menu.days == result.complete_days }
+  claim any menu: Menu { menu.galley == galley and menu.days == result.usual_days }
+
+  claim result.revised.galley == galley
+  claim result.revised.days == min(result.complete_days, galley.drinking.days_to_go)
+
   usual = supported_part(galley, galley.usual_meals(max_days), max_days)
 
   var longest = copy usual
@@ -33,9 +40,12 @@ pub fn forecast(galley: Frozen<Galley>, steps: Size = search_steps) -> Forecast 
 
 // The longest menu may go without more than it needs to, if the ship will arrive before it ends.
 fn revise(usual: Menu, longest: Menu, steps: Size) -> Menu {
+  claim result.galley == longest.galley
+  claim result.days == min(longest.days, longest.galley.drinking.days_to_go)
+
   galley = longest.galley
   days = min(longest.days, galley.drinking.days_to_go)
-  if usual.days >= days { return supported_part(galley, usual.meals, days) }
+  if usual.days >= days { return menu_of(galley, usual.meals, days) }
 
   var repairs_left: Size = steps * repairs_per_step
   meals = match servings.fewest_swaps_for(galley, days, steps) {
@@ -49,6 +59,8 @@ fn revise(usual: Menu, longest: Menu, steps: Size) -> Menu {
 
 // Serves these meals for up to so many days, and stops at the first that the stores don't support.
 fn supported_part(galley: Frozen<Galley>, meals: [Size], days: Days) -> Menu {
+  claim result.galley == galley and result.days <= days
+
   var part = Menu.new(galley)
   while part.days < days {
     if not part.add_day(meals[part.meals.size..galley.slot_count(part.days + 1)]) { break }
@@ -60,6 +72,8 @@ fn supported_part(galley: Frozen<Galley>, meals: [Size], days: Days) -> Menu {
 // Replaces the menu with the longest that a search finds, and returns the most days that weren't
 // ruled out. Stores that support some days support any fewer, so this halves the range each time.
 fn stretch(edit longest: Menu, steps: Size) -> Days {
+  claim longest.galley == old longest.galley
+
   galley = longest.galley
   var not_ruled_out: Days = longest.days, at_most: Days = max_days
   while not_ruled_out < at_most {
@@ -74,6 +88,8 @@ fn stretch(edit longest: Menu, steps: Size) -> Days {
 
 // Where the search gave up, this adds one usual day at a time, and swaps meals until they fit.
 fn lengthen_by_repair(edit longest: Menu, at_most: Days, steps: Size) {
+  claim longest.galley == old longest.galley
+
   (galley, usual) = (longest.galley, longest.galley.usual_meals(at_most))
   var steps_left = steps
   while longest.days < at_most {
