@@ -5,7 +5,7 @@ import server/db
 import server/http
 import server/verbs { Verbs }
 import ./access { Crew }
-import ./menu { Menu }
+import ./menu { Menu, meals_on }
 import ./picking { Pick }
 import ./planner
 import ./recipe { Sitting }
@@ -45,6 +45,23 @@ data PlannedMeal { sitting: Sitting, meal_id: Int, name: Text, instead_of: Text?
 data LockerToOpen { locker_id: Int, name: Text, items: List<ItemToTake> }
 data ItemToTake { item_id: Int, name: Text, amount: Int, unit: Unit }
 
+// Each of the day's sittings that's still to come has a meal that may be served at it.
+spec fn fills_its_sittings(records: Ship, day: Size, listed: [PlannedMeal]) -> Bool {
+  over = if day == 0 { records.served_today } else { 0 }
+  listed.size == 3 - over and every at, planned in listed {
+    Int(planned.sitting) == over + at and any meal in records.meals {
+      meal.id == planned.meal_id
+        and meal.name == planned.name
+        and records.may_serve(meal, planned.sitting)
+    }
+  }
+}
+
+// There's a Menu of so many days for these records, and so it keeps to all of a Menu's claims.
+spec fn is_supported(records: Ship, days: Int) -> Bool {
+  any whole: Menu { records.agrees_with(whole.galley) and whole.days == days }
+}
+
 // The planning is done after the snapshot has ended, so that it holds no connection.
 fn show_plan(_: Crew, request: http.Request) -> Plan {
   now = Clock.now()
@@ -52,7 +69,17 @@ fn show_plan(_: Crew, request: http.Request) -> Plan {
   request.compute(() => plan_for(records))
 }
 
+// The claims here set the reply against the records, so they cover all the code in between.
 fn plan_for(records: Ship) -> Plan {
+  // No day is left out of the rotation, and each has its meals.
+  claim result.rotation.size == min(result.complete_days, records.drinking.days_to_go)
+  claim every day, planned in result.rotation { fills_its_sittings(records, day, planned.meals) }
+
+  // The stores support each count of days, and are only called enough if they last the crossing.
+  claim is_supported(records, result.complete_days)
+    and is_supported(records, result.usual_rotation_days)
+  claim (result.outlook is :enough) == (result.complete_days >= records.drinking.days_to_go)
+
   found = planner.forecast(Frozen.of(records.galley()))
   to_earliest = max(time.days_between(records.today, records.voyage.earliest_arrival) + 1, 1)
   to_latest = records.drinking.days_to_go
@@ -79,8 +106,15 @@ fn outlook(complete_days: Int, to_earliest: Int, to_latest: Int) -> Outlook {
 }
 
 fn planned_days(records: Ship, revised: Menu) -> List<PlannedDay> {
+  proved require records.agrees_with(revised.galley)
+  claim result.size == revised.days
+  claim every day, planned in result { fills_its_sittings(records, day, planned.meals) }
+
   var shelves = records.shelves(), days = List<PlannedDay>()
   for day in 0..revised.days {
+    invariant days.size == day
+    invariant every done, planned in days { fills_its_sittings(records, done, planned.meals) }
+
     days.push(PlannedDay {
       date: units.days_after(records.today, day),
       meals: planned_meals(records, revised, day),
@@ -92,9 +126,22 @@ fn planned_days(records: Ship, revised: Menu) -> List<PlannedDay> {
 }
 
 fn planned_meals(records: Ship, revised: Menu, day: Days) -> List<PlannedMeal> {
+  proved require records.agrees_with(revised.galley) and day < revised.days
+  claim fills_its_sittings(records, day, result)
+  claim result.size == meals_on(revised, day).size
+  claim every at, meal in meals_on(revised, day) { result[at].meal_id == records.meals[meal].id }
+
   galley = revised.galley
   var meals = List<PlannedMeal>()
   for slot in galley.slot_count(day)..galley.slot_count(day + 1) {
+    invariant meals.size == slot - galley.slot_count(day)
+    invariant every at, planned in meals {
+      meal = records.meals[revised.meals[galley.slot_count(day) + at]]
+      planned.meal_id == meal.id
+        and planned.name == meal.name
+        and Int(planned.sitting) == galley.sitting_of(galley.slot_count(day) + at)
+    }
+
     (meal, usual) = (records.meals[revised.meals[slot]], records.meals[galley.usual_at(slot)])
     meals.push(PlannedMeal {
       sitting: Sitting.all[galley.sitting_of(slot)],
