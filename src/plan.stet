@@ -5,12 +5,12 @@ import server/db
 import server/http
 import server/verbs { Verbs }
 import ./access { Crew }
-import ./menu { Menu, meals_on }
-import ./picking { Pick }
+import ./lockers_to_open { LockerToOpen, are_on_record, listed_by_locker, taken, taken_from }
+import ./menu { Menu, cooked, meals_on }
 import ./planner
 import ./recipe { Sitting }
 import ./ship { Ship }
-import ./units { Days, Unit }
+import ./units { Days }
 
 pub fn add_routes(edit router: http.Router<Text>) {
   // The largest ship's plan takes some seconds to find, and is megabytes long.
@@ -42,9 +42,6 @@ data PlannedDay { date: Date, meals: List<PlannedMeal>, lockers: List<LockerToOp
 // `instead_of` names the usual meal, if this one stands in for it.
 data PlannedMeal { sitting: Sitting, meal_id: Int, name: Text, instead_of: Text? }
 
-data LockerToOpen { locker_id: Int, name: Text, items: List<ItemToTake> }
-data ItemToTake { item_id: Int, name: Text, amount: Int, unit: Unit }
-
 // Each of the day's sittings that's still to come has a meal that may be served at it.
 spec fn fills_its_sittings(records: Ship, day: Size, listed: [PlannedMeal]) -> Bool {
   over = if day == 0 { records.served_today } else { 0 }
@@ -53,6 +50,28 @@ spec fn fills_its_sittings(records: Ship, day: Size, listed: [PlannedMeal]) -> B
       meal.id == planned.meal_id
         and meal.name == planned.name
         and records.may_serve(meal, planned.sitting)
+    }
+  }
+}
+
+spec fn fetches_its_needs(records: Ship, planned: PlannedDay) -> Bool {
+  every item in records.items {
+    taken(planned.lockers, item.id)
+      == planned.meals.sum(meal => eaten(records, meal.meal_id, item.id))
+  }
+}
+
+// `fills_its_sittings` rules out the `else`.
+spec fn eaten(records: Ship, meal_id: Int, item_id: Int) -> Int {
+  meal = records.meals.first_where(each => each.id == meal_id) else return 0
+  meal.takes(item_id, records.voyage.people)
+}
+
+spec fn overdraws_no_locker(records: Ship, days: [PlannedDay]) -> Bool {
+  every locker in records.lockers {
+    every item in records.items {
+      days.sum(planned => taken_from(planned.lockers, locker.id, item.id))
+        <= records.placed_in(locker.id, item.id)
     }
   }
 }
@@ -74,6 +93,13 @@ fn plan_for(records: Ship) -> Plan {
   // No day is left out of the rotation, and each has its meals.
   claim result.rotation.size == min(result.complete_days, records.drinking.days_to_go)
   claim every day, planned in result.rotation { fills_its_sittings(records, day, planned.meals) }
+
+  // What the cook is told to take each day is just what that day's meals need.
+  claim every planned in result.rotation { fetches_its_needs(records, planned) }
+
+  // The cook is only sent to a locker for what's in it, and hasn't been taken on an earlier day.
+  claim every planned in result.rotation { are_on_record(records, planned.lockers) }
+  claim overdraws_no_locker(records, result.rotation)
 
   // The stores support each count of days, and are only called enough if they last the crossing.
   claim is_supported(records, result.complete_days)
@@ -109,16 +135,31 @@ fn planned_days(records: Ship, revised: Menu) -> List<PlannedDay> {
   proved require records.agrees_with(revised.galley)
   claim result.size == revised.days
   claim every day, planned in result { fills_its_sittings(records, day, planned.meals) }
+  claim every planned in result {
+    fetches_its_needs(records, planned) and are_on_record(records, planned.lockers)
+  }
+
+  claim overdraws_no_locker(records, result)
 
   var shelves = records.shelves(), days = List<PlannedDay>()
   for day in 0..revised.days {
     invariant days.size == day
     invariant every done, planned in days { fills_its_sittings(records, done, planned.meals) }
+    invariant every planned in days {
+      fetches_its_needs(records, planned) and are_on_record(records, planned.lockers)
+    }
+
+    invariant shelves.held.size == records.items.size and every row, item in records.items {
+      shelves.held[row].size == records.lockers.size and every at, locker in records.lockers {
+        shelves.held[row][at] + days.sum(planned => taken_from(planned.lockers, locker.id, item.id))
+          <= records.placed_in(locker.id, item.id)
+      }
+    }
 
     days.push(PlannedDay {
       date: units.days_after(records.today, day),
       meals: planned_meals(records, revised, day),
-      lockers: lockers_to_open(records, shelves.pick_day(revised.needs_on(day))),
+      lockers: listed_by_locker(records, shelves.pick_day(revised.needs_on(day))),
     })
   }
 
@@ -128,8 +169,10 @@ fn planned_days(records: Ship, revised: Menu) -> List<PlannedDay> {
 fn planned_meals(records: Ship, revised: Menu, day: Days) -> List<PlannedMeal> {
   proved require records.agrees_with(revised.galley) and day < revised.days
   claim fills_its_sittings(records, day, result)
-  claim result.size == meals_on(revised, day).size
-  claim every at, meal in meals_on(revised, day) { result[at].meal_id == records.meals[meal].id }
+  claim every row, item in records.items {
+    result.sum(meal => eaten(records, meal.meal_id, item.id))
+      == cooked(revised.galley, meals_on(revised, day), row)
+  }
 
   galley = revised.galley
   var meals = List<PlannedMeal>()
@@ -142,7 +185,16 @@ fn planned_meals(records: Ship, revised: Menu, day: Days) -> List<PlannedMeal> {
         and Int(planned.sitting) == galley.sitting_of(galley.slot_count(day) + at)
     }
 
+    invariant every row, item in records.items {
+      meals.sum(meal => eaten(records, meal.meal_id, item.id))
+        == cooked(galley, revised.meals[galley.slot_count(day)..slot], row)
+    }
+
     (meal, usual) = (records.meals[revised.meals[slot]], records.meals[galley.usual_at(slot)])
+    prove every row, item in records.items {
+      eaten(records, meal.id, item.id) == galley.needs[revised.meals[slot]][row]
+    }
+
     meals.push(PlannedMeal {
       sitting: Sitting.all[galley.sitting_of(slot)],
       meal_id: meal.id,
@@ -152,19 +204,4 @@ fn planned_meals(records: Ship, revised: Menu, day: Days) -> List<PlannedMeal> {
   }
 
   meals
-}
-
-fn lockers_to_open(records: Ship, picks: [Pick]) -> List<LockerToOpen> {
-  var lockers = List<LockerToOpen>()
-  for from_one in picks.chunks_by(pick => pick.locker) {
-    locker = records.lockers[from_one[0].locker]
-    items = from_one.map(pick => {
-      item = records.items[pick.item]
-      ItemToTake { item_id: item.id, name: item.name, amount: pick.amount, unit: item.unit }
-    })
-
-    lockers.push(LockerToOpen { locker_id: locker.id, name: locker.name, items })
-  }
-
-  lockers
 }
