@@ -10,6 +10,7 @@ import ./menu { Menu, cooked, meals_on }
 import ./planner
 import ./recipe { Sitting }
 import ./ship { Ship }
+import ./supply { thirst }
 import ./units { Days }
 
 pub fn add_routes(edit router: http.Router<Text>) {
@@ -76,6 +77,19 @@ spec fn overdraws_no_locker(records: Ship, days: [PlannedDay]) -> Bool {
   }
 }
 
+spec fn spares_what_is_set_aside(records: Ship, days: [PlannedDay]) -> Bool {
+  every item in records.items {
+    spent = days.sum(planned => taken(planned.lockers, item.id))
+    to_drink = if item.id == units.water_id {
+      thirst(records.drinking, records.drinking.days_to_go)
+    } else {
+      0
+    }
+
+    spent == 0 or item.aboard - spent >= item.reserve + to_drink
+  }
+}
+
 // There's a Menu of so many days for these records, and so it keeps to all of a Menu's claims.
 spec fn is_supported(records: Ship, days: Int) -> Bool {
   any whole: Menu { records.agrees_with(whole.galley) and whole.days == days }
@@ -100,6 +114,9 @@ fn plan_for(records: Ship) -> Plan {
   // The cook is only sent to a locker for what's in it, and hasn't been taken on an earlier day.
   claim every planned in result.rotation { are_on_record(records, planned.lockers) }
   claim overdraws_no_locker(records, result.rotation)
+
+  // A cook who takes all that's listed never leaves the crew without their water or their reserve.
+  claim spares_what_is_set_aside(records, result.rotation)
 
   // The stores support each count of days, and are only called enough if they last the crossing.
   claim is_supported(records, result.complete_days)
@@ -139,7 +156,7 @@ fn planned_days(records: Ship, revised: Menu) -> List<PlannedDay> {
     fetches_its_needs(records, planned) and are_on_record(records, planned.lockers)
   }
 
-  claim overdraws_no_locker(records, result)
+  claim overdraws_no_locker(records, result) and spares_what_is_set_aside(records, result)
 
   var shelves = records.shelves(), days = List<PlannedDay>()
   for day in 0..revised.days {
@@ -154,6 +171,11 @@ fn planned_days(records: Ship, revised: Menu) -> List<PlannedDay> {
         shelves.held[row][at] + days.sum(planned => taken_from(planned.lockers, locker.id, item.id))
           <= records.placed_in(locker.id, item.id)
       }
+    }
+
+    invariant every row, item in records.items {
+      days.sum(planned => taken(planned.lockers, item.id))
+        == cooked(revised.galley, revised.meals[..revised.galley.slot_count(day)], row)
     }
 
     days.push(PlannedDay {
