@@ -1,9 +1,10 @@
 // These go round the routes, to show that the database keeps its rules by itself.
 import keys { KeyChecks }
 import sql
-import server/scenarios
+import server/scenarios { move_clock }
 import server/test_db
-import ./scene { held, new_food, new_locker, put_in, with_server }
+import ./scene { held, keep_back, new_food, new_locker, put_in, set_sail, take_out, with_server }
+import ./units { water_id }
 
 with scenarios, Keys, KeyChecks = scene.fake_keys()
 
@@ -50,5 +51,58 @@ test "a write-off can't leave anything in its locker" {
     put_in(locker, new_food("Beans"), 5)
     only_rice: sql.Statement = "update stock set amount = 0 where item_id = 3"
     expect not is_saved([add_entry("written_off", -10), only_rice])
+  })
+}
+
+// Adds a record, and changes the stock to match.
+fn movement(locker_id: Int, item_id: Int, kind: Str, change: Int) -> List<sql.Statement> {
+  [
+    """
+      insert into entry (locker_id, item_id, kind, change, account_id)
+      values ({locker_id}, {item_id}, {kind}, {change}, 1)
+      """,
+    """
+      update stock set amount = amount + {change}
+      where locker_id = {locker_id} and item_id = {item_id}
+      """,
+  ]
+}
+
+fn is_cooked(locker_id: Int, item_id: Int, amount: Int) -> Bool {
+  is_saved(movement(locker_id, item_id, "taken_for_cooking", -amount))
+}
+
+test "a take for cooking can't break into the reserve, which is counted over all lockers" {
+  with_server(() => {
+    (bilge, galley, rice) = (new_locker("Bilge"), new_locker("Galley"), new_food("Rice"))
+    for locker in [bilge, galley] { put_in(locker, rice, 10) }
+    put_in(bilge, new_food("Beans"), 100)
+    keep_back(rice, 13)
+    expect not is_cooked(bilge, rice, 8) and is_cooked(bilge, rice, 7)
+    expect not is_cooked(galley, rice, 1)
+    expect is_saved(movement(galley, rice, "taken_for_other", -10))
+  })
+}
+
+test "a take for cooking can't break into the water that's still to be drunk" {
+  with_server(() => {
+    tank = new_locker("Tank")
+    put_in(tank, water_id, 10_000)
+    expect not is_cooked(tank, water_id, 1)  // There's no voyage yet.
+
+    // Three days' drinking is 6,000.
+    set_sail(people: 1, latest: "2027-03-03", utc_offset_hours: -3)
+    keep_back(water_id, 1_000)
+    expect not is_cooked(tank, water_id, 3_001) and is_cooked(tank, water_id, 2_000)
+
+    // Only 2,000 of this counts toward today's ration, and none toward tomorrow's.
+    _ = take_out(tank, water_id, 2_500, "drinking")
+    move_clock(17h)  // 23:00 aboard
+    expect not is_cooked(tank, water_id, 501) and is_cooked(tank, water_id, 400)
+    move_clock(2h)
+    expect not is_cooked(tank, water_id, 101) and is_cooked(tank, water_id, 100)
+
+    move_clock(48h)
+    expect not is_cooked(tank, water_id, 1)  // The latest arrival has passed.
   })
 }

@@ -42,6 +42,9 @@ pub fn free_for_cooking(edit tx: Tx, item_id: Int) -> Total {
 
   if item_id != units.water_id { return stock.for_cooking(0) }
 
-  crew = drinking(edit tx, voyage.current(edit tx), Clock.now())
+  // This is the time that the take will be recorded at, and that the database's rule goes by. The
+  // server's own clock could be on the other side of midnight.
+  now = row.required(tx.one<Moment>("select now()"))
+  crew = drinking(edit tx, voyage.current(edit tx), now)
   stock.for_cooking(crew.needed_for(crew.days_to_go))
 }
