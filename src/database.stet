@@ -156,5 +156,27 @@ pub Migrations is db.Schema {
                   and recorded_at <= new.recorded_at)))
         """,
     ),
+
+    // Older records have no transaction. A restored database may use an id again, so the rule also
+    // compares the time, which all of a transaction's records share.
+    db.step(
+      "add_entry_transaction",
+      """
+        alter table entry add column transaction_id xid8;
+        alter table entry alter column transaction_id set default pg_current_xact_id()
+        """,
+    ),
+
+    // With write_off_empties_locker, this makes a write-off remove exactly its own locker's stock.
+    db_rules.on_insert(
+      "write_off_touches_nothing_else",
+      "entry",
+      """
+        new.kind <> 'written_off' or not exists (
+          select 1 from entry
+          where recorded_at = new.recorded_at and transaction_id = new.transaction_id
+            and (locker_id <> new.locker_id or kind <> 'written_off' or change >= 0))
+        """,
+    ),
   ]
 }

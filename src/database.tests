@@ -106,3 +106,20 @@ test "a take for cooking can't break into the water that's still to be drunk" {
     expect not is_cooked(tank, water_id, 1)  // The latest arrival has passed.
   })
 }
+
+test "a write-off can't touch another locker, or do anything but remove what's in its own" {
+  with_server(() => {
+    (bilge, galley, rice) = (new_locker("Bilge"), new_locker("Galley"), new_food("Rice"))
+    for locker in [bilge, galley] { put_in(locker, rice, 10) }
+    flood = movement(bilge, rice, "written_off", -10)
+    expect not is_saved(flood + movement(galley, rice, "written_off", -10))
+    expect not is_saved(movement(galley, rice, "spoiled", -1) + flood)
+    expect not is_saved(
+      movement(bilge, rice, "stowed", 1) + movement(bilge, rice, "written_off", -11)
+    )
+    expect not is_saved(
+      movement(bilge, rice, "written_off", 1) + movement(bilge, rice, "written_off", -11)
+    )
+    expect is_saved(flood) and is_saved(movement(galley, rice, "written_off", -10))
+  })
+}

@@ -101,6 +101,11 @@ data WriteOff is Json { note: Note? = none }
 // The contents are read in the transaction that removes them, so nothing can be stowed or taken in
 // between. The locker can be used again afterward.
 fn write_off(leader: WatchLeader, edit tx: Tx, id: Int, reason: WriteOff) -> Created<Recorded> {
+  // The database sees that one locker is emptied, but can't know which was asked for.
+  claim before ledger.record(_, _, movement) {
+    movement.locker_id == id and movement.kind is :written_off
+  }
+
   losses = lockers.inventory(edit tx, id).contents.map(held => Movement {
     locker_id: id,
     item_id: held.item_id,

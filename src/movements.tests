@@ -151,3 +151,16 @@ test "what's rescued during a write-off is either saved or lost, and never both"
     expect held(bilge, rice) == 0 and held(galley, rice) == saved
   })
 }
+
+test "two lockers can be written off at the same moment" {
+  with_server(() => {
+    (all, rice) = (["Bilge", "Forepeak", "Galley"].map(name => new_locker(name)), new_food("Rice"))
+    for at, locker in all { put_in(locker, rice, 10 + at) }
+    losses = simulate(only: [], () => {
+      tasks.map_index(2, at => skipper().post("/lockers/{all[at]}/write-off", `{}`))
+    })
+
+    expect losses.map(lost => lost.int_at("entries.0.change")) == [-10, -11]
+    expect all.map(locker => held(locker, rice)) == [0, 0, 12]
+  })
+}
