@@ -178,5 +178,19 @@ pub Migrations is db.Schema {
             and (locker_id <> new.locker_id or kind <> 'written_off' or change >= 0))
         """,
     ),
+
+    // The rules above know a record by its kind, so one that's misspelled would get past them.
+    db.step(
+      "check_entry_kind",
+      """
+        alter table entry add constraint entry_fits_its_kind check (case
+          when kind = 'stowed' then change > 0
+          when kind = 'water_made' then change > 0 and item_id = 1
+          when kind = 'taken_for_drinking' then change < 0 and item_id = 1
+          when kind in ('taken_for_cooking', 'taken_for_other', 'spoiled', 'written_off')
+            then change < 0
+          else kind in ('moved', 'counted') end)
+        """,
+    ),
   ]
 }

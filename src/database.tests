@@ -32,7 +32,7 @@ test "stock is always the sum of its records, which can't be altered" {
     put_in(new_locker("Bilge"), new_food("Rice"), 10)
     expect not is_saved([set_stock(11)])
     expect not is_saved([add_entry("stowed", 1)])
-    expect not is_saved([add_entry("stowed", -11), set_stock(-1)])
+    expect not is_saved([add_entry("spoiled", -11), set_stock(-1)])
     expect not is_saved(["update entry set change = 11", set_stock(11)])
     expect not is_saved(["delete from entry", set_stock(0)])
     expect is_saved([add_entry("stowed", 1), set_stock(11)])
@@ -121,5 +121,25 @@ test "a write-off can't touch another locker, or do anything but remove what's i
       movement(bilge, rice, "written_off", 1) + movement(bilge, rice, "written_off", -11)
     )
     expect is_saved(flood) and is_saved(movement(galley, rice, "written_off", -10))
+  })
+}
+
+test "a record's kind is a known one, and fits its item and its direction" {
+  with_server(() => {
+    (bilge, rice) = (new_locker("Bilge"), new_food("Rice"))
+    for item in [water_id, rice] { put_in(bilge, item, 10) }
+    for (item, kind, change) in [
+      (rice, "cooked", -1),
+      (rice, "stowed", -1),
+      (rice, "taken_for_cooking", 1),
+      (rice, "taken_for_drinking", -1),
+      (water_id, "taken_for_drinking", 1),
+      (rice, "water_made", 1),
+      (water_id, "water_made", -1),
+    ] {
+      expect not is_saved(movement(bilge, item, kind, change))
+    }
+
+    expect is_saved(movement(bilge, water_id, "taken_for_drinking", -1))
   })
 }
