@@ -1,0 +1,217 @@
+// Sets the whole server against a plain model, over runs of generated requests. The model is
+// written from the rules in NOTES.md, and calls nothing of the server's. Its amounts are small, and
+// many are aimed at a limit or one past it.
+import json
+import keys { KeyChecks }
+import sim { Sim }
+import time
+import server/scenarios { Reply, move_clock }
+import ./scene { Dish, goods, is_refused, skipper, with_server }
+
+with scenarios, Keys, KeyChecks = scene.fake_keys()
+
+// A locker's or an item's id is one more than its position here.
+const locker_count = 3
+const item_count = 3  // water, gas and rice
+const water = 0
+
+// A day is counted from 2027-03-01, and an hour from its start in UTC.
+type Model {
+  held: [[Int; item_count]; locker_count] = [[0; item_count]; locker_count],
+  reserves: [Int; item_count] = [0; item_count],
+  drinks: List<Drink> = [],
+  hour: Int = 9,
+  people: Int = 1,
+  ml_per_person: Int = 1,
+  utc_offset_hours: Int = 0,
+  latest_day: Int = 0,
+}
+
+data Drink { hour: Int, ml: Int }
+
+fn date_of(day: Int) -> Text {
+  "{time.Date { year: 2027, month: 3, day: 1 }.plus_days(day) else panic("it's soon")}"
+}
+
+fn Model.day_at(self, hour: Int) -> Int { (hour + @utc_offset_hours).floor_div(24) }
+fn Model.today(self) -> Int { @day_at(@hour) }
+fn Model.is_overdue(self) -> Bool { @today() > @latest_day }
+
+fn Model.to_drink_through(self, last_day: Int) -> Int {
+  var total = 0
+  for day in @today()..=last_day {
+    drawn = @drinks.filter(drink => @day_at(drink.hour) == day).sum(drink => drink.ml)
+    total += max(@people * @ml_per_person - drawn, 0)
+  }
+
+  total
+}
+
+fn Model.over_reserve(self, item: Int) -> Int {
+  @held.sum(locker => locker[item]) - @reserves[item]
+}
+
+fn Model.free(self, item: Int) -> Int {
+  @over_reserve(item) - (if item == water { @to_drink_through(@latest_day) } else { 0 })
+}
+
+// ## Requests
+
+fn post(locker: Int, action: Str, body: Str) -> Reply {
+  skipper().post("/lockers/{locker + 1}/{action}", body)
+}
+
+fn draw_amount(limit: Int) -> Int { max(sim.one_of([limit, limit + 1, 1 + Sim.below(6)]), 1) }
+
+fn Model.set_voyage(edit self) {
+  @people = 1 + Sim.below(3)
+  @ml_per_person = 1 + Sim.below(3)
+  @utc_offset_hours = sim.one_of([-12, -3, 0, 14])
+  @latest_day = @today() + Sim.below(4)
+  body = json.object()
+    .put("people", @people)
+    .put("drinking_ml_per_person", @ml_per_person)
+    .put("earliest_arrival", date_of(@today()))
+    .put("latest_arrival", date_of(@latest_day))
+    .put("utc_offset_hours", @utc_offset_hours)
+  expect skipper().put("/voyage", body.finish()).status() == 200
+}
+
+fn Model.stow(edit self, locker: Int, item: Int) {
+  amount = 1 + Sim.below(30)
+  reply = if item == water and Sim.below(2) == 0 {
+    post(locker, "water-made", json.object().put("amount", amount).finish())
+  } else {
+    post(locker, "stow", goods(item + 1, amount))
+  }
+
+  expect reply.status() == 201
+  @held[locker][item] += amount
+}
+
+// Returns whether the amount came out, as it has to if the locker holds it.
+fn Model.remove(edit self, locker: Int, item: Int, amount: Int, reply: Reply) -> Bool {
+  if amount > @held[locker][item] {
+    expect is_refused(reply, "not_enough")
+    return false
+  }
+
+  expect reply.status() == 201
+  @held[locker][item] -= amount
+  true
+}
+
+fn Model.cook(edit self, locker: Int, item: Int) {
+  amount = draw_amount(min(@free(item), @held[locker][item]))
+  reply = scene.take_out(locker + 1, item + 1, amount, "cooking")
+  is_there = amount <= @held[locker][item]
+  if is_there and item == water and @is_overdue() {
+    expect is_refused(reply, "stale_arrival")
+  } else if is_there and amount > @free(item) {
+    expect is_refused(reply, "set_aside")
+  } else {
+    _ = @remove(locker, item, amount, reply)
+  }
+}
+
+fn Model.write_off(edit self, locker: Int) {
+  reply = post(locker, "write-off", `{}`)
+  var lost = [0; item_count]
+  for at in 0..reply.int_at("entries.size") {
+    expect reply.int_at("entries.{at}.locker_id") == locker + 1
+    expect reply.text_at("entries.{at}.kind") == "written_off"
+    lost[reply.int_at("entries.{at}.item_id") - 1] -= reply.int_at("entries.{at}.change")
+  }
+
+  expect lost == @held[locker]
+  @held[locker] = [0; item_count]
+}
+
+type Action =
+  | stow
+  | cook
+  | cook_water
+  | drink
+  | use_up
+  | spoil
+  | move
+  | count
+  | write_off
+  | set_reserve
+  | set_voyage
+  | wait
+
+fn Model.act(edit self, action: Action) {
+  (locker, item) = (Sim.below(locker_count), Sim.below(item_count))
+  amount = draw_amount(@held[locker][item])
+  match action {
+    :stow => @stow(locker, item)
+    :cook => @cook(locker, item)
+    :cook_water => @cook(locker, water)
+    :drink => {
+      ml = 1 + Sim.below(6)
+      reply = scene.take_out(locker + 1, water + 1, ml, "drinking")
+      if @remove(locker, water, ml, reply) { @drinks.push(Drink { hour: @hour, ml }) }
+    }
+    :use_up =>
+      _ = @remove(locker, item, amount, scene.take_out(locker + 1, item + 1, amount, "other"))
+    :spoil => _ = @remove(locker, item, amount, post(locker, "spoil", goods(item + 1, amount)))
+    :move => {
+      to = (locker + 1 + Sim.below(locker_count - 1)) % locker_count
+      reply = scene.move_to(locker + 1, item + 1, amount, to + 1)
+      if @remove(locker, item, amount, reply) { @held[to][item] += amount }
+    }
+    :count => {
+      @held[locker][item] = Sim.below(30)
+      expect post(locker, "count", goods(item + 1, @held[locker][item])).status() == 201
+    }
+    :write_off => @write_off(locker)
+    :set_reserve => {
+      @reserves[item] = Sim.below(30)
+      scene.keep_back(item + 1, @reserves[item])
+    }
+    :set_voyage => @set_voyage()
+    :wait => {
+      hours = 1 + Sim.below(24)
+      move_clock(1h * hours)
+      @hour += hours
+    }
+  }
+}
+
+// ## What the server shows
+
+fn Model.expect_lockers(self) {
+  for locker, amounts in @held {
+    shown = skipper().get("/lockers/{locker + 1}")
+    var listed = [0; item_count]
+    for at in 0..shown.int_at("contents.size") {
+      listed[shown.int_at("contents.{at}.item_id") - 1] += shown.int_at("contents.{at}.amount")
+    }
+
+    expect listed == amounts
+  }
+}
+
+fn provision() -> Model {
+  _ = scene.new_food("Rice")
+  var model = Model {}
+  model.set_voyage()
+  for locker in 0..locker_count {
+    _ = scene.new_locker("Locker {locker}")
+    for item in 0..item_count { model.stow(locker, item) }
+  }
+
+  model
+}
+
+test "each request is refused or recorded just as the rules say" (_seed: u64) {
+  set_time_limit(5m)
+  with_server(() => {
+    var model = provision()
+    for _ in 0..30 {
+      model.act(sim.one_of(Action.all))
+      model.expect_lockers()
+    }
+  })
+}
