@@ -15,6 +15,10 @@ const locker_count = 3
 const item_count = 3  // water, gas and rice
 const water = 0
 
+// What one person needs of each item at each sitting. No meal stands in for another.
+const portions = [[1, 2, 1], [0, 0, 2], [2, 1, 1]]
+const sittings: List<Text> = ["breakfast", "lunch", "dinner"]
+
 // A day is counted from 2027-03-01, and an hour from its start in UTC.
 type Model {
   held: [[Int; item_count]; locker_count] = [[0; item_count]; locker_count],
@@ -25,6 +29,7 @@ type Model {
   ml_per_person: Int = 1,
   utc_offset_hours: Int = 0,
   latest_day: Int = 0,
+  sittings_over: Map<Int, Int> = Map(),  // by day
 }
 
 data Drink { hour: Int, ml: Int }
@@ -139,6 +144,7 @@ type Action =
   | write_off
   | set_reserve
   | set_voyage
+  | serve
   | wait
 
 fn Model.act(edit self, action: Action) {
@@ -171,6 +177,12 @@ fn Model.act(edit self, action: Action) {
       scene.keep_back(item + 1, @reserves[item])
     }
     :set_voyage => @set_voyage()
+    :serve => {
+      through = Sim.below(3)
+      body = json.object().put("date", date_of(@today())).put("through", sittings[through])
+      expect skipper().put("/served", body.finish()).status() == 200
+      @sittings_over[@today()] = through + 1
+    }
     :wait => {
       hours = 1 + Sim.below(24)
       move_clock(1h * hours)
@@ -193,8 +205,66 @@ fn Model.expect_lockers(self) {
   }
 }
 
+// What the meals of so many days need of an item.
+fn Model.cooked_in(self, days: Int, item: Int) -> Int {
+  var total = 0
+  for at in (@sittings_over.get(@today()) else 0)..3 * days {
+    total += @people * portions[at % 3][item]
+  }
+
+  total
+}
+
+fn Model.supports(self, days: Int) -> Bool {
+  for item in 0..item_count {
+    if @cooked_in(days, item) > max(@free(item), 0) { return false }
+  }
+
+  @cooked_in(days, water) + @to_drink_through(@today() + days - 1) <= max(@over_reserve(water), 0)
+}
+
+fn Model.expect_plan(self) {
+  plan = skipper().get("/plan")
+  if @is_overdue() {
+    expect is_refused(plan, "stale_arrival")
+    return
+  }
+
+  var days = 0
+  while @supports(days + 1) { days += 1 }
+  days_to_go = @latest_day - @today() + 1
+  expect plan.int_at("complete_days") == days and plan.int_at("usual_rotation_days") == days
+  expect plan.int_at("days_to_latest_arrival") == days_to_go
+  expect plan.text_at("first_short_day") == date_of(@today() + days)
+  expect plan.int_at("rotation.size") == min(days, days_to_go)
+
+  var left = copy @held, taken = [0; item_count]
+  for day in 0..plan.int_at("rotation.size") {
+    expect plan.text_at("rotation.{day}.date") == date_of(@today() + day)
+    for at in 0..plan.int_at("rotation.{day}.lockers.size") {
+      listed = "rotation.{day}.lockers.{at}"
+      locker = plan.int_at("{listed}.locker_id") - 1
+      for line in 0..plan.int_at("{listed}.items.size") {
+        item = plan.int_at("{listed}.items.{line}.item_id") - 1
+        amount = plan.int_at("{listed}.items.{line}.amount")
+        left[locker][item] -= amount
+        taken[item] += amount
+        expect left[locker][item] >= 0
+      }
+    }
+
+    for item, amount in taken { expect amount == @cooked_in(day + 1, item) }
+  }
+}
+
 fn provision() -> Model {
-  _ = scene.new_food("Rice")
+  rice = scene.new_food("Rice")
+  meals = List.filled_by(3, at => {
+    [water_ml, gas_g, rice_g] = portions[at]
+    scene.new_meal(Dish { name: sittings[at], suits: [], water_ml, gas_g, foods: [(rice, rice_g)] })
+  })
+
+  expect scene.rotate([[meals[0], meals[1], meals[2]]]).status() == 200
   var model = Model {}
   model.set_voyage()
   for locker in 0..locker_count {
@@ -205,13 +275,16 @@ fn provision() -> Model {
   model
 }
 
-test "each request is refused or recorded just as the rules say" (_seed: u64) {
+test "each request is refused or recorded as the rules say, and the plan follows the records" (
+  _seed: u64,
+) {
   set_time_limit(5m)
   with_server(() => {
     var model = provision()
     for _ in 0..30 {
       model.act(sim.one_of(Action.all))
       model.expect_lockers()
+      model.expect_plan()
     }
   })
 }
