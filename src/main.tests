@@ -16,13 +16,14 @@ fn set_up_crew(name: Str) -> Customer {
   rice = new_food("{name} rice")
   scene.set_sail(people: 1, latest: "2027-03-02")
   _ = scene.arrive_between("2027-03-02", "2027-03-03")
-  scene.keep_back(rice, 1)
+  scene.keep_back(rice, 4)
+  scene.keep_back(water_id, 1)
 
   for item in [rice, gas_id] { put_in(bilge, item, 9) }
   _ = leader.post("/lockers/{bilge}/water-made", `{"amount":6009}`)
   _ = leader.post("/lockers/{bilge}/spoil", goods(rice, 1))
   _ = leader.post("/lockers/{bilge}/count", goods(rice, 9))
-  _ = scene.take_out(bilge, water_id, 1, "cooking")
+  for item in [water_id, rice] { _ = scene.take_out(bilge, item, 1, "cooking") }
   _ = scene.move_to(bilge, rice, 1, galley)
   _ = leader.post("/lockers/{galley}/write-off", `{}`)
 
@@ -42,6 +43,7 @@ fn set_up_crew(name: Str) -> Customer {
       ([cook], "select * from entry"),
       ([cook], "select * from locker"),
       ([leader], "select * from meal"),
+      ([leader], "select * from ingredient"),
       ([leader], "select * from rotation_day"),
       ([leader], "select * from served"),
     ],
