@@ -89,3 +89,18 @@ test "the skipper can lower the reserve" {
     expect skipper().put("/items/99/reserve", `{"amount":1}`).status() == 404
   })
 }
+
+test "watches who draw water at once, to cook and to drink, leave what's set aside whole" {
+  with_server(() => {
+    (tank, cask) = (fill_tank(), new_locker("Cask"))
+    _ = scene.move_to(tank, water_id, 50_000, cask)
+    draws = [(tank, 15_000, "cooking"), (cask, 15_000, "cooking"), (cask, 20_000, "drinking")]
+    replies = simulate(only: [], () => {
+      tasks.map_index(3, at => take_out(draws[at].0, water_id, draws[at].1, draws[at].2))
+    })
+
+    expect replies[..2].count(reply => reply.status() == 201) == 1 and replies[2].status() == 201
+    expect replies[..2].count(reply => is_refused(reply, "set_aside")) == 1
+    expect_free(tank, 5_000)
+  })
+}
