@@ -124,36 +124,35 @@ pub Migrations is db.Schema {
     ),
     db.step("create_served", "create table served (date date primary key, through text)"),
 
-    // These two say again what src/set_aside.stet works out, and share no code with it. They have
-    // no message, since the ledger refuses such a take first, and a 500 is what the tests notice.
+    // This ties the voyage to one item in the next rule. Without it, every record of any item would
+    // have to wait its turn to commit.
+    db.step(
+      "add_voyage_water_id",
+      "alter table voyage add column water_id bigint not null default 1 check (water_id = 1)",
+    ),
+
+    // This says again what src/set_aside.stet works out, and shares no code with it. It has no
+    // message, since the ledger refuses such a take first, and a 500 is what the tests notice. With
+    // no voyage, or one that's overdue, the drinking water is null, and that breaks the rule.
     db_rules.on_insert(
-      "cooking_spares_reserve",
+      "cooking_spares_what_is_set_aside",
       "entry",
       """
         new.kind <> 'taken_for_cooking'
           or (select sum(amount) from stock where item_id = new.item_id)
-            >= (select coalesce(sum(amount), 0) from reserve where item_id = new.item_id)
-        """,
-    ),
-    db_rules.on_insert(
-      "cooking_spares_drinking_water",
-      "entry",
-      """
-        new.kind <> 'taken_for_cooking' or new.item_id <> 1 or exists (
-          select 1
-          from (
-            select people * drinking_ml_per_person as ration, latest_arrival,
-              utc_offset_hours * interval '1 hour' as clock_shift,
-              (timezone('UTC', new.recorded_at) + utc_offset_hours * interval '1 hour')::date as today
-            from voyage) ship
-          where ship.latest_arrival >= ship.today
-            and (select sum(amount) from stock where item_id = new.item_id)
-              - (select coalesce(sum(amount), 0) from reserve where item_id = new.item_id)
-              >= ship.ration * (ship.latest_arrival - ship.today) + greatest(0, ship.ration - (
+            - (select coalesce(sum(amount), 0) from reserve where item_id = new.item_id)
+            >= case when new.item_id <> 1 then 0 else (
+              select ship.ration * (voyage.latest_arrival - ship.today) + greatest(0, ship.ration - (
                 select coalesce(-sum(change), 0) from entry
                 where item_id = new.item_id and kind = 'taken_for_drinking'
                   and recorded_at >= timezone('UTC', ship.today - ship.clock_shift)
-                  and recorded_at <= new.recorded_at)))
+                  and recorded_at <= new.recorded_at))
+              from voyage, lateral (
+                select voyage.people * voyage.drinking_ml_per_person as ration,
+                  voyage.utc_offset_hours * interval '1 hour' as clock_shift,
+                  (timezone('UTC', new.recorded_at)
+                    + voyage.utc_offset_hours * interval '1 hour')::date as today) ship
+              where voyage.water_id = new.item_id and voyage.latest_arrival >= ship.today) end
         """,
     ),
 
