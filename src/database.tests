@@ -3,6 +3,7 @@ import keys { KeyChecks }
 import sql
 import server/scenarios { move_clock }
 import server/test_db
+import ./main
 import ./scene { held, keep_back, new_food, new_locker, put_in, set_sail, take_out, with_server }
 import ./units { water_id }
 
@@ -141,5 +142,21 @@ test "a record's kind is a known one, and fits its item and its direction" {
     }
 
     expect is_saved(movement(bilge, water_id, "taken_for_drinking", -1))
+  })
+}
+
+test "records from before the rules on cooking and write-offs are kept, and can be written off" {
+  inserts: List<Sql> = [
+    "insert into locker (name) values ('Tank'), ('Cask')",
+    "insert into voyage values (true, 1, 2000, '2027-03-01', '2027-03-02', 0)",
+    """
+      with stocked as (insert into stock values (1, 1, 5000), (2, 1, 10) returning *)
+      insert into entry (locker_id, item_id, kind, change, account_id)
+      select locker_id, item_id, 'water_made', amount, 1 from stocked
+      """,
+  ]
+  test_db.run(main.main, Migrations.steps[..15], inserts: inserts, () => {
+    expect scene.skipper().post("/lockers/2/write-off", `{}`).int_at("entries.0.change") == -10
+    expect not is_cooked(1, water_id, 1_001) and is_cooked(1, water_id, 1_000)
   })
 }
