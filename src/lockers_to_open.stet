@@ -69,6 +69,7 @@ pub fn listed_by_locker(records: Ship, picks: [Pick]) -> List<LockerToOpen> {
       ItemToTake { item_id: item.id, name: item.name, amount: pick.amount, unit: item.unit }
     })
 
+    // A run is from one locker, and no two items or lockers share an id.
     prove every pick in from_one { pick.locker == from_one[0].locker }
     prove every row, item in records.items { amount_of(items, item.id) == picked(from_one, row) }
     prove every row in 0..records.items.size {
@@ -85,6 +86,7 @@ pub fn listed_by_locker(records: Ship, picks: [Pick]) -> List<LockerToOpen> {
   lockers
 }
 
+// Splitting the picks into runs changes none of their totals.
 proof fn runs_add_up(picks: [Pick], runs: [List<Pick>]) {
   require identical(runs.flat_map(run => run), picks)
   claim every item: Int { runs.sum(run => picked(run, item)) == picked(picks, item) } by {

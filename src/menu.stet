@@ -77,8 +77,6 @@ pub fn Menu.add_day(edit self, meals: [Size]) -> Bool {
   if not @galley.can_drink_for(days) { return false }
 
   for at, meal in meals {
-    invariant suit_their_sittings(@galley, @meals + meals[..at])
-
     if not @galley.options[@galley.sitting_of(@meals.size + at)].has(meal) { return false }
   }
 

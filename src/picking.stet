@@ -38,6 +38,8 @@ pub fn Shelves.pick_day(edit self, needs: [Size]) -> List<Pick> {
   wanted.sort_by_int(item => @held[item].count(amount => amount > 0))
 
   var picks = List<Pick>(), opened = Set<Int>()
+
+  // Each item that's needed comes up once, and is then picked in full.
   prove every item, need in needs {
     wanted.count_of(item) == if need > 0 { 1 } else { 0 }
   }
@@ -48,11 +50,14 @@ pub fn Shelves.pick_day(edit self, needs: [Size]) -> List<Pick> {
     }
 
     invariant every pick in picks { pick.item < needs.size and pick.amount > 0 }
+
+    // The shelves have lost just what's been picked.
     invariant is_left_by(self, picks, old self)
 
     spec before = picks
     taken = draw(edit @held[item], needs[item], opened)
     for locker, amount in taken {
+      // The new picks are what was drawn from the lockers so far, and are all of this item.
       invariant every each: Int {
         picked(picks, each)
           == picked(before, each) + if each == item { taken[..locker].sum() } else { 0 }
@@ -65,8 +70,6 @@ pub fn Shelves.pick_day(edit self, needs: [Size]) -> List<Pick> {
               + if each == item and 0 <= from < locker { taken[from] } else { 0 }
         }
       }
-
-      invariant every pick in picks { pick.item < needs.size and pick.amount > 0 }
 
       if amount == 0 { continue }
       picks.push(Pick { locker, item, amount })

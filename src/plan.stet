@@ -166,6 +166,7 @@ fn planned_days(records: Ship, revised: Menu) -> List<PlannedDay> {
       fetches_its_needs(records, planned) and are_on_record(records, planned.lockers)
     }
 
+    // What's still on a shelf and what's been listed from it never come to more than the records.
     invariant shelves.held.size == records.items.size and every row, item in records.items {
       shelves.held[row].size == records.lockers.size and every at, locker in records.lockers {
         shelves.held[row][at] + days.sum(planned => taken_from(planned.lockers, locker.id, item.id))
@@ -173,6 +174,7 @@ fn planned_days(records: Ship, revised: Menu) -> List<PlannedDay> {
       }
     }
 
+    // The days so far take just what the menu cooks on them, which it keeps clear of the reserve.
     invariant every row, item in records.items {
       days.sum(planned => taken(planned.lockers, item.id))
         == cooked(revised.galley, revised.meals[..revised.galley.slot_count(day)], row)

@@ -158,6 +158,7 @@ fn Ship.options_at(self, sitting: Sitting) -> List<Size> {
 
   var options = List<Size>()
   for at, meal in @meals {
+    // The options so far are just those of the earlier meals that may be served.
     invariant every option in options { option < at }
     invariant every done in 0..at { options.has(done) == @may_serve(@meals[done], sitting) }
 
