@@ -70,18 +70,35 @@ A plan has these fields. Each count of days includes today.
 | `rotation` | Each day's `meals` and the `lockers` to open for them, until the latest arrival or the last complete day. A stand-in says what it's served `instead_of` |
 
 ## What's proved, and what isn't
-**Proved**, for the amounts that the planner is given:
-- The meals in a rotation never use more food, water or gas than is aboard, and never use the reserve or the water that the crew will drink until the latest arrival. Each day that's counted has its meals and its drinking water. The check that decides this turns down no day that the stores support (src/menu.stet).
-- What's free for cooking is exactly what's left after the reserve and the drinking water (src/supply.stet).
-- Scaling an amount to everyone aboard never gives less than full portions (src/recipe.stet).
-- What's picked of an item adds up to the amount that was asked for, and no locker gives more than it has left (src/picking.stet).
+The rules are numbered as in NOTES.md.
 
-**Checked by the database at every commit:** a locker's stock is the sum of its records and is never negative, no record is changed or deleted, and a write-off leaves its locker empty.
+**Proved** of every plan, from the records as they were read to the value that's sent as JSON (`plan_for` in src/plan.stet):
+- The rotation has every day until the latest arrival or the last complete day. Each sitting that's still to come has one meal, which may be served at that sitting (rules 3 and 8).
+- What the cook is told to take on a day is exactly what that day's meals need, of water, of gas and of each food. Food and water are scaled to everyone aboard and rounded up, and gas is one batch's for each batch that's begun (rule 2).
+- The cook is only sent to real lockers, and over all the days no locker gives more of an item than the records place in it (rule 6).
+- Taking all that's listed never breaks into the reserve, or the water that the crew will drink until the latest arrival (rule 1).
+- `complete_days` and `usual_rotation_days` are never more than the stores support: some choice of meals fills that many days under the same rules, and leaves each day its drinking water (rule 3). The outlook is `enough` just when the complete days reach the latest arrival.
+
+These are proved of a plan that's given. The searches that choose the meals aren't proved. Each day that they propose is checked on every call (src/menu.stet), and that check is proved to pass just the days that keep to the rules. If a search broke one, the request would get a 500.
+
+**Proved** of the records:
+- Given what's aboard, the reserve and the days to go, what's free for cooking is exactly what's left after the reserve and the drinking water (src/supply.stet).
+- The write-off route gives the ledger nothing but write-offs, and only for the locker in its path (src/movements.stet).
+
+**Checked each time that records are read for a plan,** since the proofs start from it: water and gas are among the items, and so is each food of each meal. No meal lists an item twice, and no two items, meals or lockers share an id.
+
+**Checked by the database at every commit,** whichever route writes (src/database.stet):
+- A take for cooking leaves the reserve and the drinking water whole. The database works those out for itself (rule 1).
+- A write-off leaves its locker empty, and its transaction records nothing else, there or in any other locker (rule 4).
+- A locker's stock is the sum of its records and is never negative, and no record is changed or deleted (rule 5). A record's kind has to fit its item and its direction.
+
+A search over generated requests fails if a route runs into one of these.
 
 **Only tested:**
-- Reading the records into the planner, including each meal's needs and the days to go, and writing out its answer.
-- That a take for cooking is held to what's free, that a write-off touches no other locker, and that both hold when watches act at once. That a retry or a crash doesn't repeat or split a write-off.
-- That the planner finds the most days and the fewest swaps. On small ships it's compared with a model that tries everything. On large ones it may find fewer days or swap more.
-- Which resource runs out first, and who may call each route.
+- Reading the records for a plan or a take: the amounts, the recipes, the ship's date, the days to go, the water drawn today and the sittings that are over. That each route records what it was sent, and that a take which keeps to the rules is accepted. For the stores and the voyage, the server is compared with a plain model over runs of generated requests (src/server_model.tests).
+- That the rules hold when watches act at once, and that a retry or a crash doesn't repeat or split a write-off.
+- That there's a plan at all, and that it has the most days and the fewest swaps. On small ships the planner is compared with a model that tries everything. On large ones it may find fewer days or swap more.
+- The rest of a plan: its dates, `instead_of`, `complete_days_at_most`, which resource runs out first, the other two outlooks, and that `usual_rotation_days` has no swap. Which locker is chosen, if several would do.
+- Who may call each route (rule 7).
 
 The largest ship has 200 lockers, 300 items, 200 meals of 30 foods each, a 60-day rotation and 1,000 people. Its plan took about 5 s and 60 MB. One with 30 meals takes up to a fifth of a second to find.
