@@ -54,6 +54,17 @@ test "today's drinking water isn't set aside again once it's drawn, until the sh
   })
 }
 
+test "putting the ship's clock forward doesn't make yesterday's drinking water today's" {
+  with_server(() => {
+    tank = fill_tank(utc_offset_hours: -3)
+    move_clock(17h + 30m)  // 23:30 aboard
+    _ = take_out(tank, water_id, 20_000, "drinking")
+    move_clock(2h)
+    set_sail(people: 10, latest: "2027-03-05", utc_offset_hours: -2)
+    expect_free(tank, 20_000)
+  })
+}
+
 test "no water goes to the galley while the arrival is unknown" {
   with_server(() => {
     tank = new_locker("Tank")
