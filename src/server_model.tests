@@ -23,7 +23,7 @@ const sittings: List<Text> = ["breakfast", "lunch", "dinner"]
 type Model {
   held: [[Int; item_count]; locker_count] = [[0; item_count]; locker_count],
   reserves: [Int; item_count] = [0; item_count],
-  drinks: List<Drink> = [],
+  drunk: Map<Int, Int> = Map(),  // what the crew were given, by the day that it then was aboard
   hour: Int = 9,
   people: Int = 1,
   ml_per_person: Int = 1,
@@ -32,20 +32,18 @@ type Model {
   sittings_over: Map<Int, Int> = Map(),  // by day
 }
 
-data Drink { hour: Int, ml: Int }
-
 fn date_of(day: Int) -> Text {
   "{time.Date { year: 2027, month: 3, day: 1 }.plus_days(day) else panic("it's soon")}"
 }
 
-fn Model.day_at(self, hour: Int) -> Int { (hour + @utc_offset_hours).floor_div(24) }
-fn Model.today(self) -> Int { @day_at(@hour) }
+fn Model.today(self) -> Int { (@hour + @utc_offset_hours).floor_div(24) }
 fn Model.is_overdue(self) -> Bool { @today() > @latest_day }
 
 fn Model.to_drink_through(self, last_day: Int) -> Int {
   var total = 0
   for day in @today()..=last_day {
-    drawn = @drinks.filter(drink => @day_at(drink.hour) == day).sum(drink => drink.ml)
+    // A later day only has a draw if the clock was put back, and its ration is still kept whole.
+    drawn = if day == @today() { @drunk.get(day) else 0 } else { 0 }
     total += max(@people * @ml_per_person - drawn, 0)
   }
 
@@ -119,6 +117,12 @@ fn Model.cook(edit self, locker: Int, item: Int) {
   }
 }
 
+fn Model.drink(edit self, locker: Int) {
+  (ml, today) = (1 + Sim.below(6), @today())
+  reply = scene.take_out(locker + 1, water + 1, ml, "drinking")
+  if @remove(locker, water, ml, reply) { @drunk.get_or_insert(today, 0) += ml }
+}
+
 fn Model.write_off(edit self, locker: Int) {
   reply = post(locker, "write-off", `{}`)
   var lost = [0; item_count]
@@ -154,11 +158,7 @@ fn Model.act(edit self, action: Action) {
     :stow => @stow(locker, item)
     :cook => @cook(locker, item)
     :cook_water => @cook(locker, water)
-    :drink => {
-      ml = 1 + Sim.below(6)
-      reply = scene.take_out(locker + 1, water + 1, ml, "drinking")
-      if @remove(locker, water, ml, reply) { @drinks.push(Drink { hour: @hour, ml }) }
-    }
+    :drink => @drink(locker)
     :use_up =>
       _ = @remove(locker, item, amount, scene.take_out(locker + 1, item + 1, amount, "other"))
     :spoil => _ = @remove(locker, item, amount, post(locker, "spoil", goods(item + 1, amount)))
@@ -203,6 +203,18 @@ fn Model.expect_lockers(self) {
 
     expect listed == amounts
   }
+}
+
+// Fills the first locker, and sets a reserve that leaves just 1 ml to cook with.
+fn Model.expect_free_water(edit self) {
+  if @is_overdue() { return }
+
+  expect post(0, "stow", goods(water + 1, 50)).status() == 201
+  @held[0][water] += 50
+  @reserves[water] += @free(water) - 1
+  scene.keep_back(water + 1, @reserves[water])
+  expect is_refused(scene.take_out(1, water + 1, 2, "cooking"), "set_aside")
+  _ = @remove(0, water, 1, scene.take_out(1, water + 1, 1, "cooking"))
 }
 
 // What the meals of so many days need of an item.
@@ -285,6 +297,19 @@ test "each request is refused or recorded as the rules say, and the plan follows
       model.act(sim.one_of(Action.all))
       model.expect_lockers()
       model.expect_plan()
+    }
+  })
+}
+
+// Few of the runs above draw water to drink and then change the day, so these do little else.
+test "the water that's kept from cooking is what the crew have still to drink" (_seed: u64) {
+  set_time_limit(5m)
+  with_server(() => {
+    var model = provision()
+    for _ in 0..15 {
+      model.drink(Sim.below(locker_count))
+      model.act(sim.one_of([Action.set_voyage, :set_voyage, :wait, :count]))
+      model.expect_free_water()
     }
   })
 }
