@@ -124,16 +124,14 @@ pub Migrations is db.Schema {
     ),
     db.step("create_served", "create table served (date date primary key, through text)"),
 
-    // This ties the voyage to one item in the next rule. Without it, every record of any item would
-    // have to wait its turn to commit.
+    // This ties the voyage to one item in the rule on cooking. Without it, every record of any item
+    // would have to wait its turn to commit.
     db.step(
       "add_voyage_water_id",
       "alter table voyage add column water_id bigint not null default 1 check (water_id = 1)",
     ),
 
-    // This says again what src/set_aside.stet works out, and shares no code with it. It has no
-    // message, since the ledger refuses such a take first, and a 500 is what the tests notice. With
-    // no voyage, or one that's overdue, the drinking water is null, and that breaks the rule.
+    // cooking_spares_drink_and_reserve has taken its place.
     db_rules.on_insert(
       "cooking_spares_what_is_set_aside",
       "entry",
@@ -191,5 +189,45 @@ pub Migrations is db.Schema {
           else kind in ('moved', 'counted') end)
         """,
     ),
+
+    // The ship's clock changes as she sails, so a record's date can't be worked out afterward. It's
+    // null in older records, and in any that's made before there's a voyage.
+    db.step(
+      "add_entry_ship_date",
+      """
+        alter table entry add column ship_date date;
+        create index entry_by_ship_date on entry (ship_date);
+        create function set_ship_date() returns trigger language plpgsql as $$ begin
+          new.ship_date := (
+            select (timezone('UTC', new.recorded_at) + utc_offset_hours * interval '1 hour')::date
+            from voyage);
+          return new;
+        end $$;
+        create trigger entry_has_ship_date before insert on entry
+          for each row execute function set_ship_date()
+        """,
+    ),
+
+    // This says again what src/set_aside.stet works out, and shares no code with it. It has no
+    // message, since the ledger refuses such a take first, and a 500 is what the tests notice. With
+    // no voyage, or one that's overdue, the drinking water is null, and that breaks the rule.
+    db_rules.on_insert(
+      "cooking_spares_drink_and_reserve",
+      "entry",
+      """
+        new.kind <> 'taken_for_cooking'
+          or (select sum(amount) from stock where item_id = new.item_id)
+            - (select coalesce(sum(amount), 0) from reserve where item_id = new.item_id)
+            >= case when new.item_id <> 1 then 0 else (
+              select people * drinking_ml_per_person * (latest_arrival - new.ship_date)
+                + greatest(0, people * drinking_ml_per_person - (
+                  select coalesce(-sum(change), 0) from entry
+                  where item_id = new.item_id and ship_date = new.ship_date
+                    and kind = 'taken_for_drinking'))
+              from voyage
+              where water_id = new.item_id and latest_arrival >= new.ship_date) end
+        """,
+    ),
+    db_rules.drop("cooking_spares_what_is_set_aside"),
   ]
 }

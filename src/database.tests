@@ -108,6 +108,19 @@ test "a take for cooking can't break into the water that's still to be drunk" {
   })
 }
 
+test "drinking water counts for the day on which it was drawn, whatever the clock does next" {
+  with_server(() => {
+    tank = new_locker("Tank")
+    put_in(tank, water_id, 10_000)
+    set_sail(people: 1, latest: "2027-03-03")
+    move_clock(14h + 30m)  // 23:30 aboard
+    _ = take_out(tank, water_id, 2_000, "drinking")
+
+    set_sail(people: 1, latest: "2027-03-03", utc_offset_hours: 1)
+    expect not is_cooked(tank, water_id, 4_001) and is_cooked(tank, water_id, 4_000)
+  })
+}
+
 test "a write-off can't touch another locker, or do anything but remove what's in its own" {
   with_server(() => {
     (bilge, galley, rice) = (new_locker("Bilge"), new_locker("Galley"), new_food("Rice"))

@@ -17,8 +17,7 @@ pub fn drinking(edit tx: Tx, crossing: Voyage, now: Moment) -> Drinking {
 
   drawn_today = row.required(tx.one<Size>("""
     select coalesce(-sum(change), 0)::bigint from {access.entries()}
-    where recorded_at >= {crossing.start_of(today)} and recorded_at <= {now}
-      and kind = {Kind.taken_for_drinking}
+    where ship_date = {today} and kind = {Kind.taken_for_drinking}
     """))
   Drinking {
     people: crossing.people,

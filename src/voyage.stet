@@ -28,8 +28,6 @@ pub data Voyage is Json, Row {
 // The date by the ship's clock.
 pub fn Voyage.today(self, now: Moment) -> Date { time.date(now + 1h * @utc_offset_hours) }
 
-pub fn Voyage.start_of(self, day: Date) -> Moment { day.start_of_day() - 1h * @utc_offset_hours }
-
 // Counts both today and the latest day of arrival. It's none once that day has passed, or if it's
 // too far off to plan for.
 pub fn Voyage.days_to_go(self, today: Date) -> Days? {
