@@ -65,6 +65,15 @@ test "putting the ship's clock forward doesn't make yesterday's drinking water t
   })
 }
 
+test "water that was recorded as drunk by mistake is set aside again once the tank is counted" {
+  with_server(() => {
+    tank = fill_tank()
+    _ = take_out(tank, water_id, 20_000, "drinking")  // It was really 2,000.
+    _ = skipper().post("/lockers/{tank}/count", scene.goods(water_id, 148_000))
+    expect_free(tank, 20_000)
+  })
+}
+
 test "no water goes to the galley while the arrival is unknown" {
   with_server(() => {
     tank = new_locker("Tank")
