@@ -23,7 +23,8 @@ const sittings: List<Text> = ["breakfast", "lunch", "dinner"]
 type Model {
   held: [[Int; item_count]; locker_count] = [[0; item_count]; locker_count],
   reserves: [Int; item_count] = [0; item_count],
-  drunk: Map<Int, Int> = Map(),  // what the crew were given, by the day that it then was aboard
+  drunk: Map<Int, Int> = Map(),     // what the crew were given, by the day that it then was aboard
+  tapped: Set<(Int, Int)> = Set(),  // each day and locker that had a draw for drinking
   hour: Int = 9,
   people: Int = 1,
   ml_per_person: Int = 1,
@@ -43,7 +44,7 @@ fn Model.to_drink_through(self, last_day: Int) -> Int {
   var total = 0
   for day in @today()..=last_day {
     // A later day only has a draw if the clock was put back, and its ration is still kept whole.
-    drawn = if day == @today() { @drunk.get(day) else 0 } else { 0 }
+    drawn = if day == @today() { max(@drunk.get(day) else 0, 0) } else { 0 }
     total += max(@people * @ml_per_person - drawn, 0)
   }
 
@@ -120,7 +121,31 @@ fn Model.cook(edit self, locker: Int, item: Int) {
 fn Model.drink(edit self, locker: Int) {
   (ml, today) = (1 + Sim.below(6), @today())
   reply = scene.take_out(locker + 1, water + 1, ml, "drinking")
-  if @remove(locker, water, ml, reply) { @drunk.get_or_insert(today, 0) += ml }
+  if not @remove(locker, water, ml, reply) { return }
+
+  @drunk.get_or_insert(today, 0) += ml
+  @tapped.add((today, locker))
+}
+
+// A watch leader records the whole tank as drawn, and puts that right with a count.
+fn Model.drink_with_slip(edit self, locker: Int) {
+  (held, today) = (@held[locker][water], @today())
+  if held == 0 { return }
+
+  really_drawn = min(Sim.below(4), held)
+  expect scene.take_out(locker + 1, water + 1, held, "drinking").status() == 201
+  expect post(locker, "count", goods(water + 1, held - really_drawn)).status() == 201
+  @held[locker][water] -= really_drawn
+  @drunk.get_or_insert(today, 0) += really_drawn
+  @tapped.add((today, locker))
+}
+
+// Water that's found in a tank after a draw from it may never have been drawn.
+fn Model.count(edit self, locker: Int, item: Int, found: Int) {
+  expect post(locker, "count", goods(item + 1, found)).status() == 201
+  (surplus, today) = (max(found - @held[locker][item], 0), @today())
+  if item == water and @tapped.has((today, locker)) { @drunk[today] -= surplus }
+  @held[locker][item] = found
 }
 
 fn Model.write_off(edit self, locker: Int) {
@@ -141,10 +166,12 @@ type Action =
   | cook
   | cook_water
   | drink
+  | drink_with_slip
   | use_up
   | spoil
   | move
   | count
+  | correct_water
   | write_off
   | set_reserve
   | set_voyage
@@ -159,6 +186,7 @@ fn Model.act(edit self, action: Action) {
     :cook => @cook(locker, item)
     :cook_water => @cook(locker, water)
     :drink => @drink(locker)
+    :drink_with_slip => @drink_with_slip(locker)
     :use_up =>
       _ = @remove(locker, item, amount, scene.take_out(locker + 1, item + 1, amount, "other"))
     :spoil => _ = @remove(locker, item, amount, post(locker, "spoil", goods(item + 1, amount)))
@@ -167,10 +195,8 @@ fn Model.act(edit self, action: Action) {
       reply = scene.move_to(locker + 1, item + 1, amount, to + 1)
       if @remove(locker, item, amount, reply) { @held[to][item] += amount }
     }
-    :count => {
-      @held[locker][item] = Sim.below(30)
-      expect post(locker, "count", goods(item + 1, @held[locker][item])).status() == 201
-    }
+    :count => @count(locker, item, Sim.below(30))
+    :correct_water => @count(locker, water, max(@held[locker][water] + Sim.below(8) - 2, 0))
     :write_off => @write_off(locker)
     :set_reserve => {
       @reserves[item] = Sim.below(30)
@@ -301,14 +327,15 @@ test "each request is refused or recorded as the rules say, and the plan follows
   })
 }
 
-// Few of the runs above draw water to drink and then change the day, so these do little else.
+// Few of the runs above draw water to drink and then change the day or count the tank, so these do
+// little else.
 test "the water that's kept from cooking is what the crew have still to drink" (_seed: u64) {
   set_time_limit(5m)
   with_server(() => {
     var model = provision()
     for _ in 0..15 {
-      model.drink(Sim.below(locker_count))
-      model.act(sim.one_of([Action.set_voyage, :set_voyage, :wait, :count]))
+      model.act(sim.one_of([Action.drink, :drink, :drink_with_slip]))
+      model.act(sim.one_of([Action.set_voyage, :set_voyage, :wait, :count, :correct_water]))
       model.expect_free_water()
     }
   })
