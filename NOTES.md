@@ -6,6 +6,7 @@ SPEC.md is a brief, so these were decided without asking.
 - **What is the emergency reserve?** An amount of any item, food and gas as well as water, that the skipper sets for the whole ship. It isn't tied to a locker, so after a flood it's made up from what's left.
 - **How much water is "the crew's drinking water"?** Everyone's daily ration up to and including the *latest* arrival date. Water that the watermaker hasn't made yet isn't counted.
 - **What if the latest arrival date has passed?** Then nobody knows how much drinking water to keep. There's no plan, and no water may be taken for cooking, until the skipper gives new dates.
+- **What if a count finds extra water in a tank that was drawn from today?** It may be correcting that draw, so the extra is taken off today's draws, and is kept for drinking again. If it was really water that nobody recorded making, up to a day's ration too much is kept until midnight. A way to say which record a count corrects would settle it.
 - **Should a record ever be refused for breaking into the reserve?** Taking stores *for cooking* is. Taking them for drinking or for any other purpose isn't, so the records can always say what really happened.
 - **Which resource "runs out first" if meals can be swapped?** The one that ends the complete days. That's water if there's none to drink. Otherwise, at the first sitting with no meal left, it's what the usual rotation's meals most often lack there. So a ship that lives on biscuit for want of gas is told "gas". If water and gas are both lacking, it's told "water".
 
@@ -23,7 +24,7 @@ SPEC.md is a brief, so these were decided without asking.
 - Food and cooking water are scaled to the number aboard and rounded up. Gas is counted for each batch that's begun.
 - Every day has breakfast, lunch and dinner, and everyone eats the same meal. A meal may stand in at the sittings that it `suits`, and at any where the rotation has it.
 - If the water won't cover drinking until the latest arrival, only meals that need no water are planned. A day past the latest arrival needs drinking water too, and no complete day drinks the reserve.
-- Water that's recorded as taken for drinking today counts toward today's ration, and never toward tomorrow's. Its day is the one that the ship's clock showed when it was recorded, so water that's drawn before there's a voyage counts toward no ration. A later count doesn't undo that.
+- Water that's recorded as taken for drinking today counts toward today's ration, and never toward tomorrow's. Its day is the one that the ship's clock showed when it was recorded, so water that's drawn before there's a voyage counts toward no ration.
 - A record's time, and so the day on which a take for cooking is judged, comes from the database's clock. The plan goes by the server's.
 - The plan has all of today's sittings until the cook marks them as served. Till then, stores that were already taken for them are counted twice, which errs on the safe side.
 - At each sitting, a usual meal keeps its earliest days and its stand-ins come later, so an early arrival spares the crew some swaps. Stand-ins take turns as far as the stores allow.

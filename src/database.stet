@@ -221,9 +221,13 @@ pub Migrations is db.Schema {
             >= case when new.item_id <> 1 then 0 else (
               select people * drinking_ml_per_person * (latest_arrival - new.ship_date)
                 + greatest(0, people * drinking_ml_per_person - (
-                  select coalesce(-sum(change), 0) from entry
+                  select greatest(0, coalesce(-sum(change), 0)) from entry
                   where item_id = new.item_id and ship_date = new.ship_date
-                    and kind = 'taken_for_drinking'))
+                    and (kind = 'taken_for_drinking' or kind = 'counted' and change > 0 and exists (
+                      select 1 from entry draw
+                      where draw.item_id = new.item_id and draw.ship_date = new.ship_date
+                        and draw.kind = 'taken_for_drinking'
+                        and draw.locker_id = entry.locker_id and draw.id < entry.id))))
               from voyage
               where water_id = new.item_id and latest_arrival >= new.ship_date) end
         """,

@@ -121,6 +121,21 @@ test "drinking water counts for the day on which it was drawn, whatever the cloc
   })
 }
 
+test "water that's found in a tank after a draw from it isn't taken to have been drunk" {
+  with_server(() => {
+    (tank, cask) = (new_locker("Tank"), new_locker("Cask"))
+    for locker in [tank, cask] { put_in(locker, water_id, 5_000) }
+    set_sail(people: 1, latest: "2027-03-01")
+    expect is_saved(movement(tank, water_id, "counted", 100))
+    _ = take_out(tank, water_id, 2_000, "drinking")
+    for locker in [tank, cask] { expect is_saved(movement(locker, water_id, "counted", 500)) }
+
+    // Of the 9,100 that are aboard, 500 are still to be drunk.
+    expect is_cooked(cask, water_id, 5_500)
+    expect not is_cooked(tank, water_id, 3_101) and is_cooked(tank, water_id, 3_100)
+  })
+}
+
 test "a write-off can't touch another locker, or do anything but remove what's in its own" {
   with_server(() => {
     (bilge, galley, rice) = (new_locker("Bilge"), new_locker("Galley"), new_food("Rice"))

@@ -1,6 +1,7 @@
 // Finds what's set aside from cooking, which is the emergency reserve and the crew's drinking
 // water.
 import error
+import time { Date }
 import server/db { Tx }
 import server/row
 import ./access
@@ -15,16 +16,26 @@ pub fn drinking(edit tx: Tx, crossing: Voyage, now: Moment) -> Drinking {
   days_to_go = crossing.days_to_go(today)
     else fail error.conflict("The skipper has to update the arrival dates.", code: "stale_arrival")
 
-  drawn_today = row.required(tx.one<Size>("""
-    select coalesce(-sum(change), 0)::bigint from {access.entries()}
-    where ship_date = {today} and kind = {Kind.taken_for_drinking}
-    """))
   Drinking {
     people: crossing.people,
     ml_per_person: crossing.drinking_ml_per_person,
-    drawn_today,
+    drawn_today: drawn_to_drink(edit tx, today),
     days_to_go,
   }
+}
+
+// A count that finds extra water in a tank may be correcting a draw from it, so the crew aren't
+// taken to have had that water.
+fn drawn_to_drink(edit tx: Tx, day: Date) -> Size {
+  row.required(tx.one<Size>("""
+    with draw as (
+      select id, locker_id, change from {access.entries()}
+      where ship_date = {day} and kind = {Kind.taken_for_drinking})
+    select greatest(0, (select coalesce(-sum(change), 0) from draw) - coalesce(sum(change), 0))::bigint
+    from {access.entries()} found
+    where ship_date = {day} and kind = {Kind.counted} and item_id = {units.water_id} and change > 0
+      and id > (select min(draw.id) from draw where draw.locker_id = found.locker_id)
+    """))
 }
 
 // How much of an item may be taken for cooking now, from all lockers together.
