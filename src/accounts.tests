@@ -1,5 +1,6 @@
 import keys
-import server/scenarios
+import tasks
+import server/scenarios { Reply, wait }
 import ./scene { sign_on, skipper, with_server }
 
 with scenarios, Keys, keys.KeyChecks = scene.fake_keys()
@@ -21,5 +22,28 @@ test "someone who signs off loses their token, and keeps their name" {
     expect skipper().delete("/accounts/2/token").status() == 204
     expect ann.get("/accounts").status() == 401
     expect skipper().get("/accounts").int_at("items.size") == 2
+  })
+}
+
+// Makes a slow call, and does something else while its body is on the way.
+fn overtake(slow_call: fn() -> Reply, meanwhile: fn() -> Reply) -> Reply {
+  replies = tasks.map_index(2, at => {
+    if at == 0 { return slow_call() }
+    wait(500ms)
+    meanwhile()
+  })
+
+  expect replies[1].status() < 300
+  replies[0]
+}
+
+test "someone who's being signed off can't hand themselves a new token" {
+  with_server(() => {
+    mate = sign_on("mate", "skipper").with_slow_body(2s)
+    reply = overtake(
+      () => mate.post("/accounts/2/token", `{}`),
+      () => skipper().delete("/accounts/2/token"),
+    )
+    expect reply.status() == 401
   })
 }
