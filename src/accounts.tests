@@ -47,3 +47,43 @@ test "someone who's being signed off can't hand themselves a new token" {
     expect reply.status() == 401
   })
 }
+
+const writes: List<Text> = [
+  "POST /accounts",
+  "POST /accounts/2/token",
+  "DELETE /accounts/2/token",
+  "PUT /voyage",
+  "PUT /voyage/arrival",
+  "POST /items",
+  "PUT /items/1/reserve",
+  "POST /lockers",
+  "POST /lockers/1/stow",
+  "POST /lockers/1/water-made",
+  "POST /lockers/1/take",
+  "POST /lockers/1/spoil",
+  "POST /lockers/1/move",
+  "POST /lockers/1/count",
+  "POST /lockers/1/write-off",
+  "POST /meals",
+  "PUT /meals/1",
+  "DELETE /meals/1",
+  "PUT /rotation",
+  "PUT /served",
+]
+
+// The caller is checked before the body is read, so one body does for every route.
+test "no write is begun once its token has been ended or replaced" {
+  ending = each("DELETE", "POST")
+  with_server(() => {
+    for write in writes {
+      [method, path] = write.words().list() else panic("it's a method and a path")
+      mate = sign_on("mate", "skipper").with_slow_body(2s)
+      id = skipper().get("/accounts").int_at("items.size")
+      reply = overtake(
+        () => mate.call(method, path, `{}`),
+        () => skipper().call(ending, "/accounts/{id}/token", ""),
+      )
+      expect reply.status() == 401
+    }
+  })
+}
