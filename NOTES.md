@@ -19,6 +19,7 @@ SPEC.md is a brief, so these were decided without asking.
 6. The cook is only sent to a locker for what's in it.
 7. Only the skipper changes the arrival dates, the number aboard, the ration or the reserve.
 8. A meal is only planned at a sitting where it may be served.
+9. Once a token has been ended or replaced, no change is begun with it, even by a request that was already on its way.
 
 ## Other rules
 - Food and cooking water are scaled to the number aboard and rounded up. Gas is counted for each batch that's begun.

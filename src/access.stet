@@ -7,10 +7,11 @@ import json { Json }
 import keys
 import sql { Row }
 import server/auth
+import server/db { Tx }
 import server/http { SignedIn, Staff }
 import server/row_ids
 import server/tables
-import server/verbs { NoDatabase }
+import server/verbs
 
 // ## Callers
 
@@ -19,28 +20,61 @@ pub type Role = cook | watch_leader | skipper
 pub Role is Json
 pub Role is Row
 
-pub type Crew = SignedIn<Text>
-pub type Skipper = Staff<Text>
+// Who signed in, and with which token. SKIPPER_TOKEN is a setting, and has no stored hash.
+pub type Bearer { account_id: Int, token_hash: [u8; 32]? }
+
+// Anyone aboard, who may read. A write takes one of the checks below, which are made in its own
+// transaction, since a token can be ended while a request is on its way.
+pub type Crew = SignedIn<Bearer>
+
+pub check AnyHand {}
+
+pub AnyHand is verbs.Caller<Bearer> {
+  checks = ["token"]
+  fn admit(take by: Crew, _given: (), edit tx: Tx) -> AnyHand {
+    require_token(edit tx, by.id)
+    AnyHand {}
+  }
+}
+
+pub check Skipper {}
+
+pub Skipper is verbs.Caller<Bearer> {
+  checks = ["token"]
+  fn admit(take by: Staff<Bearer>, _given: (), edit tx: Tx) -> Skipper {
+    require_token(edit tx, by.id)
+    Skipper {}
+  }
+}
 
 // A watch leader, or the skipper.
 pub check WatchLeader { pub readonly account_id: Int }
 
-pub WatchLeader is verbs.Caller<Text> {
-  checks = ["not cook"]
-  fn admit(take by: Crew, _given: (), edit _tx: NoDatabase) -> WatchLeader {
+pub WatchLeader is verbs.Caller<Bearer> {
+  checks = ["token", "not cook"]
+  fn admit(take by: Crew, _given: (), edit tx: Tx) -> WatchLeader {
+    require_token(edit tx, by.id)
     require_role(by, :watch_leader)
-    WatchLeader { account_id: by.id.to_int() else panic("sign_in gives an account's id") }
+    WatchLeader { account_id: by.id.account_id }
   }
 }
 
 // The cook, or the skipper.
 pub check Cook {}
 
-pub Cook is verbs.Caller<Text> {
-  checks = ["not watch_leader"]
-  fn admit(take by: Crew, _given: (), edit _tx: NoDatabase) -> Cook {
+pub Cook is verbs.Caller<Bearer> {
+  checks = ["token", "not watch_leader"]
+  fn admit(take by: Crew, _given: (), edit tx: Tx) -> Cook {
+    require_token(edit tx, by.id)
     require_role(by, :cook)
     Cook {}
+  }
+}
+
+fn require_token(edit tx: Tx, bearer: Bearer) {
+  hash = bearer.token_hash else return
+  if tx.one<Int>("select id from {accounts()} where token_hash = {hash}") is none {
+    fail error.new(401, code: "token_ended")
   }
 }
 
@@ -50,25 +84,33 @@ fn require_role(caller: Crew, role: Role) {
 }
 
 // The first migration adds this account.
-const first_skipper_id: Str = "1"
+const first_skipper = Bearer { account_id: 1, token_hash: none }
 
 data TokenOwner is Row { id: Int, role: Role }
 
 // The first skipper's token is a setting. Every other is stored, as its hash.
-pub fn sign_in(request: http.SignInRequest, skipper_token: keys.Key) -> auth.SignIn<Text> {
+pub fn sign_in(request: http.SignInRequest, skipper_token: keys.Key) -> auth.SignIn<Bearer> {
   proof = auth.verify_key("SKIPPER_TOKEN", request.bearer(), skipper_token) catch e {
     return auth.key_unavailable(e)
   }
 
   if proof is not none {
-    return auth.by_proof_lookup(proof, _ => :found(copy first_skipper_id, Int(Role.skipper)))
+    return auth.by_proof_lookup_with_id(
+      proof,
+      _ => :found(first_skipper, Int(Role.skipper)),
+      account_of,
+    )
   }
 
-  auth.by_hash(request.bearer(), hash => {
-    owner = Accounts.whole().find_by_token<TokenOwner>("token_hash", hash) else return :unknown
-    :found("{owner.id}", Int(owner.role))
-  })
+  auth.by_hash_with_id(request.bearer(), find_bearer, account_of)
 }
+
+fn find_bearer(take hash: [u8; 32]) -> auth.LookupResult<Bearer> {
+  owner = Accounts.whole().find_by_token<TokenOwner>("token_hash", hash) else return :unknown
+  :found(Bearer { account_id: owner.id, token_hash: hash }, Int(owner.role))
+}
+
+fn account_of(bearer: Bearer) -> Text { "{bearer.account_id}" }
 
 // ## Tables
 
@@ -100,7 +142,7 @@ pub Items is row_ids.Table {
 pub fn items() -> sql.Rows<Items> { Items.rows().read_only() }
 
 // The cook names a food for a recipe, and a watch leader to stow it.
-pub fn items_to_change(_: Crew) -> sql.Writable<Items, sql.Everyone> { Items.rows() }
+pub fn items_to_change(_: AnyHand) -> sql.Writable<Items, sql.Everyone> { Items.rows() }
 
 pub type Stock {}
 Stock is tables.Shared { name = "stock" }

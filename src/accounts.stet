@@ -10,7 +10,7 @@ import server/verbs { Verbs }
 import ./access { Crew, Role, Skipper }
 import ./units { Name }
 
-pub fn add_routes(edit router: http.Router<Text>) {
+pub fn add_routes(edit router: http.Router<access.Bearer>) {
   router.change("POST /accounts", add_account)
   router.read("GET /accounts", list_accounts)
   router.change("DELETE /accounts/:id/token", end_token)

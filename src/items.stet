@@ -7,12 +7,12 @@ import server/http { Created }
 import server/row
 import server/row_ids { Id }
 import server/verbs { Verbs }
-import ./access { Crew, Items, Skipper }
+import ./access { AnyHand, Crew, Items, Skipper }
 import ./units { Amount, Name, Total, Unit }
 
 const max_items = 300
 
-pub fn add_routes(edit router: http.Router<Text>) {
+pub fn add_routes(edit router: http.Router<access.Bearer>) {
   router.query("GET /items", list_items)
   router.change("POST /items", add_food)
   router.change("PUT /items/:id/reserve", set_reserve)
@@ -38,13 +38,13 @@ fn list_items(_: Crew, edit tx: Tx) -> ItemList { ItemList { items: all(edit tx)
 data NewFood is Json { name: Name, unit: Unit }
 data AddedFood is Json, Row { id: Id<Items>, name: Text, unit: Unit }
 
-fn add_food(crew: Crew, edit tx: Tx, new: NewFood) -> Created<AddedFood> {
+fn add_food(hand: AnyHand, edit tx: Tx, new: NewFood) -> Created<AddedFood> {
   if row.required(tx.one<Int>("select count(*) from {access.items()}")) >= max_items {
     fail error.conflict("A ship can have {max_items} items.", code: "too_many")
   }
 
   added = tx.execute_one<AddedFood>("""
-    insert into {access.items_to_change(crew)} (name, unit) values ({new.name}, {new.unit})
+    insert into {access.items_to_change(hand)} (name, unit) values ({new.name}, {new.unit})
     on conflict do nothing returning *
     """)
   Created(added else fail error.conflict("Another item has that name.", code: "name_taken"))

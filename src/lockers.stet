@@ -12,7 +12,7 @@ import ./units { Amount, Name, Unit }
 
 const max_lockers = 200
 
-pub fn add_routes(edit router: http.Router<Text>) {
+pub fn add_routes(edit router: http.Router<access.Bearer>) {
   router.change("POST /lockers", add_locker)
   router.query("GET /lockers", list_lockers)
   router.query("GET /lockers/:id", show_locker)

@@ -20,7 +20,7 @@ import ./rotation
 import ./served
 import ./voyage
 
-fn add_routes(edit router: http.Router<Text>) {
+fn add_routes(edit router: http.Router<access.Bearer>) {
   accounts.add_routes(edit router)
   lockers.add_routes(edit router)
   items.add_routes(edit router)

@@ -13,7 +13,7 @@ import ./units { Amount, Name, People }
 
 const max_meals = 200
 
-pub fn add_routes(edit router: http.Router<Text>) {
+pub fn add_routes(edit router: http.Router<access.Bearer>) {
   router.query("GET /meals", list_meals)
   router.change("POST /meals", add_meal)
   router.change("PUT /meals/:id", replace_meal)

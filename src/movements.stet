@@ -10,7 +10,7 @@ import ./ledger { Entry, Kind, Movement }
 import ./lockers
 import ./units { Amount, Note, PositiveAmount }
 
-pub fn add_routes(edit router: http.Router<Text>) {
+pub fn add_routes(edit router: http.Router<access.Bearer>) {
   router.change("POST /lockers/:id/stow", stow)
   router.change("POST /lockers/:id/water-made", add_water_made)
   router.change("POST /lockers/:id/take", take_stores)

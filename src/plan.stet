@@ -13,7 +13,7 @@ import ./ship { Ship }
 import ./supply { thirst }
 import ./units { Days }
 
-pub fn add_routes(edit router: http.Router<Text>) {
+pub fn add_routes(edit router: http.Router<access.Bearer>) {
   // The largest ship's plan takes some seconds to find, and is megabytes long.
   router.with(http.Options { cpu: 2s, slow: :finish }, group => group.read("GET /plan", show_plan))
 }

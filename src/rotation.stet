@@ -9,7 +9,7 @@ import server/verbs { Verbs }
 import ./access { Cook, Crew }
 import ./units { ShipDate }
 
-pub fn add_routes(edit router: http.Router<Text>) {
+pub fn add_routes(edit router: http.Router<access.Bearer>) {
   router.query("GET /rotation", show_rotation)
   router.change("PUT /rotation", set_rotation)
 }

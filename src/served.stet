@@ -12,7 +12,9 @@ import ./galley { SittingCount }
 import ./recipe { Sitting }
 import ./voyage
 
-pub fn add_routes(edit router: http.Router<Text>) { router.change("PUT /served", set_served) }
+pub fn add_routes(edit router: http.Router<access.Bearer>) {
+  router.change("PUT /served", set_served)
+}
 
 // `through` is the last sitting that's over, if any is.
 data Served is Json, Row { date: Date, through: Sitting? }

@@ -9,7 +9,7 @@ import server/verbs { Verbs }
 import ./access { Crew, Skipper }
 import ./units { Days, People, Ration, ShipDate }
 
-pub fn add_routes(edit router: http.Router<Text>) {
+pub fn add_routes(edit router: http.Router<access.Bearer>) {
   router.query("GET /voyage", show_voyage)
   router.change("PUT /voyage", set_voyage)
   router.change("PUT /voyage/arrival", set_arrival)
