@@ -53,6 +53,23 @@ test "what runs out first is what the usual meals lack, however long the stand-i
   }
 }
 
+test "what runs out first isn't something that the next day could do without" {
+  (tinned_stew, tins) = (Size(2), 4)
+
+  // Dinner is always a tin, and there are two. With biscuit for breakfast, the rest would last.
+  for aboard in [[999, 10, 99, 99, 2], [79, 99, 99, 99, 2]] {
+    found = planned(Galley {
+      ..at_sea(aboard[..4], days_to_go: 2),
+      stocks: aboard.map(amount => Stock { aboard: amount, reserve: 0 }),
+      needs: [[5, 2, 1, 0, 0], [0, 0, 0, 1, 0], [0, 0, 0, 0, 1]],
+      usual: [[boiled_rice, boiled_rice, tinned_stew]],
+      options: [[boiled_rice, dry_biscuit], [boiled_rice], [tinned_stew]],
+    })
+
+    expect found.complete_days == 2 and found.runs_out == tins
+  }
+}
+
 test "nothing runs out if the stores last the year" {
   found = planned(at_sea([99_000, 9_000, 9_000, 0], days_to_go: 5))
   expect found.complete_days == max_days and found.runs_out is none
