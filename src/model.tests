@@ -102,3 +102,26 @@ test "the planner finds as many days, and as few swaps, as trying everything doe
 
   expect is_supported(ship, listed.days, used) and fewest_swaps(ship, listed.days) == swaps
 }
+
+// Each bit of `items` gives the ship all that it could use of one item.
+fn is_possible_with_plenty_of(ship: Galley, days: Int, items: Int) -> Bool {
+  var stocked = copy ship
+  for item, edit stock in stocked.stocks {
+    if (items >> item) & 1 == 1 { stock.aboard += 1_000 }
+  }
+
+  fewest_swaps(stocked, days) is not none
+}
+
+test "more of what runs out first is needed for another day, by itself or with other items" (
+  _seed: u64,
+) {
+  ship = draw_ship()
+  found = planner.forecast(Frozen.of(ship))
+  named = found.runs_out else panic("these stores don't last a year")
+  days = found.complete_days + 1
+  expect List.filled_by(1 << item_count, items => items).any(others => {
+    not is_possible_with_plenty_of(ship, days, others)
+      and is_possible_with_plenty_of(ship, days, others | (1 << named))
+  })
+}
