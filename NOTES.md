@@ -8,7 +8,7 @@ SPEC.md is a brief, so these were decided without asking.
 - **What if the latest arrival date has passed?** Then nobody knows how much drinking water to keep. There's no plan, and no water may be taken for cooking, until the skipper gives new dates.
 - **What if a count finds extra water in a tank that was drawn from today?** It may be correcting that draw, so the extra is taken off today's draws, and is kept for drinking again. If it was really water that nobody recorded making, up to a day's ration too much is kept until midnight. A way to say which record a count corrects would settle it.
 - **Should a record ever be refused for breaking into the reserve?** Taking stores *for cooking* is. Taking them for drinking or for any other purpose isn't, so the records can always say what really happened.
-- **Which resource "runs out first" if meals can be swapped?** The one that ends the complete days. That's water if there's none to drink. Otherwise, at the first sitting with no meal left, it's what the usual rotation's meals most often lack there. So a ship that lives on biscuit for want of gas is told "gas". If water and gas are both lacking, it's told "water".
+- **Which resource "runs out first" if meals can be swapped?** The one that ends the complete days: more of it would give another day, by itself or along with other items. If several would, it's water if there's none to drink, and otherwise the plan leans to what the usual rotation's meals lack. So a ship that lives on biscuit for want of gas is told "gas". If water and gas are both lacking, it's told "water", though more biscuit alone would add a day and more water alone wouldn't. The plan could list them all instead.
 
 ## Rules that must always hold
 1. Our drinking water and the emergency reserve are never spent on cooking.

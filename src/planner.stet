@@ -4,6 +4,7 @@ import ./menu { Menu }
 import ./polish
 import ./repair
 import ./servings
+import ./shortage
 import ./units { Days, max_days }
 
 // How long one search may go on. It's counted in steps, so the same records give the same plan.
@@ -33,6 +34,7 @@ pub fn forecast(galley: Frozen<Galley>, steps: Size = search_steps) -> Forecast 
   at_most_days = stretch(edit longest, steps)
   lengthen_by_repair(edit longest, at_most_days, steps * repairs_per_step)
   runs_out = extend(edit longest)
+    .map(suspects => shortage.culprit(galley, longest.days + 1, suspects, steps))
 
   revised = revise(usual, longest, steps)
   Forecast { complete_days: longest.days, at_most_days, usual_days: usual.days, runs_out, revised }
@@ -106,33 +108,35 @@ fn menu_of(galley: Frozen<Galley>, meals: [Size], days: Days) -> Menu {
   whole
 }
 
-// Adds days for as long as each sitting has some meal left. Returns the item that puts a stop to
-// it.
-fn extend(edit longest: Menu) -> Size? {
+// Adds days for as long as each sitting has some meal left. If that comes to a stop, it returns the
+// items, with those that are likeliest to be why first.
+fn extend(edit longest: Menu) -> List<Size>? {
   while longest.days < max_days {
     match next_day(longest) {
       :meals(meals) => if not longest.add_day(meals) { panic("next_day keeps to the allowances") }
-      :short_of(item) => return item
+      :short_of(suspects) => return suspects
     }
   }
 
   none
 }
 
-type NextDay = meals(List<Size>) | short_of(Size)
+type NextDay = meals(List<Size>) | short_of(List<Size>)
 
 fn next_day(so_far: Menu) -> NextDay {
   (galley, days) = (so_far.galley, so_far.days + 1)
   var left =
     List.filled_by(so_far.used.size, item => galley.allowance(item, days) - so_far.used[item])
-  if not galley.can_drink_for(days) or left[water] < 0 { return :short_of(water) }
+  if not galley.can_drink_for(days) or left[water] < 0 {
+    return :short_of(shortage.water_first(galley))
+  }
 
   var meals = List<Size>()
   for slot in so_far.meals.size..galley.slot_count(days) {
     sitting = galley.sitting_of(slot)
     meal = ([galley.usual_at(slot)] + galley.options[sitting]).first_where(
       each => fits(galley.needs[each], left)
-    ) else return :short_of(most_missed(galley, sitting, left))
+    ) else return :short_of(shortage.suspects_at(galley, sitting, left))
 
     for item, need in galley.needs[meal] { left[item] -= need }
     meals.push(meal)
@@ -147,19 +151,4 @@ fn fits(needs: [units.Total], left: [Int]) -> Bool {
   }
 
   true
-}
-
-// No meal is left for this sitting, and each may lack something else. The item to name is the one
-// that the usual rotation lacks most often there, since the stand-ins were only eaten for want of
-// it. A tie goes to the one that more meals lack, and then to water and gas.
-fn most_missed(galley: Galley, sitting: Size, left: [Int]) -> Size {
-  scores = List.filled_by(
-    left.size,
-    item => (
-      galley.usual.count(day => galley.needs[day[sitting]][item] > left[item]),
-      galley.options[sitting].count(meal => galley.needs[meal][item] > left[item]),
-      -item,
-    ),
-  )
-  scores.find_max_by(score => score) else panic("there's always water among the items")
 }
