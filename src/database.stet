@@ -196,7 +196,7 @@ pub Migrations is db.Schema {
       "add_entry_ship_date",
       """
         alter table entry add column ship_date date;
-        create index entry_by_ship_date on entry (ship_date);
+        create index entry_by_ship_date on entry (ship_date, item_id, locker_id, kind);
         create function set_ship_date() returns trigger language plpgsql as $$ begin
           new.ship_date := (
             select (timezone('UTC', new.recorded_at) + utc_offset_hours * interval '1 hour')::date

@@ -28,13 +28,14 @@ pub fn drinking(edit tx: Tx, crossing: Voyage, now: Moment) -> Drinking {
 // taken to have had that water.
 fn drawn_to_drink(edit tx: Tx, day: Date) -> Size {
   row.required(tx.one<Size>("""
-    with draw as (
-      select id, locker_id, change from {access.entries()}
-      where ship_date = {day} and kind = {Kind.taken_for_drinking})
-    select greatest(0, (select coalesce(-sum(change), 0) from draw) - coalesce(sum(change), 0))::bigint
-    from {access.entries()} found
-    where ship_date = {day} and kind = {Kind.counted} and item_id = {units.water_id} and change > 0
-      and id > (select min(draw.id) from draw where draw.locker_id = found.locker_id)
+    select greatest(0, coalesce(-sum(change), 0))::bigint
+    from (
+      select id, kind, change,
+        min(id) filter (where kind = {Kind.taken_for_drinking})
+          over (partition by locker_id) as first_draw
+      from {access.entries()} where ship_date = {day} and item_id = {units.water_id}) water
+    where kind = {Kind.taken_for_drinking}
+      or (kind = {Kind.counted} and change > 0 and id > first_draw)
     """))
 }
 
