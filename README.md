@@ -82,13 +82,13 @@ The rules are numbered as in NOTES.md.
 These are proved of a plan that's given. The searches that choose the meals aren't proved. Each day that they propose is checked on every call (src/menu.stet), and that check is proved to pass just the days that keep to the rules. If a search broke one, the request would get a 500.
 
 **Proved** of the records:
-- Given what's aboard, the reserve and the days to go, what's free for cooking is exactly what's left after the reserve and the drinking water (src/supply.stet).
+- Given what's aboard, the reserve, the days to go and the water drawn today, what's free for cooking is exactly what's left after the reserve and the drinking water (src/supply.stet).
 - The write-off route gives the ledger nothing but write-offs, and only for the locker in its path (src/movements.stet).
 
 **Checked each time that records are read for a plan,** since the proofs start from it: water and gas are among the items, and so is each food of each meal. No meal lists an item twice, and no two items, meals or lockers share an id.
 
 **Checked by the database at every commit,** whichever route writes (src/database.stet):
-- A take for cooking leaves the reserve and the drinking water whole. The database works those out for itself (rule 1).
+- A take for cooking leaves the reserve and the drinking water whole. The database works those out for itself, and stamps each record with the ship's date to do so (rule 1).
 - A write-off leaves its locker empty, and its transaction records nothing else, there or in any other locker (rule 4).
 - A locker's stock is the sum of its records and is never negative, and no record is changed or deleted (rule 5). A record's kind has to fit its item and its direction.
 
@@ -98,7 +98,8 @@ A search over generated requests fails if a route runs into one of these.
 - Reading the records for a plan or a take: the amounts, the recipes, the ship's date, the days to go, the water drawn today and the sittings that are over. That each route records what it was sent, and that a take which keeps to the rules is accepted. For the stores and the voyage, the server is compared with a plain model over runs of generated requests (src/server_model.tests).
 - That the rules hold when watches act at once, and that a retry or a crash doesn't repeat or split a write-off.
 - That there's a plan at all, and that it has the most days and the fewest swaps. On small ships the planner is compared with a model that tries everything. On large ones it may find fewer days or swap more.
-- The rest of a plan: its dates, `instead_of`, `complete_days_at_most`, which resource runs out first, the other two outlooks, and that `usual_rotation_days` has no swap. Which locker is chosen, if several would do.
-- Who may call each route (rule 7).
+- The rest of a plan: its dates, `instead_of`, `complete_days_at_most`, the other two outlooks, and that `usual_rotation_days` has no swap. Which locker is chosen, if several would do.
+- Which resource runs out first. On small ships, the model checks that more of it makes the difference to another day. Where a search gives up, it's a best guess.
+- Who may call each route (rule 7), and that a token which has been ended starts no write (rule 9).
 
-The largest ship has 200 lockers, 300 items, 200 meals of 30 foods each, a 60-day rotation and 1,000 people. Its plan took about 5 s and 60 MB. One with 30 meals takes up to a fifth of a second to find.
+The largest ship has 200 lockers, 300 items, 200 meals of 30 foods each, a 60-day rotation and 1,000 people. Its plan took 5 to 7 s and about 60 MB. One with 30 meals usually takes well under a second.
