@@ -195,6 +195,21 @@ test "a sitting that's over isn't planned again, until the next day" {
   })
 }
 
+test "changing the number aboard doesn't bring back yesterday, or the meals that were eaten" {
+  with_server(() => {
+    provision()
+    move_clock(4h)  // 13:00 UTC, and already 2 March aboard
+    set_sail(people: 10, latest: "2027-03-04", utc_offset_hours: 12)
+    expect skipper().put("/served", `{"date":"2027-03-02","through":"lunch"}`).status() == 200
+
+    expect scene.put_voyage(9, "2027-03-04").status() == 200
+    plan = shown()
+    expect plan.text_at("today") == "2027-03-02" and plan.int_at("days_to_latest_arrival") == 3
+    expect plan.int_at("rotation.0.meals.size") == 1
+    expect plan.text_at("rotation.0.meals.0.sitting") == "dinner"
+  })
+}
+
 test "each day has the meals that the rotation gives its date" {
   with_server(() => {
     provision()

@@ -68,15 +68,25 @@ pub fn held(locker_id: Int, item_id: Int) -> Int {
   0
 }
 
-// Each person drinks two litres a day.
-pub fn set_sail(people: Int, latest: Str, utc_offset_hours: Int = 0) {
-  body = json.object()
+// An offset that's none is left out of the request.
+pub fn put_voyage(
+  people: Int,
+  latest: Str,
+  utc_offset_hours: Int? = none,
+  ml_per_person: Int = 2_000,
+) -> Reply {
+  var body = json.object()
     .put("people", people)
-    .put("drinking_ml_per_person", 2_000)
+    .put("drinking_ml_per_person", ml_per_person)
     .put("earliest_arrival", latest)
     .put("latest_arrival", latest)
-    .put("utc_offset_hours", utc_offset_hours)
-  expect skipper().put("/voyage", body.finish()).status() == 200
+  if utc_offset_hours is some(hours) { body = body.put("utc_offset_hours", hours) }
+  skipper().put("/voyage", body.finish())
+}
+
+// Each person drinks two litres a day.
+pub fn set_sail(people: Int, latest: Str, utc_offset_hours: Int = 0) {
+  expect put_voyage(people, latest, utc_offset_hours).status() == 200
 }
 
 pub fn arrive_between(earliest: Str, latest: Str) -> Reply {

@@ -65,6 +65,20 @@ test "putting the ship's clock forward doesn't make yesterday's drinking water t
   })
 }
 
+test "changing the number aboard keeps the ship's clock, and the water that was drawn today" {
+  with_server(() => {
+    move_clock(4h)  // 13:00 UTC, and already 2 March aboard
+    tank = new_locker("Tank")
+    put_in(tank, water_id, 180_000)
+    _ = scene.put_voyage(10, "2027-03-04", utc_offset_hours: 12, ml_per_person: 3_000)
+    expect take_out(tank, water_id, 30_000, "drinking").status() == 201
+
+    expect scene.put_voyage(9, "2027-03-04", ml_per_person: 3_000).int_at("utc_offset_hours") == 12
+    expect skipper().get("/voyage").int_at("utc_offset_hours") == 12
+    expect_free(tank, 96_000)
+  })
+}
+
 test "water that was recorded as drunk by mistake is set aside again once the tank is counted" {
   with_server(() => {
     tank = fill_tank()

@@ -1,6 +1,6 @@
 import keys { KeyChecks }
-import server/scenarios
-import ./scene { arrive_between, is_refused, set_sail, sign_on, skipper, with_server }
+import server/scenarios { move_clock }
+import ./scene { arrive_between, is_refused, put_voyage, set_sail, sign_on, skipper, with_server }
 
 with scenarios, Keys, KeyChecks = scene.fake_keys()
 
@@ -43,4 +43,32 @@ test "the day changes at midnight by the ship's clock" {
 
   expect "{at_sea.today(now)}" == "2027-03-01" and "{at_sea.today(now + 30m)}" == "2027-03-02"
   expect at_sea.days_to_go(at_sea.today(now)) == 2
+}
+
+fn shown_offset() -> Int { skipper().get("/voyage").int_at("utc_offset_hours") }
+
+test "the ship's clock starts at UTC, and is set by any offset that's sent, but not by null" {
+  with_server(() => {
+    expect put_voyage(10, "2027-03-10").int_at("utc_offset_hours") == 0
+    for hours in [5, 0, -4] {
+      expect put_voyage(10, "2027-03-10", hours).int_at("utc_offset_hours") == hours
+      expect shown_offset() == hours
+    }
+
+    with_null = skipper().get("/voyage").body.replace("-4", "null")
+    expect skipper().put("/voyage", with_null).status() == 400
+    for hours in [-13, 15] { expect put_voyage(10, "2027-03-10", hours).status() == 400 }
+    expect shown_offset() == -4
+  })
+}
+
+test "with no offset, the arrival dates are checked against the clock that the ship has" {
+  with_server(() => {
+    set_sail(people: 10, latest: "2027-03-10", utc_offset_hours: -4)
+    move_clock(16h)  // 01:00 UTC on 2 March, and still 1 March aboard
+    reply = put_voyage(10, "2027-03-01")
+    expect reply.status() == 200 and reply.int_at("utc_offset_hours") == -4
+    expect put_voyage(10, "2027-03-01", utc_offset_hours: 0).status() == 400
+    expect shown_offset() == -4
+  })
 }
