@@ -67,18 +67,25 @@ fn post(locker: Int, action: Str, body: Str) -> Reply {
 
 fn draw_amount(limit: Int) -> Int { max(sim.one_of([limit, limit + 1, 1 + Sim.below(6)]), 1) }
 
+// The ship's clock changes only if the skipper gives an offset.
 fn Model.set_voyage(edit self) {
   @people = 1 + Sim.below(3)
   @ml_per_person = 1 + Sim.below(3)
-  @utc_offset_hours = sim.one_of([-12, -3, 0, 14])
+  gives_offset = Sim.below(3) > 0
+  if gives_offset { @utc_offset_hours = sim.one_of([-12, -3, 0, 14]) }
   @latest_day = @today() + Sim.below(4)
-  body = json.object()
+  var body = json.object()
     .put("people", @people)
     .put("drinking_ml_per_person", @ml_per_person)
     .put("earliest_arrival", date_of(@today()))
     .put("latest_arrival", date_of(@latest_day))
-    .put("utc_offset_hours", @utc_offset_hours)
-  expect skipper().put("/voyage", body.finish()).status() == 200
+  if gives_offset { body = body.put("utc_offset_hours", @utc_offset_hours) }
+  @expect_clock(skipper().put("/voyage", body.finish()))
+}
+
+fn Model.set_arrival(edit self) {
+  @latest_day = @today() + Sim.below(4)
+  @expect_clock(scene.arrive_between(date_of(@today()), date_of(@latest_day)))
 }
 
 fn Model.stow(edit self, locker: Int, item: Int) {
@@ -175,6 +182,7 @@ type Action =
   | write_off
   | set_reserve
   | set_voyage
+  | set_arrival
   | serve
   | wait
 
@@ -203,6 +211,7 @@ fn Model.act(edit self, action: Action) {
       scene.keep_back(item + 1, @reserves[item])
     }
     :set_voyage => @set_voyage()
+    :set_arrival => @set_arrival()
     :serve => {
       through = Sim.below(3)
       body = json.object().put("date", date_of(@today())).put("through", sittings[through])
@@ -218,6 +227,10 @@ fn Model.act(edit self, action: Action) {
 }
 
 // ## What the server shows
+
+fn Model.expect_clock(self, voyage: Reply) {
+  expect voyage.status() == 200 and voyage.int_at("utc_offset_hours") == @utc_offset_hours
+}
 
 fn Model.expect_lockers(self) {
   for locker, amounts in @held {
@@ -321,6 +334,7 @@ test "each request is refused or recorded as the rules say, and the plan follows
     var model = provision()
     for _ in 0..30 {
       model.act(sim.one_of(Action.all))
+      model.expect_clock(skipper().get("/voyage"))
       model.expect_lockers()
       model.expect_plan()
     }

@@ -1,4 +1,5 @@
 import keys { KeyChecks }
+import tasks
 import server/scenarios { move_clock }
 import ./scene { arrive_between, is_refused, put_voyage, set_sail, sign_on, skipper, with_server }
 
@@ -70,5 +71,24 @@ test "with no offset, the arrival dates are checked against the clock that the s
     expect reply.status() == 200 and reply.int_at("utc_offset_hours") == -4
     expect put_voyage(10, "2027-03-01", utc_offset_hours: 0).status() == 400
     expect shown_offset() == -4
+  })
+}
+
+test "a new offset isn't undone by changes that are made at the same time and give none" {
+  has_sailed = each(false, true)
+  with_server(() => {
+    if has_sailed {
+      set_sail(people: 10, latest: "2027-03-10", utc_offset_hours: -4)
+    }
+
+    replies = simulate(only: [], () => {
+      tasks.map_index(3, at => match at {
+        0 => put_voyage(10, "2027-03-10", utc_offset_hours: 12)
+        1 if has_sailed => arrive_between("2027-03-10", "2027-03-11")
+        else => put_voyage(9, "2027-03-10")
+      })
+    })
+
+    expect replies.all(reply => reply.status() == 200) and shown_offset() == 12
   })
 }
