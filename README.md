@@ -41,7 +41,7 @@ Amounts are whole numbers of an item's unit, which is `g`, `ml` or `piece`. Item
 |-|-|-|
 | Skipper | `POST /accounts` | `name`, and a `role` of `skipper`, `watch_leader` or `cook` |
 | | `POST /accounts/:id/token`, `DELETE` the same | None. These hand out a new token, or end the last |
-| | `PUT /voyage` | `people`, `drinking_ml_per_person` a day, `earliest_arrival`, `latest_arrival`, and optionally `utc_offset_hours` for the ship's clock |
+| | `PUT /voyage` | `people`, `drinking_ml_per_person` a day, `earliest_arrival`, `latest_arrival`, and optionally `utc_offset_hours` to set the ship's clock. If that's left out, the clock stays as it is, which is UTC on a new ship |
 | | `PUT /voyage/arrival` | `earliest`, `latest` |
 | | `PUT /items/:id/reserve` | `amount` |
 | Watch leader | `POST /lockers` | `name`. A tank is a locker too |
@@ -96,6 +96,7 @@ A search over generated requests fails if a route runs into one of these.
 
 **Only tested:**
 - Reading the records for a plan or a take: the amounts, the recipes, the ship's date, the days to go, the water drawn today and the sittings that are over. That each route records what it was sent, and that a take which keeps to the rules is accepted. For the stores and the voyage, the server is compared with a plain model over runs of generated requests (src/server_model.tests).
+- That the ship's clock changes only when an offset is given (rule 10). It's compared with that model's after each request.
 - That the rules hold when watches act at once, and that a retry or a crash doesn't repeat or split a write-off.
 - That there's a plan at all, and that it has the most days and the fewest swaps. On small ships the planner is compared with a model that tries everything. On large ones it may find fewer days or swap more.
 - The rest of a plan: its dates, `instead_of`, `complete_days_at_most`, the other two outlooks, and that `usual_rotation_days` has no swap. Which locker is chosen, if several would do.

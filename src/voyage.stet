@@ -22,7 +22,7 @@ pub data Voyage is Json, Row {
   drinking_ml_per_person: Ration,
   earliest_arrival: ShipDate,
   latest_arrival: ShipDate,
-  utc_offset_hours: UtcOffset = 0,
+  utc_offset_hours: UtcOffset,
 }
 
 // The date by the ship's clock.
@@ -43,18 +43,27 @@ pub fn current(edit tx: Tx) -> Voyage {
 
 fn show_voyage(_: Crew, edit tx: Tx) -> Voyage { error.found(find(edit tx)) }
 
-fn set_voyage(skipper: Skipper, edit tx: Tx, new: Voyage) -> Voyage {
-  if new.earliest_arrival > new.latest_arrival {
-    fail error.bad_request("The earliest arrival can't be after the latest.")
+data NewVoyage {
+  people: People,
+  drinking_ml_per_person: Ration,
+  earliest_arrival: ShipDate,
+  latest_arrival: ShipDate,
+  utc_offset_hours: UtcOffset? = none,
+}
+
+NewVoyage is Json { null_is_none = false }
+
+// If no offset is given, the ship's clock stays as it is. A new ship's is at UTC.
+fn set_voyage(skipper: Skipper, edit tx: Tx, new: NewVoyage) -> Voyage {
+  revised = Voyage {
+    people: new.people,
+    drinking_ml_per_person: new.drinking_ml_per_person,
+    earliest_arrival: new.earliest_arrival,
+    latest_arrival: new.latest_arrival,
+    utc_offset_hours: new.utc_offset_hours else find(edit tx)?.utc_offset_hours else 0,
   }
 
-  if new.days_to_go(new.today(Clock.now())) is none {
-    fail error.bad_request("The latest arrival has to be today, or within a year.")
-  }
-
-  tx.execute("delete from {access.voyage_to_change(skipper)}")
-  tx.insert(access.voyage_to_change(skipper), new)
-  new
+  save(skipper, edit tx, revised)
 }
 
 data Arrival is Json { earliest: ShipDate, latest: ShipDate }
@@ -66,5 +75,19 @@ fn set_arrival(skipper: Skipper, edit tx: Tx, new: Arrival) -> Voyage {
     latest_arrival: new.latest,
   }
 
-  set_voyage(skipper, edit tx, revised)
+  save(skipper, edit tx, revised)
+}
+
+fn save(skipper: Skipper, edit tx: Tx, new: Voyage) -> Voyage {
+  if new.earliest_arrival > new.latest_arrival {
+    fail error.bad_request("The earliest arrival can't be after the latest.")
+  }
+
+  if new.days_to_go(new.today(Clock.now())) is none {
+    fail error.bad_request("The latest arrival has to be today, or within a year.")
+  }
+
+  tx.execute("delete from {access.voyage_to_change(skipper)}")
+  tx.insert(access.voyage_to_change(skipper), new)
+  new
 }
