@@ -1,7 +1,7 @@
 import keys
 import tasks
 import server/scenarios { Reply, wait }
-import ./scene { sign_on, skipper, with_server }
+import ./scene { is_refused, sign_on, skipper, with_server, with_token }
 
 with scenarios, Keys, keys.KeyChecks = scene.fake_keys()
 
@@ -22,6 +22,38 @@ test "someone who signs off loses their token, and keeps their name" {
     expect skipper().delete("/accounts/2/token").status() == 204
     expect ann.get("/accounts").status() == 401
     expect skipper().get("/accounts").int_at("items.size") == 2
+  })
+}
+
+test "account 1's token is a setting, so no skipper can end it or hand out another" {
+  with_server(() => {
+    (mate, cook) = (sign_on("mate", "skipper"), sign_on("cookie", "cook"))
+    for method in ["POST", "DELETE"] {
+      for caller in [skipper(), mate] {
+        reply = caller.call(method, "/accounts/1/token", "")
+        expect is_refused(reply, "token_is_a_setting") and reply.contains("change SKIPPER_TOKEN")
+      }
+
+      expect cook.call(method, "/accounts/1/token", "").status() == 403
+      expect skipper().call(method, "/accounts/99/token", "").status() == 404
+    }
+
+    token = skipper().post("/accounts/2/token", "").text_at("token")
+    expect with_token("mate", token).get("/accounts").status() == 200
+    expect skipper().delete("/accounts/2/token").status() == 204
+    expect with_token("mate", token).get("/accounts").status() == 401
+  })
+}
+
+test "a token that was once handed out for account 1 stops working, and others go on" {
+  inserts: List<Sql> = [
+    "update account set token_hash = sha256('the first skipper''s old token')",
+    "insert into account (name, role, token_hash) values ('cookie', 'cook', sha256('the cook''s old token'))",
+  ]
+  scene.with_upgraded_server(steps: 23, inserts, () => {
+    expect with_token("cookie", "the cook's old token").get("/accounts").status() == 200
+    expect with_token("thief", "the first skipper's old token").get("/accounts").status() == 401
+    expect skipper().get("/accounts").status() == 200
   })
 }
 

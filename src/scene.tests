@@ -2,6 +2,7 @@
 // clock. The clock starts on 2027-03-01, just after 09:00 UTC.
 import json
 import keys { FakeKeys }
+import sql
 import server/db { Schema }
 import server/scenarios { Reply, TestClient, as_user }
 import server/test_db
@@ -18,7 +19,13 @@ pub fn fake_keys() -> FakeKeys {
 
 pub fn with_server(scene: fn()) { test_db.run(main.main, database.Migrations.steps, scene) }
 
-fn with_token(name: Str, token: Str) -> TestClient {
+// The server starts on a database that has had just the first `steps` migrations, and has these
+// rows.
+pub fn with_upgraded_server(steps: Size, inserts: [Sql], scene: fn()) {
+  test_db.run(main.main, database.Migrations.steps[..steps], inserts: inserts, scene)
+}
+
+pub fn with_token(name: Str, token: Str) -> TestClient {
   as_user(name).with_header("authorization", "Bearer {token}")
 }
 
