@@ -1,6 +1,7 @@
 import keys
+import sim { Sim }
 import tasks
-import server/scenarios { Reply, wait }
+import server/scenarios { Reply, start, wait }
 import ./scene { is_refused, sign_on, skipper, with_server, with_token }
 
 with scenarios, Keys, keys.KeyChecks = scene.fake_keys()
@@ -54,6 +55,58 @@ test "a token that was once handed out for account 1 stops working, and others g
     expect with_token("cookie", "the cook's old token").get("/accounts").status() == 200
     expect with_token("thief", "the first skipper's old token").get("/accounts").status() == 401
     expect skipper().get("/accounts").status() == 200
+  })
+}
+
+// A token that has ever signed in, and whether the skipper has since been told that it's ended.
+data Issued { account_id: Int, token: Text, is_ended: Bool = false }
+
+type Step = hand_out | end | change_setting
+
+// This goes by what the skipper is told, and treats every account alike.
+test "a token signs in until the skipper is told that it has ended, and never after" (_seed: u64) {
+  set_time_limit(5m)
+  with_server(() => {
+    var setting: Text = scene.skipper_token
+    var issued: List<Issued> = [Issued { account_id: 1, token: setting }]
+    for role in ["skipper", "cook"] {
+      _ = skipper().post("/accounts", json.object().put("name", role).put("role", role).finish())
+    }
+
+    for at in 0..12 {
+      step = sim.one_of([Step.hand_out, :hand_out, :end, :end, :change_setting])
+      account_id = if step is :change_setting { 1 } else { 1 + Sim.below(3) }
+      (caller, path) = (with_token("skipper", setting), "/accounts/{account_id}/token")
+      new_token: Text? = match step {
+        :hand_out => {
+          reply = caller.post(path, "")
+          if is_refused(reply, "token_is_a_setting") { continue }
+          reply.text_at("token")
+        }
+        :end => {
+          reply = caller.delete(path)
+          if is_refused(reply, "token_is_a_setting") { continue }
+          expect reply.status() == 204
+          none
+        }
+        :change_setting => {
+          setting = "the skipper's token, number {at}"
+          Keys.put("SKIPPER_TOKEN", setting.bytes)
+          start([])
+          setting
+        }
+      }
+
+      for edit earlier in issued {
+        if earlier.account_id == account_id { earlier.is_ended = true }
+      }
+
+      if new_token is some(token) { issued.push(Issued { account_id, token }) }
+      for each_one in issued {
+        status = with_token("holder", each_one.token).get("/lockers").status()
+        expect status == if each_one.is_ended { 401 } else { 200 }
+      }
+    }
   })
 }
 

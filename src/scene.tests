@@ -10,7 +10,7 @@ import ./database
 import ./main
 import ./rotation
 
-const skipper_token: Str = "the skipper's token for tests"
+pub const skipper_token: Str = "the skipper's token for tests"
 
 // The test database accepts any client, so its password is empty.
 pub fn fake_keys() -> FakeKeys {
