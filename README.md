@@ -40,7 +40,7 @@ Amounts are whole numbers of an item's unit, which is `g`, `ml` or `piece`. Item
 | Who | Route | Body |
 |-|-|-|
 | Skipper | `POST /accounts` | `name`, and a `role` of `skipper`, `watch_leader` or `cook` |
-| | `POST /accounts/:id/token`, `DELETE` the same | None. These hand out a new token, or end the last |
+| | `POST /accounts/:id/token`, `DELETE` the same | None. These hand out a new token, or end the last. Account 1 gets 409 `token_is_a_setting`: change `SKIPPER_TOKEN` and restart instead |
 | | `PUT /voyage` | `people`, `drinking_ml_per_person` a day, `earliest_arrival`, `latest_arrival`, and optionally `utc_offset_hours` to set the ship's clock. If that's left out, the clock stays as it is, which is UTC on a new ship |
 | | `PUT /voyage/arrival` | `earliest`, `latest` |
 | | `PUT /items/:id/reserve` | `amount` |
@@ -91,6 +91,7 @@ These are proved of a plan that's given. The searches that choose the meals aren
 - A take for cooking leaves the reserve and the drinking water whole. The database works those out for itself, and stamps each record with the ship's date to do so (rule 1).
 - A write-off leaves its locker empty, and its transaction records nothing else, there or in any other locker (rule 4).
 - A locker's stock is the sum of its records and is never negative, and no record is changed or deleted (rule 5). A record's kind has to fit its item and its direction.
+- Account 1 has no stored token (rule 11).
 
 A search over generated requests fails if a route runs into one of these.
 
@@ -101,6 +102,6 @@ A search over generated requests fails if a route runs into one of these.
 - That there's a plan at all, and that it has the most days and the fewest swaps. On small ships the planner is compared with a model that tries everything. On large ones it may find fewer days or swap more.
 - The rest of a plan: its dates, `instead_of`, `complete_days_at_most`, the other two outlooks, and that `usual_rotation_days` has no swap. Which locker is chosen, if several would do.
 - Which resource runs out first. On small ships, the model checks that more of it makes the difference to another day. Where a search gives up, it's a best guess.
-- Who may call each route (rule 7), and that a token which has been ended starts no write (rule 9).
+- Who may call each route (rule 7), and that a token which has been ended starts no write (rule 9) and never signs in again (rule 11).
 
 The largest ship has 200 lockers, 300 items, 200 meals of 30 foods each, a 60-day rotation and 1,000 people. Its plan took 5 to 7 s and about 60 MB. One with 30 meals usually takes well under a second.

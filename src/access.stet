@@ -84,7 +84,8 @@ fn require_role(caller: Crew, role: Role) {
 }
 
 // The first migration adds this account.
-const first_skipper = Bearer { account_id: 1, token_hash: none }
+pub const first_skipper_id = 1
+const first_skipper = Bearer { account_id: first_skipper_id, token_hash: none }
 
 data TokenOwner is Row { id: Int, role: Role }
 

@@ -1,4 +1,5 @@
 // The skipper adds accounts, and hands out their tokens.
+import error
 import json { Json }
 import sql { Row }
 import server/auth
@@ -40,15 +41,22 @@ fn list_accounts(_: Crew, paging: owned.Wanted<200>) -> Page<Account> {
 // The account's last token stops working.
 fn replace_token(skipper: Skipper, edit tx: Tx, id: Int) -> http.Response {
   token = auth.new_token()
-  tx.must_change(
-    "update {access.accounts_to_change(skipper)} set token_hash = {token.hash} where id = {id}"
-  )
+  set_token(skipper, edit tx, id, token.hash)
   http.json_with_token(201, "token", token)
 }
 
 // The account is kept, since its records name it.
-fn end_token(skipper: Skipper, edit tx: Tx, id: Int) {
+fn end_token(skipper: Skipper, edit tx: Tx, id: Int) { set_token(skipper, edit tx, id, none) }
+
+fn set_token(skipper: Skipper, edit tx: Tx, id: Int, hash: [u8; 32]?) {
+  if id == access.first_skipper_id {
+    fail error.conflict(
+      "Account 1's token is a setting. To end it, change SKIPPER_TOKEN and restart the server.",
+      code: "token_is_a_setting",
+    )
+  }
+
   tx.must_change(
-    "update {access.accounts_to_change(skipper)} set token_hash = null where id = {id}"
+    "update {access.accounts_to_change(skipper)} set token_hash = {hash} where id = {id}"
   )
 }

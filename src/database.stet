@@ -233,5 +233,15 @@ pub Migrations is db.Schema {
         """,
     ),
     db_rules.drop("cooking_spares_what_is_set_aside"),
+
+    // Account 1 signs in by SKIPPER_TOKEN alone. A stored token would outlive a change of that.
+    db.step(
+      "first_skipper_has_no_stored_token",
+      """
+        update account set token_hash = null where id = 1;
+        alter table account add constraint first_skipper_has_no_stored_token
+          check (id <> 1 or token_hash is null)
+        """,
+    ),
   ]
 }

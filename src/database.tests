@@ -188,3 +188,11 @@ test "records from before the rules on cooking and write-offs are kept, and can 
     expect not is_cooked(1, water_id, 1_001) and is_cooked(1, water_id, 1_000)
   })
 }
+
+test "no token can be stored for account 1" {
+  with_server(() => {
+    _ = scene.sign_on("mate", "skipper")
+    expect not is_saved(["update account set token_hash = sha256('a token') where id = 1"])
+    expect is_saved(["update account set token_hash = sha256('a token') where id = 2"])
+  })
+}
