@@ -58,6 +58,17 @@ test "a token that was once handed out for account 1 stops working, and others g
   })
 }
 
+test "ending a token again under the same idempotency key ends the one that the account now has" {
+  with_server(() => {
+    _ = sign_on("ann", "watch_leader")
+    retrying = skipper().with_header("idempotency-key", "sign ann off")
+    expect retrying.delete("/accounts/2/token").status() == 204
+    token = skipper().post("/accounts/2/token", "").text_at("token")
+    expect retrying.delete("/accounts/2/token").status() == 204
+    expect with_token("ann", token).get("/accounts").status() == 401
+  })
+}
+
 // A token that has ever signed in, and whether the skipper has since been told that it's ended.
 data Issued { account_id: Int, token: Text, is_ended: Bool = false }
 
