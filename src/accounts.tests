@@ -84,10 +84,15 @@ test "a token signs in until the skipper is told that it has ended, and never af
       _ = skipper().post("/accounts", json.object().put("name", role).put("role", role).finish())
     }
 
-    for at in 0..12 {
+    for at in 0..30 {
       step = sim.one_of([Step.hand_out, :hand_out, :end, :end, :change_setting])
       account_id = if step is :change_setting { 1 } else { 1 + Sim.below(3) }
-      (caller, path) = (with_token("skipper", setting), "/accounts/{account_id}/token")
+      path = "/accounts/{account_id}/token"
+      var caller = with_token("skipper", setting)
+      if Sim.below(3) > 0 {
+        caller = caller.with_header("idempotency-key", "{step} {account_id}")
+      }
+
       new_token: Text? = match step {
         :hand_out => {
           reply = caller.post(path, "")
