@@ -35,7 +35,7 @@ Here twelve people have ten days to go, with plenty of rice and too little gas:
 The usual rotation would last 7 days. The plan finds 11, says that gas runs out first, and swaps eight meals for biscuit so that the gas lasts until the latest arrival.
 
 ## Routes
-Amounts are whole numbers of an item's unit, which is `g`, `ml` or `piece`. Item 1 is water, in ml, and item 2 is gas, in g. Every route takes a bearer token. The skipper may call all of them, and anyone may read. A write that's sent again with the same `Idempotency-Key` header is only done once.
+Amounts are whole numbers of an item's unit, which is `g`, `ml` or `piece`. Item 1 is water, in ml, and item 2 is gas, in g. Every route takes a bearer token. The skipper may call all of them, and anyone may read. A write that's sent again with the same `Idempotency-Key` header is only done once, except that handing out or ending a token is done each time.
 
 | Who | Route | Body |
 |-|-|-|

@@ -14,7 +14,9 @@ import ./units { Name }
 pub fn add_routes(edit router: http.Router<access.Bearer>) {
   router.change("POST /accounts", add_account)
   router.read("GET /accounts", list_accounts)
-  router.change("DELETE /accounts/:id/token", end_token)
+
+  // A stored reply would say that the token has ended, even if there's been a new one since.
+  router.change("DELETE /accounts/:id/token", end_token, key: :ignored)
 
   // A token is never stored, so a retry can't be sent the same one. It gets a new one.
   router.change("POST /accounts/:id/token", replace_token, key: :ignored)
