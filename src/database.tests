@@ -196,3 +196,37 @@ test "no token can be stored for account 1" {
     expect is_saved(["update account set token_hash = sha256('a token') where id = 2"])
   })
 }
+
+test "lockers and foods whose names look alike are kept, and no more can join them" {
+  inserts: List<Sql> = [
+    "insert into locker (name) values ('Tank'), ('tank')",
+    """
+      insert into item (name, unit)
+      values ('Rice', 'g'), ('Rice ', 'g'), ('Oats ', 'g'), ('Water ', 'ml')
+      """,
+    """
+      with stocked as (
+        insert into stock select locker.id, item.id, 100 * locker.id + item.id from locker, item
+        returning *)
+      insert into entry (locker_id, item_id, kind, change, account_id)
+      select locker_id, item_id, 'stowed', amount, 1 from stocked
+      """,
+  ]
+  scene.with_upgraded_server(steps: 23, inserts, () => {
+    skipper = scene.skipper()
+    expect skipper.get("/entries").int_at("items.size") == 12
+    for (locker, name) in [(1, "Tank"), (2, "tank")] {
+      shown = skipper.get("/lockers/{locker}")
+      expect shown.text_at("name") == name
+      for (item, food) in [(3, "Rice"), (4, "Rice "), (5, "Oats "), (6, "Water ")] {
+        expect shown.text_at("contents.{item - 1}.name") == food
+        put_in(locker, item, 5)
+        expect take_out(locker, item, 2, "cooking").status() == 201
+        expect held(locker, item) == 100 * locker + item + 3
+      }
+    }
+
+    expect scene.is_refused(skipper.post("/lockers", `{"name":"TANK"}`), "name_taken")
+    expect scene.is_refused(skipper.post("/items", `{"name":"Oats","unit":"g"}`), "name_taken")
+  })
+}

@@ -1,5 +1,6 @@
+import json
 import keys { KeyChecks }
-import server/scenarios
+import server/scenarios { Reply }
 import ./scene { is_refused, sign_on, skipper, with_server }
 
 with scenarios, Keys, KeyChecks = scene.fake_keys()
@@ -31,5 +32,18 @@ test "an item's total covers every locker" {
     listed = skipper().get("/items")
     expect listed.int_at("items.0.aboard") == 700 and listed.int_at("items.1.aboard") == 0
     expect skipper().get("/lockers").text_at("lockers.1.name") == "Starboard tank"
+  })
+}
+
+fn add(name: Str) -> Reply {
+  skipper().post("/items", json.object().put("name", name).put("unit", "ml").finish())
+}
+
+test "white space around a food's name is dropped, and doesn't make it another food" {
+  with_server(() => {
+    added = add(" Rice ")
+    expect added.status() == 201 and added.text_at("name") == "Rice"
+    for name in ["rice ", "Water ", " GAS"] { expect is_refused(add(name), "name_taken") }
+    expect add("Brown rice").status() == 201 and add("Brown  rice").status() == 201
   })
 }

@@ -20,3 +20,12 @@ test "each locker has a name of its own" {
     expect skipper().post("/lockers", `{"name":" "}`).status() == 400
   })
 }
+
+test "neither case nor white space around a name makes it another locker's" {
+  with_server(() => {
+    expect skipper().post("/lockers", `{"name":"Tank"}`).status() == 201
+    expect is_refused(skipper().post("/lockers", `{"name":"tank"}`), "name_taken")
+    expect is_refused(skipper().post("/lockers", `{"name":"Tank "}`), "name_taken")
+    expect skipper().post("/lockers", `{"name":" Cask "}`).text_at("name") == "Cask"
+  })
+}
