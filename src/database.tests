@@ -197,6 +197,18 @@ test "no token can be stored for account 1" {
   })
 }
 
+test "no white space around a name gets a second locker or item past the database" {
+  with_server(() => {
+    _ = new_locker("Water")
+    for space in scene.white_space {
+      for (name, is_new) in [("{space}WATER{space}", false), ("wa{space}ter", true)] {
+        expect is_saved(["insert into locker (name) values ({name})"]) == is_new
+        expect is_saved(["insert into item (name, unit) values ({name}, 'ml')"]) == is_new
+      }
+    }
+  })
+}
+
 test "lockers and foods whose names look alike are kept, and no more can join them" {
   inserts: List<Sql> = [
     "insert into locker (name) values ('Tank'), ('tank')",

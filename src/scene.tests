@@ -38,6 +38,18 @@ pub fn sign_on(name: Str, role: Str) -> TestClient {
   with_token(name, skipper().post("/accounts/{id}/token", "").text_at("token"))
 }
 
+// Each character that would be a blank name by itself.
+pub const white_space: List<Text> = blank_characters()
+
+fn blank_characters() -> List<Text> {
+  var found = List<Text>()
+  for code in 0..=0xffff {
+    if Char.of(u32(code)) is some(c) and "{c}".is_blank() { found.push("{c}") }
+  }
+
+  found
+}
+
 pub fn new_locker(name: Str) -> Int {
   skipper().post("/lockers", json.object().put("name", name).finish()).int_at("id")
 }
