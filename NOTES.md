@@ -10,7 +10,7 @@ SPEC.md is a brief, so these were decided without asking.
 - **Should a record ever be refused for breaking into the reserve?** Taking stores *for cooking* is. Taking them for drinking or for any other purpose isn't, so the records can always say what really happened.
 - **Which resource "runs out first" if meals can be swapped?** The one that ends the complete days: more of it would give another day, by itself or along with other items. If several would, it's water if there's none to drink, and otherwise the plan leans to what the usual rotation's meals lack. So a ship that lives on biscuit for want of gas is told "gas". If water and gas are both lacking, it's told "water", though more biscuit alone would add a day and more water alone wouldn't. The plan could list them all instead.
 - **Is it enough to find nearly all of the days, if there are dozens of meals?** The search then may give up, and `complete_days` is a day or two short, or about 2 to 5% on the largest ship. So the outlook can be `short` when the stores would just do, and a crew that follows a plan with nothing to spare can lose a day of it. `complete_days_at_most` is higher whenever that may be so. An exact answer could take far longer.
-- **Should items and lockers be renamed or removed?** They never are, so a wrong name or unit stays, and anyone aboard can use up the 300 items for good. "Rice" and "Rice " are two foods, and "Tank" and "tank" two lockers.
+- **Should items and lockers be renamed or removed?** They never are, so a wrong name or unit stays, and anyone aboard can use up the 300 items for good.
 
 ## Rules that must always hold
 1. Our drinking water and the emergency reserve are never spent on cooking.
@@ -24,6 +24,7 @@ SPEC.md is a brief, so these were decided without asking.
 9. Once a token has been ended or replaced, no change is begun with it, even by a request that was already on its way.
 10. The ship's clock changes only when the skipper gives a new offset.
 11. Once the skipper is told that an account's token has ended, nothing that was issued before signs in as that account.
+12. No new item or locker looks like one that we already have, even if two watches add them at once.
 
 ## Other rules
 - Food and cooking water are scaled to the number aboard and rounded up. Gas is counted for each batch that's begun.
@@ -39,3 +40,6 @@ SPEC.md is a brief, so these were decided without asking.
 - The latest arrival has to be today or within a year. An earliest arrival that has passed counts as today.
 - A meal can't be removed while it's in the rotation. A locker holds at most 1,000,000,000 of an item.
 - Account 1 signs in by `SKIPPER_TOKEN` alone, and only changing that setting ends it. That ends no other account's token, even one that was handed out with it.
+- Two names look alike if they differ only by case, or by white space at either end. That includes no-break and zero-width spaces. Case goes by Postgres's `lower`, so whether É looks like é depends on the database's locale.
+- A new item's or locker's name has 1 to 100 characters once the white space at its ends is dropped. Meals' and accounts' names are kept as they're typed.
+- Items and lockers that already look alike keep their names, records and stock, and can still be used. An old food called "Water " is still a food, so none of it is kept for drinking.

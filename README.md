@@ -35,7 +35,7 @@ Here twelve people have ten days to go, with plenty of rice and too little gas:
 The usual rotation would last 7 days. The plan finds 11, says that gas runs out first, and swaps eight meals for biscuit so that the gas lasts until the latest arrival.
 
 ## Routes
-Amounts are whole numbers of an item's unit, which is `g`, `ml` or `piece`. Item 1 is water, in ml, and item 2 is gas, in g. Every route takes a bearer token. The skipper may call all of them, and anyone may read. A write that's sent again with the same `Idempotency-Key` header is only done once, except that handing out or ending a token is done each time.
+Amounts are whole numbers of an item's unit, which is `g`, `ml` or `piece`. Item 1 is water, in ml, and item 2 is gas, in g. A new item's or locker's name loses the white space at either end, and gets 409 `name_taken` if it differs from another's only by case or by such white space. Every route takes a bearer token. The skipper may call all of them, and anyone may read. A write that's sent again with the same `Idempotency-Key` header is only done once, except that handing out or ending a token is done each time.
 
 | Who | Route | Body |
 |-|-|-|
@@ -92,12 +92,14 @@ These are proved of a plan that's given. The searches that choose the meals aren
 - A write-off leaves its locker empty, and its transaction records nothing else, there or in any other locker (rule 4).
 - A locker's stock is the sum of its records and is never negative, and no record is changed or deleted (rule 5). A record's kind has to fit its item and its direction.
 - Account 1 has no stored token (rule 11).
+- No new item's or locker's name looks like another's (rule 12).
 
-A search over generated requests fails if a route runs into one of these.
+A search over generated requests fails if a route runs into one of these and answers 500.
 
 **Only tested:**
 - Reading the records for a plan or a take: the amounts, the recipes, the ship's date, the days to go, the water drawn today and the sittings that are over. That each route records what it was sent, and that a take which keeps to the rules is accepted. For the stores and the voyage, the server is compared with a plain model over runs of generated requests (src/server_model.tests).
 - That the ship's clock changes only when an offset is given (rule 10). It's compared with that model's after each request.
+- That a new name is trimmed, and is accepted if it looks like no other.
 - That the rules hold when watches act at once, and that a retry or a crash doesn't repeat or split a write-off.
 - That there's a plan at all, and that it has the most days and the fewest swaps. On small ships the planner is compared with a model that tries everything. On large ones it may find fewer days or swap more.
 - The rest of a plan: its dates, `instead_of`, `complete_days_at_most`, the other two outlooks, and that `usual_rotation_days` has no swap. Which locker is chosen, if several would do.

@@ -243,5 +243,38 @@ pub Migrations is db.Schema {
           check (id <> 1 or token_hash is null)
         """,
     ),
+
+    // Two names look alike if they have the same key. It leaves out case, and at either end the
+    // white space that a TrimmedName loses.
+    db.step(
+      "create_name_key",
+      """
+        create function name_key(name text) returns text language sql immutable
+        return lower(regexp_replace(name, replace('^SPACE+|SPACE+$', 'SPACE',
+          '[\\t-\\r \\u0085\\u00a0\\u1680\\u2000-\\u200d\\u2028\\u2029\\u202f\\u205f\\u2060\\u3000\\ufeff]'),
+          '', 'g'))
+        """,
+    ),
+
+    // A ship may have look-alikes from before these steps. All but the first of each are left out
+    // of the index, and that first one keeps any more from being added.
+    db.step(
+      "item_names_look_different",
+      """
+        alter table item add column is_old_twin boolean not null default false;
+        update item set is_old_twin = true
+        where id not in (select min(id) from item group by name_key(name));
+        create unique index item_by_name_key on item (name_key(name)) where not is_old_twin
+        """,
+    ),
+    db.step(
+      "locker_names_look_different",
+      """
+        alter table locker add column is_old_twin boolean not null default false;
+        update locker set is_old_twin = true
+        where id not in (select min(id) from locker group by name_key(name));
+        create unique index locker_by_name_key on locker (name_key(name)) where not is_old_twin
+        """,
+    ),
   ]
 }

@@ -8,7 +8,7 @@ import server/row
 import server/row_ids { Id }
 import server/verbs { Verbs }
 import ./access { AnyHand, Crew, Items, Skipper }
-import ./units { Amount, Name, Total, Unit }
+import ./units { Amount, Total, TrimmedName, Unit }
 
 const max_items = 300
 
@@ -35,7 +35,7 @@ data ItemList is Json { items: List<Item> }
 
 fn list_items(_: Crew, edit tx: Tx) -> ItemList { ItemList { items: all(edit tx) } }
 
-data NewFood is Json { name: Name, unit: Unit }
+data NewFood is Json { name: TrimmedName, unit: Unit }
 data AddedFood is Json, Row { id: Id<Items>, name: Text, unit: Unit }
 
 fn add_food(hand: AnyHand, edit tx: Tx, new: NewFood) -> Created<AddedFood> {

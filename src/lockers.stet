@@ -8,7 +8,7 @@ import server/row
 import server/row_ids { Id }
 import server/verbs { Verbs }
 import ./access { Crew, Lockers, WatchLeader }
-import ./units { Amount, Name, Unit }
+import ./units { Amount, TrimmedName, Unit }
 
 const max_lockers = 200
 
@@ -18,7 +18,7 @@ pub fn add_routes(edit router: http.Router<access.Bearer>) {
   router.query("GET /lockers/:id", show_locker)
 }
 
-data NewLocker is Json { name: Name }
+data NewLocker is Json { name: TrimmedName }
 data Locker is Json, Row { id: Id<Lockers>, name: Text }
 
 fn add_locker(leader: WatchLeader, edit tx: Tx, new: NewLocker) -> Created<Locker> {
@@ -28,7 +28,7 @@ fn add_locker(leader: WatchLeader, edit tx: Tx, new: NewLocker) -> Created<Locke
 
   added = tx.execute_one<Locker>("""
     insert into {access.lockers_to_change(leader)} (name) values ({new.name})
-    on conflict (name) do nothing returning *
+    on conflict do nothing returning *
     """)
   Created(added else fail error.conflict("Another locker has that name.", code: "name_taken"))
 }

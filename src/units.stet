@@ -2,9 +2,25 @@
 import json { Json }
 import sql { Row }
 import time { Date }
+import unicode
 
 pub type Name = Text where 1 <= it.char_count() <= 100 and not it.is_blank()
 pub type Note = Text where it.char_count() <= 500
+
+// An item's or a locker's name, which loses the white space at either end as it's read. That's the
+// same white space that makes a name blank, and that name_key leaves out in the database.
+pub type TrimmedName { name: Name }
+
+pub TrimmedName is Shown {
+  fn text(self) -> Text { @name }
+}
+
+pub TrimmedName is FromText {
+  misfit = "must have 1 to 100 characters"
+  fn read(text: Str) -> TrimmedName? {
+    TrimmedName { name: try Name.of(unicode.trim_where(text, c => "{c}".is_blank())) }
+  }
+}
 
 // Every amount is a whole number of its item's unit, so nothing is ever lost to rounding.
 pub type Unit = g | ml | piece
