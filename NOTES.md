@@ -1,16 +1,7 @@
 # Notes
 
 ## Open questions for the owner
-SPEC.md is a brief, so these were decided without asking.
-
-- **What is the emergency reserve?** An amount of any item, food and gas as well as water, that the skipper sets for the whole ship. It isn't tied to a locker, so after a flood it's made up from what's left.
-- **How much water is "the crew's drinking water"?** Everyone's daily ration up to and including the *latest* arrival date. Water that the watermaker hasn't made yet isn't counted.
-- **What if the latest arrival date has passed?** Then nobody knows how much drinking water to keep. There's no plan, and no water may be taken for cooking, until the skipper gives new dates.
-- **What if a count finds extra water in a tank that was drawn from today?** It may be correcting that draw, so the extra is taken off today's draws, and is kept for drinking again. If it was really water that nobody recorded making, up to a day's ration too much is kept until midnight. A way to say which record a count corrects would settle it.
-- **Should a record ever be refused for breaking into the reserve?** Taking stores *for cooking* is. Taking them for drinking or for any other purpose isn't, so the records can always say what really happened.
-- **Which resource "runs out first" if meals can be swapped?** The one that ends the complete days: more of it would give another day, by itself or along with other items. If several would, it's water if there's none to drink, and otherwise the plan leans to what the usual rotation's meals lack. So a ship that lives on biscuit for want of gas is told "gas". If water and gas are both lacking, it's told "water", though more biscuit alone would add a day and more water alone wouldn't. The plan could list them all instead.
-- **Is it enough to find nearly all of the days, if there are dozens of meals?** The search then may give up, and `complete_days` is a day or two short, or about 2 to 5% on the largest ship. So the outlook can be `short` when the stores would just do, and a crew that follows a plan with nothing to spare can lose a day of it. `complete_days_at_most` is higher whenever that may be so. An exact answer could take far longer.
-- **Should items and lockers be renamed or removed?** They never are, so a wrong name or unit stays, and anyone aboard can use up the 300 items for good.
+There are none.
 
 ## Rules that must always hold
 1. Our drinking water and the emergency reserve are never spent on cooking.
@@ -27,6 +18,13 @@ SPEC.md is a brief, so these were decided without asking.
 12. No new item or locker looks like one that we already have, even if two watches add them at once.
 
 ## Other rules
+- The emergency reserve is an amount of any item, food and gas as well as water, that the skipper sets for the whole ship. It isn't tied to a locker, so after a flood it's made up from what's left.
+- The crew's drinking water is everyone's daily ration up to and including the *latest* arrival date. Water that the watermaker hasn't made yet isn't counted.
+- Once the latest arrival date has passed, there's no plan, and no water may be taken for cooking, until the skipper gives new dates.
+- If a count finds extra water in a tank that was drawn from today, the extra is taken off today's draws, and is kept for drinking again. If it was really water that nobody recorded making, up to a day's ration too much is kept until midnight.
+- Only a take *for cooking* is refused for breaking into the reserve or the drinking water. One for drinking or for any other purpose isn't, so the records can always say what really happened.
+- The resource that runs out first is the one that ends the complete days: more of it would give another day, by itself or along with other items. If several would, it's water if there's none to drink, and otherwise the plan leans to what the usual rotation's meals lack. So a ship that lives on biscuit for want of gas is told "gas". If water and gas are both lacking, it's told "water", though more water alone wouldn't add a day.
+- With dozens of meals the search may give up, and `complete_days` is then a day or two short, or about 2 to 5% on the largest ship. So the outlook can be `short` when the stores would just do, and a crew that follows a plan with nothing to spare can lose a day of it. `complete_days_at_most` is higher whenever that may be so.
 - Food and cooking water are scaled to the number aboard and rounded up. Gas is counted for each batch that's begun.
 - Every day has breakfast, lunch and dinner, and everyone eats the same meal. A meal may stand in at the sittings that it `suits`, and at any where the rotation has it.
 - If the water won't cover drinking until the latest arrival, only meals that need no water are planned. A day past the latest arrival needs drinking water too, and no complete day drinks the reserve.
@@ -40,6 +38,7 @@ SPEC.md is a brief, so these were decided without asking.
 - The latest arrival has to be today or within a year. An earliest arrival that has passed counts as today.
 - A meal can't be removed while it's in the rotation. A locker holds at most 1,000,000,000 of an item.
 - Account 1 signs in by `SKIPPER_TOKEN` alone, and only changing that setting ends it. That ends no other account's token, even one that was handed out with it.
+- Items and lockers are never renamed or removed, so a wrong name or unit stays, and counts toward the 300 items or 200 lockers for good.
 - Two names look alike if they differ only by case, or by white space at either end. That includes no-break and zero-width spaces. Case goes by Postgres's `lower`, so whether É looks like é depends on the database's locale.
 - A new item's or locker's name has 1 to 100 characters once the white space at its ends is dropped. Meals' and accounts' names are kept as they're typed.
 - Items and lockers that already look alike keep their names, records and stock, and can still be used. An old food called "Water " is still a food, so none of it is kept for drinking.

@@ -9,7 +9,7 @@ Postgres 14 or later has to be installed.
     export SKIPPER_TOKEN=$(openssl rand -hex 16)
     kit/bin/with-database tmp/main &
 
-That serves http://127.0.0.1:8080 on a development database. Aboard, set `DATABASE_URL` to the ship's Postgres and run the program directly. `HOST` and `PORT` say where it listens, and `HOSTS` lists the names that it answers to.
+That serves http://127.0.0.1:8080 on a development database. Aboard, set `DATABASE_URL` to the ship's Postgres and run the program directly. `HOST` and `PORT` say where it listens, and `HOSTS` lists the names that it answers to. `GET /healthz` needs no token, and only shows that the server is up. It doesn't check the database, so it answers 200 while that's down.
 
 Here twelve people have ten days to go, with plenty of rice and too little gas:
 
@@ -35,7 +35,7 @@ Here twelve people have ten days to go, with plenty of rice and too little gas:
 The usual rotation would last 7 days. The plan finds 11, says that gas runs out first, and swaps eight meals for biscuit so that the gas lasts until the latest arrival.
 
 ## Routes
-Amounts are whole numbers of an item's unit, which is `g`, `ml` or `piece`. Item 1 is water, in ml, and item 2 is gas, in g. A new item's or locker's name loses the white space at either end, and gets 409 `name_taken` if it differs from another's only by case or by such white space. Every route takes a bearer token. The skipper may call all of them, and anyone may read. A write that's sent again with the same `Idempotency-Key` header is only done once, except that handing out or ending a token is done each time.
+Amounts are whole numbers of an item's unit, which is `g`, `ml` or `piece`. Item 1 is water, in ml, and item 2 is gas, in g. A new item's or locker's name loses the white space at either end, and gets 409 `name_taken` if it differs from another's only by case or by such white space. Every route below takes a bearer token. The skipper may call all of them, and anyone may read. A write that's sent again with the same `Idempotency-Key` header is only done once, except that handing out or ending a token is done each time.
 
 | Who | Route | Body |
 |-|-|-|
