@@ -1,29 +1,36 @@
 # Notes
 
 ## Open questions for the owner
-There are none.
+- When lots of one date are in several lockers and none is open, the cook is sent to the locker that has least of the *item*, counting all its lots. Did "ties go as now" mean the smallest *lot* instead?
+- Food that's past its date still makes up the reserve if nothing else can, and food that will go off before landfall does too. The plan lists it in `going_off`, but the outlook doesn't change. Should a reserve that won't last the crossing get a warning of its own?
 
 ## Rules that must always hold
 1. Our drinking water and the emergency reserve are never spent on cooking.
 2. A meal is only planned if its food, water and gas are all there for everyone aboard.
 3. A day only counts as complete if we get all three meals and our drinking water.
 4. Writing off a flooded locker removes exactly what the records place in it, and nothing else.
-5. What a locker holds is the sum of its records, and is never less than nothing. No record is lost, changed or counted twice.
-6. The cook is only sent to a locker for what's in it.
+5. Every lot is the sum of its records, and is never less than nothing. No record is lost, changed or counted twice.
+6. The cook is only sent to a lot for what's in it.
 7. Only the skipper changes the arrival dates, the number aboard, the ration or the reserve.
 8. A meal is only planned at a sitting where it may be served.
 9. Once a token has been ended or replaced, no change is begun with it, even by a request that was already on its way.
 10. The ship's clock changes only when the skipper gives a new offset.
 11. Once the skipper is told that an account's token has ended, nothing that was issued before signs in as that account.
 12. No new item or locker looks like one that we already have, even if two watches add them at once.
+13. Food that's past its date is never planned or taken for cooking.
+14. Cooking never leaves us a reserve that's smaller, or that goes off sooner.
+15. Moving food never changes its date.
 
 ## Other rules
 - The emergency reserve is an amount of any item, food and gas as well as water, that the skipper sets for the whole ship. It isn't tied to a locker, so after a flood it's made up from what's left.
+- A food's reserve is whatever keeps longest in the whole ship: undated first, then the latest dates. Neither the plan nor a take for cooking may use that part, even if plenty with an earlier date is aboard.
+- Food is good through its `use_by` date by the ship's clock, which is UTC if there's no voyage. Undated food keeps for ever. Food that's past its date stays aboard until it's recorded out, and any take but one for cooking may have it.
+- A `use_by` of null is the same as leaving it out. Stowing with `"none"` is stowing undated. Water and gas may be named by `"none"`, but a date for them gets 400 on every route.
 - The crew's drinking water is everyone's daily ration up to and including the *latest* arrival date. Water that the watermaker hasn't made yet isn't counted.
 - Once the latest arrival date has passed, there's no plan, and no water may be taken for cooking, until the skipper gives new dates.
 - If a count finds extra water in a tank that was drawn from today, the extra is taken off today's draws, and is kept for drinking again. If it was really water that nobody recorded making, up to a day's ration too much is kept until midnight.
 - Only a take *for cooking* is refused for breaking into the reserve or the drinking water. One for drinking or for any other purpose isn't, so the records can always say what really happened.
-- The resource that runs out first is the one that ends the complete days: more of it would give another day, by itself or along with other items. If several would, it's water if there's none to drink, and otherwise the plan leans to what the usual rotation's meals lack. So a ship that lives on biscuit for want of gas is told "gas". If water and gas are both lacking, it's told "water", though more water alone wouldn't add a day.
+- The resource that runs out first is the one that ends the complete days: more of it would give another day, by itself or along with other items. More of a food means more that keeps. If several would, it's water if there's none to drink, and otherwise the plan leans to what the usual rotation's meals lack. So a ship that lives on biscuit for want of gas is told "gas". If water and gas are both lacking, it's told "water", though more water alone wouldn't add a day.
 - With dozens of meals the search may give up, and `complete_days` is then a day or two short, or about 2 to 5% on the largest ship. So the outlook can be `short` when the stores would just do, and a crew that follows a plan with nothing to spare can lose a day of it. `complete_days_at_most` is higher whenever that may be so.
 - Food and cooking water are scaled to the number aboard and rounded up. Gas is counted for each batch that's begun.
 - Every day has breakfast, lunch and dinner, and everyone eats the same meal. A meal may stand in at the sittings that it `suits`, and at any where the rotation has it.
@@ -31,12 +38,12 @@ There are none.
 - Water that's recorded as taken for drinking today counts toward today's ration, and never toward tomorrow's. Its day is the one that the ship's clock showed when it was recorded, so water that's drawn before there's a voyage counts toward no ration.
 - A record's time, and so the day on which a take for cooking is judged, comes from the database's clock. The plan goes by the server's.
 - The plan has all of today's sittings until the cook marks them as served. Till then, stores that were already taken for them are counted twice, which errs on the safe side.
-- At each sitting, a usual meal keeps its earliest days and its stand-ins come later, so an early arrival spares the crew some swaps. Stand-ins take turns as far as the stores allow.
-- An item is picked from a locker that's open that day anyway, and otherwise from the one that has least of it. The lockers to open are for the meals, and not for drinking water.
+- At each sitting, a usual meal keeps its earliest days and its stand-ins come later, so an early arrival spares the crew some swaps. But a stand-in comes early where its food wouldn't keep. Stand-ins take turns as far as the stores allow.
+- Each day's food is picked earliest first over the whole ship, from what's good that day. Among lots of one date, an item is picked from a locker that's open that day anyway, and otherwise from the one that has least of it. The lockers to open are for the meals, and not for drinking water.
 - Nothing can be taken, spoiled or moved beyond what the records place in a locker. Count the locker first if there's more in it.
 - A locker that's been written off can be used again, as for what's salvaged.
 - The latest arrival has to be today or within a year. An earliest arrival that has passed counts as today.
-- A meal can't be removed while it's in the rotation. A locker holds at most 1,000,000,000 of an item.
+- A meal can't be removed while it's in the rotation. A locker holds at most 1,000,000,000 of an item, in all its lots together.
 - Account 1 signs in by `SKIPPER_TOKEN` alone, and only changing that setting ends it. That ends no other account's token, even one that was handed out with it.
 - Items and lockers are never renamed or removed, so a wrong name or unit stays, and counts toward the 300 items or 200 lockers for good.
 - Two names look alike if they differ only by case, or by white space at either end. That includes no-break and zero-width spaces. Case goes by Postgres's `lower`, so whether É looks like é depends on the database's locale.
