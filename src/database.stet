@@ -276,5 +276,31 @@ pub Migrations is db.Schema {
         create unique index locker_by_name_key on locker (name_key(name)) where not is_old_twin
         """,
     ),
+
+    // A row of stock becomes one lot. An undated lot is kept under 'infinity' and not under null,
+    // so that it can be part of a key, and sorts last. An older build would cook food of any date.
+    db_rules.drop("stock_adds_up"),
+    db.step(
+      "add_use_by",
+      """
+        alter table entry drop constraint entry_locker_id_item_id_fkey,
+          add column use_by date not null default 'infinity';
+        alter table stock drop constraint stock_pkey,
+          add column use_by date not null default 'infinity',
+          add primary key (locker_id, item_id, use_by),
+          add constraint only_food_is_dated check (item_id > 2 or use_by = 'infinity');
+        alter table entry add constraint entry_locker_id_item_id_fkey
+          foreign key (locker_id, item_id, use_by) references stock;
+        create index entry_by_lot on entry (locker_id, item_id, use_by)
+        """,
+    ).block_rollback(),
+    db_rules.always(
+      "lot_adds_up",
+      "stock",
+      """
+        amount = (select coalesce(sum(change), 0) from entry
+          where locker_id = stock.locker_id and item_id = stock.item_id and use_by = stock.use_by)
+        """,
+    ),
   ]
 }

@@ -242,3 +242,32 @@ test "lockers and foods whose names look alike are kept, and no more can join th
     expect scene.is_refused(skipper.post("/items", `{"name":"Oats","unit":"g"}`), "name_taken")
   })
 }
+
+// Like `movement`, for one of the lots of item 3.
+fn lot_movement(locker_id: Int, use_by: Str, kind: Str, change: Int) -> List<sql.Statement> {
+  [
+    """
+      insert into entry (locker_id, item_id, use_by, kind, change, account_id)
+      values ({locker_id}, 3, {use_by}::text::date, {kind}, {change}, 1)
+      """,
+    """
+      update stock set amount = amount + {change}
+      where locker_id = {locker_id} and item_id = 3 and use_by = {use_by}::text::date
+      """,
+  ]
+}
+
+test "each lot is the sum of its own records, and only food has a date" {
+  with_server(() => {
+    (bilge, rice) = (new_locker("Bilge"), new_food("Rice"))
+    for use_by in ["2027-03-02", "none"] { scene.put_lot(bilge, rice, 10, use_by) }
+    dated = lot_movement(bilge, "2027-03-02", "spoiled", -1)
+    undated = lot_movement(bilge, "infinity", "spoiled", -1)
+    expect not is_saved([dated[0], undated[1]]) and is_saved(dated) and is_saved(undated)
+    expect not is_saved(["update stock set use_by = '2027-03-09' where use_by = '2027-03-02'"])
+
+    for item in [water_id, units.gas_id, rice] {
+      expect is_saved(["insert into stock values (1, {item}, 0, '2027-03-09')"]) == (item == rice)
+    }
+  })
+}

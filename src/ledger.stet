@@ -1,14 +1,16 @@
 // The records of all that goes into a locker or comes out of it. `record` is the only code that
-// changes a locker's stock, and the database refuses a stock that differs from its records.
+// changes a lot, and the database refuses a lot that differs from its records.
 import error
 import json { Json }
 import sql { Row }
+import time { Date }
 import server/db { Tx }
 import server/row
 import server/row_ids { Id }
 import ./access { Entries, WatchLeader }
+import ./lots
 import ./set_aside
-import ./units { Amount, Note }
+import ./units { Note }
 
 pub type Kind =
   | stowed
@@ -24,13 +26,21 @@ pub type Kind =
 pub Kind is Json
 pub Kind is Row
 
-// What a request asks to record. `change` is negative for what comes out.
-pub data Movement { locker_id: Int, item_id: Int, kind: Kind, change: Int, note: Note? }
+// What a request asks to record of one lot. `change` is negative for what comes out.
+pub data Movement {
+  locker_id: Int,
+  item_id: Int,
+  use_by: Date?,
+  kind: Kind,
+  change: Int,
+  note: Note?,
+}
 
 pub data Entry is Json, Row {
   id: Id<Entries>,
   locker_id: Int,
   item_id: Int,
+  use_by: Date?,
   kind: Kind,
   change: Int,
   note: Text?,
@@ -38,9 +48,15 @@ pub data Entry is Json, Row {
   recorded_at: Moment,
 }
 
+pub const entry_columns: Sql = """
+  id, locker_id, item_id, nullif(use_by, 'infinity') as use_by, kind, change, note, account_id,
+  recorded_at
+  """
+
 pub fn record(edit tx: Tx, leader: WatchLeader, movement: Movement) -> Entry {
-  Movement { locker_id, item_id, kind, change, note } = movement
-  held = held_in(edit tx, locker_id, item_id)
+  Movement { locker_id, item_id, use_by, kind, change, note } = movement
+  all = lots.of_item(edit tx, locker_id, item_id)
+  held = lots.amount_dated(all, use_by)
   if held + change < 0 {
     fail error.conflict("The records place only {held} in that locker.", code: "not_enough")
   }
@@ -55,26 +71,20 @@ pub fn record(edit tx: Tx, leader: WatchLeader, movement: Movement) -> Entry {
     }
   }
 
-  amount = Amount.of(held + change)
-    else fail error.conflict("That's more than a locker can hold.", code: "too_much")
+  if all.sum(lot => lot.amount) + change > units.max_amount {
+    fail error.conflict("That's more than a locker can hold.", code: "too_much")
+  }
 
   tx.execute("""
-    insert into {access.stock_to_change(leader)} (locker_id, item_id, amount)
-    values ({locker_id}, {item_id}, {amount})
-    on conflict (locker_id, item_id) do update set amount = excluded.amount
+    insert into {access.stock_to_change(leader)} (locker_id, item_id, use_by, amount)
+    values ({locker_id}, {item_id}, coalesce({use_by}::date, 'infinity'), {held + change})
+    on conflict (locker_id, item_id, use_by) do update set amount = excluded.amount
     """)
   row.required(tx.execute_one<Entry>("""
-    insert into {access.entries_to_change(leader)} (locker_id, item_id, kind, change, note, account_id)
-    values ({locker_id}, {item_id}, {kind}, {change}, {note}, {leader.account_id}) returning *
-    """))
-}
-
-// Fails with 404 if there's no such locker or item.
-pub fn held_in(edit tx: Tx, locker_id: Int, item_id: Int) -> Amount {
-  error.found(tx.one<Amount>("""
-    select coalesce(stock.amount, 0)
-    from {access.lockers()} locker cross join {access.items()} item
-    left join {access.stock()} stock on stock.locker_id = locker.id and stock.item_id = item.id
-    where locker.id = {locker_id} and item.id = {item_id}
+    insert into {access.entries_to_change(leader)}
+      (locker_id, item_id, use_by, kind, change, note, account_id)
+    values ({locker_id}, {item_id}, coalesce({use_by}::date, 'infinity'), {kind}, {change}, {note},
+      {leader.account_id})
+    returning {entry_columns}
     """))
 }

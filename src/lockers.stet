@@ -2,12 +2,14 @@
 import error
 import json { Json }
 import sql { Row }
+import time { Date }
 import server/db { Tx }
 import server/http { Created }
 import server/row
 import server/row_ids { Id }
 import server/verbs { Verbs }
 import ./access { Crew, Lockers, WatchLeader }
+import ./lots
 import ./units { Amount, TrimmedName, Unit }
 
 const max_lockers = 200
@@ -39,18 +41,30 @@ fn list_lockers(_: Crew, edit tx: Tx) -> LockerList {
   LockerList { lockers: tx.all<Locker>("select * from {access.lockers()} order by id") }
 }
 
-pub data Holding is Json, Row { item_id: Int, name: Text, unit: Unit, amount: Amount }
-pub data Inventory is Json { id: Int, name: Text, contents: List<Holding> }
+data Stocked is Row { item_id: Int, name: Text, unit: Unit }
+data Portion is Json { use_by: Date?, amount: Amount }
 
-fn show_locker(_: Crew, edit tx: Tx, id: Int) -> Inventory { inventory(edit tx, id) }
+// `amount` is the total of the lots, which are earliest first.
+data Holding is Json { item_id: Int, name: Text, unit: Unit, amount: Amount, lots: List<Portion> }
+data Inventory is Json { id: Int, name: Text, contents: List<Holding> }
 
-// Fails with 404 if there's no such locker.
-pub fn inventory(edit tx: Tx, id: Int) -> Inventory {
+fn show_locker(_: Crew, edit tx: Tx, id: Int) -> Inventory {
   locker = error.found(tx.find<Locker>(access.lockers(), id))
-  contents = tx.all<Holding>("""
-    select stock.item_id, item.name, item.unit, stock.amount
-    from {access.stock()} stock join {access.items()} item on item.id = stock.item_id
-    where stock.locker_id = {id} and stock.amount > 0 order by item.id
+  held = lots.in_locker(edit tx, id)
+  stocked = tx.all<Stocked>("""
+    select id as item_id, name, unit from {access.items()}
+    where id = any({held.map(lot => lot.item_id)}) order by id
     """)
+  contents = stocked.map(item => {
+    own = held.filter(lot => lot.item_id == item.item_id)
+    Holding {
+      item_id: item.item_id,
+      name: item.name,
+      unit: item.unit,
+      amount: own.sum(lot => lot.amount),
+      lots: own.map(lot => Portion { use_by: lot.use_by, amount: lot.amount }),
+    }
+  })
+
   Inventory { id, name: locker.name, contents }
 }

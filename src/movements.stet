@@ -1,13 +1,14 @@
 // The routes by which watch leaders record what happens to the stores.
 import error
 import json { Json }
+import sql
 import server/db { Page, Tx }
 import server/http { Created }
 import server/owned
 import server/verbs { Verbs }
 import ./access { Crew, WatchLeader }
 import ./ledger { Entry, Kind, Movement }
-import ./lockers
+import ./lots { LotName }
 import ./units { Amount, Note, PositiveAmount }
 
 pub fn add_routes(edit router: http.Router<access.Bearer>) {
@@ -27,14 +28,34 @@ fn record_all(edit tx: Tx, leader: WatchLeader, movements: [Movement]) -> Create
   Created(Recorded { entries: movements.map(each => ledger.record(edit tx, leader, each)) })
 }
 
-data Goods is Json { item_id: Int, amount: PositiveAmount, note: Note? = none }
+// Water and gas keep for ever.
+fn check_date(item_id: Int, named: LotName?) {
+  if named?.use_by is not none and (item_id == units.water_id or item_id == units.gas_id) {
+    fail error.bad_request("Only food has a use-by date.")
+  }
+}
+
+data Goods is Json {
+  item_id: Int,
+  amount: PositiveAmount,
+  use_by: LotName? = none,
+  note: Note? = none,
+}
 
 fn Goods.into(self, locker_id: Int, kind: Kind) -> Movement {
-  Movement { locker_id, item_id: @item_id, kind, change: @amount, note: @note }
+  check_date(@item_id, @use_by)
+  Movement {
+    locker_id,
+    item_id: @item_id,
+    use_by: @use_by?.use_by,
+    kind,
+    change: @amount,
+    note: @note,
+  }
 }
 
 fn Goods.out_of(self, locker_id: Int, kind: Kind) -> Movement {
-  Movement { locker_id, item_id: @item_id, kind, change: -@amount, note: @note }
+  Movement { ..@into(locker_id, kind), change: -@amount }
 }
 
 fn stow(leader: WatchLeader, edit tx: Tx, id: Int, goods: Goods) -> Created<Recorded> {
@@ -79,17 +100,24 @@ fn move_stores(leader: WatchLeader, edit tx: Tx, id: Int, move: Move) -> Created
   record_all(edit tx, leader, [moved.out_of(id, :moved), moved.into(move.to_locker_id, :moved)])
 }
 
-data Count is Json { item_id: Int, amount: Amount, note: Note? = none }
+data Count is Json { item_id: Int, amount: Amount, use_by: LotName? = none, note: Note? = none }
 
 // A record is never edited, so this is how a mistake is put right. It records the difference
-// between what was found in the locker and what the records said, even if that's nothing.
+// between what was found in a lot and what the records said, even if that's nothing.
 fn count_stores(leader: WatchLeader, edit tx: Tx, id: Int, count: Count) -> Created<Recorded> {
-  change = count.amount - ledger.held_in(edit tx, id, count.item_id)
+  check_date(count.item_id, count.use_by)
+  held = lots.of_item(edit tx, id, count.item_id)
+  if count.use_by is none and held.any(lot => lot.use_by is not none) {
+    fail error.conflict("Some of that is dated, so say which lot it is.", code: "which_lot")
+  }
+
+  use_by = count.use_by?.use_by
   found = Movement {
     locker_id: id,
     item_id: count.item_id,
+    use_by,
     kind: :counted,
-    change,
+    change: count.amount - lots.amount_dated(held, use_by),
     note: count.note,
   }
 
@@ -106,9 +134,10 @@ fn write_off(leader: WatchLeader, edit tx: Tx, id: Int, reason: WriteOff) -> Cre
     movement.locker_id == id and movement.kind is :written_off
   }
 
-  losses = lockers.inventory(edit tx, id).contents.map(held => Movement {
+  losses = lots.in_locker(edit tx, id).map(held => Movement {
     locker_id: id,
     item_id: held.item_id,
+    use_by: held.use_by,
     kind: :written_off,
     change: -held.amount,
     note: reason.note,
@@ -121,7 +150,7 @@ data Filter is http.Query { locker_id: Int? = none, item_id: Int? = none }
 
 // The newest come first.
 fn list_entries(_: Crew, filter: Filter, paging: owned.Wanted<200>) -> Page<Entry> {
-  var rows = access.entries()
+  var rows: sql.Rows<Entry> = "select {ledger.entry_columns} from {access.entries()}"
   if filter.locker_id is some(id) { rows = rows.where("locker_id = {id}") }
   if filter.item_id is some(id) { rows = rows.where("item_id = {id}") }
   db.page<Entry>(rows, "id desc", paging.page())

@@ -66,6 +66,17 @@ pub fn put_in(locker_id: Int, item_id: Int, amount: Int) {
   expect skipper().post("/lockers/{locker_id}/stow", goods(item_id, amount)).status() == 201
 }
 
+// The same, for one lot. If `use_by` is none, it's left out of the request.
+pub fn lot(item_id: Int, amount: Int, use_by: Str?) -> json.Writer {
+  body = json.object().put("item_id", item_id).put("amount", amount)
+  if use_by is some(name) { body.put("use_by", name) } else { body }
+}
+
+pub fn put_lot(locker_id: Int, item_id: Int, amount: Int, use_by: Str?) {
+  body = lot(item_id, amount, use_by).finish()
+  expect skipper().post("/lockers/{locker_id}/stow", body).status() == 201
+}
+
 pub fn take_out(locker_id: Int, item_id: Int, amount: Int, purpose: Str) -> Reply {
   body = json.object().put("item_id", item_id).put("amount", amount).put("purpose", purpose)
   skipper().post("/lockers/{locker_id}/take", body.finish())

@@ -1,0 +1,60 @@
+// A lot is all of an item in one locker that has the same use-by date, or that has none.
+import error
+import sql { Row }
+import time { Date }
+import server/db { Tx }
+import ./access
+import ./units { Amount }
+
+pub data Lot is Row { locker_id: Int, item_id: Int, use_by: Date?, amount: Amount }
+
+// A request's `use_by`, which is a date, or "none" for the undated lot.
+pub data LotName { use_by: Date? }
+
+pub LotName is Shown {
+  fn text(self) -> Text {
+    if @use_by is some(date) { "{date}" } else { "none" }
+  }
+}
+
+pub LotName is FromText {
+  misfit = `must be a date or "none"`
+  fn read(text: Str) -> LotName? {
+    if text == "none" { return LotName { use_by: none } }
+    date = try Date.parse(text)
+    if date.year >= 1 { LotName { use_by: date } } else { none }  // Postgres has no year 0.
+  }
+}
+
+// Those that aren't empty. The database keeps an undated lot under 'infinity'.
+fn stocked() -> sql.Rows<Lot> {
+  """
+    select locker_id, item_id, nullif(use_by, 'infinity') as use_by, amount
+    from {access.stock()} where amount > 0
+    """
+}
+
+// In order of item, and then earliest first. Fails with 404 if there's no such locker.
+pub fn in_locker(edit tx: Tx, locker_id: Int) -> List<Lot> {
+  _ = error.found(tx.one<Int>("select id from {access.lockers()} where id = {locker_id}"))
+  tx.all<Lot>("""
+    select * from {stocked()} lot where locker_id = {locker_id} order by item_id, use_by nulls last
+    """)
+}
+
+// Earliest first. Fails with 404 if there's no such locker or item.
+pub fn of_item(edit tx: Tx, locker_id: Int, item_id: Int) -> List<Lot> {
+  _ = error.found(tx.one<Int>("""
+    select locker.id from {access.lockers()} locker cross join {access.items()} item
+    where locker.id = {locker_id} and item.id = {item_id}
+    """))
+  tx.all<Lot>("""
+    select * from {stocked()} lot where locker_id = {locker_id} and item_id = {item_id}
+    order by use_by nulls last
+    """)
+}
+
+// What one of an item's lots holds. A lot that isn't listed is empty.
+pub fn amount_dated(held: [Lot], use_by: Date?) -> Amount {
+  held.first_where(lot => lot.use_by == use_by)?.amount else 0
+}

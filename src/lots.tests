@@ -1,0 +1,129 @@
+// Today is 2027-03-01.
+import json
+import keys { KeyChecks }
+import server/scenarios { Reply }
+import ./scene { held, is_refused, lot, new_food, new_locker, put_lot, skipper, with_server }
+
+with scenarios, Keys, KeyChecks = scene.fake_keys()
+
+// These are the ids that `fit_out` leaves.
+const a = 1
+const b = 2
+const chicken = 3
+const biscuit = 4
+
+fn fit_out() {
+  for name in ["A", "B"] { _ = new_locker(name) }
+  for name in ["Chicken", "Biscuit"] { _ = new_food(name) }
+  put_lot(b, biscuit, 10_000, none)
+}
+
+fn send(action: Str, locker: Int, amount: Int, use_by: Str?, item: Int = chicken) -> Reply {
+  skipper().post("/lockers/{locker}/{action}", lot(item, amount, use_by).finish())
+}
+
+// Those of the locker's first item.
+fn lots_shown(locker: Int) -> Text {
+  skipper().get("/lockers/{locker}").json_at("contents.0.lots")
+}
+
+data Change is json.Json { use_by: Text?, change: Int }
+
+// Each record that a request made, as in "-100 2027-03-02", or "-100" if it's undated.
+fn changes(reply: Reply) -> List<Text> {
+  expect reply.status() == 201
+  json.decode<List<Change>>(reply.json_at("entries")).map(each => {
+    if each.use_by is some(date) { "{each.change} {date}" } else { "{each.change}" }
+  })
+}
+
+test "a locker shows an item's total and its lots, earliest first and without the empty ones" {
+  with_server(() => {
+    fit_out()
+    for use_by in ["9999-12-31", "2027-03-02", "none", "0001-01-01", "2027-03-02", "2027-03-09"] {
+      put_lot(a, chicken, 100, use_by)
+    }
+
+    expect changes(send("count", a, 0, "2027-03-09")) == ["-100 2027-03-09"]
+    expect held(a, chicken) == 500
+    expect lots_shown(a)
+      == `[{"use_by":"0001-01-01","amount":100},{"use_by":"2027-03-02","amount":200},`
+        + `{"use_by":"9999-12-31","amount":100},{"amount":100}]`
+
+    expect skipper().get("/entries?item_id={chicken}").text_at("items.0.use_by") == "2027-03-09"
+    expect not skipper().get("/entries?item_id={biscuit}").contains("use_by")
+  })
+}
+
+test "only food has a date, and it has to be a real one" {
+  with_server(() => {
+    fit_out()
+    for action in ["stow", "count"] {
+      for item in [units.water_id, units.gas_id] {
+        expect send(action, a, 1, "2027-03-02", item).status() == 400
+        expect send(action, a, 1, "none", item).status() == 201
+      }
+
+      for use_by in ["2027-02-30", "0000-01-01", "infinity", "None", ""] {
+        expect send(action, a, 1, use_by).status() == 400
+      }
+    }
+  })
+}
+
+test "a locker's limit is on an item's lots together" {
+  with_server(() => {
+    fit_out()
+    put_lot(a, chicken, units.max_amount - 1, "2027-03-02")
+    expect is_refused(send("stow", a, 2, none), "too_much")
+    expect is_refused(send("count", a, 2, "2027-03-03"), "too_much")
+    expect changes(send("stow", a, 1, "2027-03-03")) == ["1 2027-03-03"]
+  })
+}
+
+test "a count has to name its lot just while the locker holds some of the item with a date" {
+  with_server(() => {
+    fit_out()
+    put_lot(a, chicken, 100, "2027-03-02")
+    expect is_refused(send("count", a, 60, none), "which_lot")
+    expect changes(send("count", b, 60, none)) == ["60"]
+    expect changes(send("count", a, 5, "none")) == ["5"]
+    expect changes(send("count", a, 0, "2027-03-02")) == ["-100 2027-03-02"]
+    expect changes(send("count", a, 60, none)) == ["55"]
+  })
+}
+
+test "a write-off removes every lot in its locker" {
+  with_server(() => {
+    fit_out()
+    for locker in [a, b] {
+      for use_by in ["2027-03-04", "2027-02-01"] { put_lot(locker, chicken, 70, use_by) }
+    }
+
+    expect changes(skipper().post("/lockers/{b}/write-off", `{}`))
+      == ["-70 2027-02-01", "-70 2027-03-04", "-10000"]
+    expect held(b, chicken) == 0 and held(a, chicken) == 140
+  })
+}
+
+test "what was aboard before there were dates is one undated lot, which a count can date" {
+  inserts: List<Sql> = [
+    "insert into locker (name) values ('A')",
+    "insert into item (name, unit) values ('Chicken', 'g')",
+    """
+      with stocked as (insert into stock values (1, 3, 500) returning *)
+      insert into entry (locker_id, item_id, kind, change, account_id)
+      select locker_id, item_id, 'stowed', amount, 1 from stocked
+      """,
+  ]
+  scene.with_upgraded_server(steps: 27, inserts, () => {
+    records = skipper().get("/entries")
+    expect records.int_at("items.size") == 1 and records.int_at("items.0.change") == 500
+    expect not records.contains("use_by") and lots_shown(a) == `[{"amount":500}]`
+
+    expect changes(send("count", a, 400, none)) == ["-100"]
+    expect changes(send("count", a, 0, "none")) == ["-400"]
+    expect changes(send("count", a, 400, "2027-03-02")) == ["400 2027-03-02"]
+    expect lots_shown(a) == `[{"use_by":"2027-03-02","amount":400}]`
+  })
+}
