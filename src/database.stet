@@ -302,5 +302,17 @@ pub Migrations is db.Schema {
           where locker_id = stock.locker_id and item_id = stock.item_id and use_by = stock.use_by)
         """,
     ),
+
+    // Whatever a transaction moves out of a lot goes into one of the same item and date.
+    db_rules.on_insert(
+      "moving_keeps_the_date",
+      "entry",
+      """
+        new.kind <> 'moved' or 0 = (
+          select sum(change) from entry
+          where recorded_at = new.recorded_at and transaction_id = new.transaction_id
+            and item_id = new.item_id and use_by = new.use_by and kind = 'moved')
+        """,
+    ),
   ]
 }

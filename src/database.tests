@@ -271,3 +271,17 @@ test "each lot is the sum of its own records, and only food has a date" {
     }
   })
 }
+
+test "a move can't change a date" {
+  with_server(() => {
+    (bilge, galley, rice) = (new_locker("Bilge"), new_locker("Galley"), new_food("Rice"))
+    for locker in [bilge, galley] {
+      for use_by in ["2027-03-02", "2027-03-03", "none"] { scene.put_lot(locker, rice, 10, use_by) }
+    }
+
+    out = lot_movement(bilge, "2027-03-02", "moved", -4)
+    for use_by in ["2027-03-03", "infinity", "2027-03-02"] {
+      expect is_saved(out + lot_movement(galley, use_by, "moved", 4)) == (use_by == "2027-03-02")
+    }
+  })
+}

@@ -10,7 +10,7 @@ import server/row_ids { Id }
 import ./access { Entries, WatchLeader }
 import ./lots
 import ./set_aside
-import ./units { Note }
+import ./units { Amount, Note }
 
 pub type Kind =
   | stowed
@@ -56,11 +56,6 @@ pub const entry_columns: Sql = """
 pub fn record(edit tx: Tx, leader: WatchLeader, movement: Movement) -> Entry {
   Movement { locker_id, item_id, use_by, kind, change, note } = movement
   all = lots.of_item(edit tx, locker_id, item_id)
-  held = lots.amount_dated(all, use_by)
-  if held + change < 0 {
-    fail error.conflict("The records place only {held} in that locker.", code: "not_enough")
-  }
-
   if kind is :taken_for_cooking {
     free = set_aside.free_for_cooking(edit tx, item_id)
     if -change > free {
@@ -75,9 +70,12 @@ pub fn record(edit tx: Tx, leader: WatchLeader, movement: Movement) -> Entry {
     fail error.conflict("That's more than a locker can hold.", code: "too_much")
   }
 
+  amount = Amount.of(lots.amount_dated(all, use_by) + change)
+    else panic("only what a lot holds is taken from it")
+
   tx.execute("""
     insert into {access.stock_to_change(leader)} (locker_id, item_id, use_by, amount)
-    values ({locker_id}, {item_id}, coalesce({use_by}::date, 'infinity'), {held + change})
+    values ({locker_id}, {item_id}, coalesce({use_by}::date, 'infinity'), {amount})
     on conflict (locker_id, item_id, use_by) do update set amount = excluded.amount
     """)
   row.required(tx.execute_one<Entry>("""

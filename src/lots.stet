@@ -58,3 +58,15 @@ pub fn of_item(edit tx: Tx, locker_id: Int, item_id: Int) -> List<Lot> {
 pub fn amount_dated(held: [Lot], use_by: Date?) -> Amount {
   held.first_where(lot => lot.use_by == use_by)?.amount else 0
 }
+
+// The part of each lot that makes up an amount, if each is emptied before the next is begun.
+pub fn first_of(held: [Lot], amount: Amount) -> List<Lot> {
+  var parts = List<Lot>(), missing = amount
+  for lot in held {
+    part = min(lot.amount, missing)
+    if part > 0 { parts.push(Lot { ..lot, amount: part }) }
+    missing -= part
+  }
+
+  parts
+}

@@ -19,7 +19,13 @@ fn fit_out() {
 }
 
 fn send(action: Str, locker: Int, amount: Int, use_by: Str?, item: Int = chicken) -> Reply {
-  skipper().post("/lockers/{locker}/{action}", lot(item, amount, use_by).finish())
+  var body = lot(item, amount, use_by)
+  if action == "take" { body = body.put("purpose", "other") }
+  if action == "move" {
+    body = body.put("to_locker_id", if locker == a { b } else { a })
+  }
+
+  skipper().post("/lockers/{locker}/{action}", body.finish())
 }
 
 // Those of the locker's first item.
@@ -58,7 +64,7 @@ test "a locker shows an item's total and its lots, earliest first and without th
 test "only food has a date, and it has to be a real one" {
   with_server(() => {
     fit_out()
-    for action in ["stow", "count"] {
+    for action in ["stow", "count", "take", "stow", "spoil", "stow", "move"] {
       for item in [units.water_id, units.gas_id] {
         expect send(action, a, 1, "2027-03-02", item).status() == 400
         expect send(action, a, 1, "none", item).status() == 201
@@ -103,6 +109,50 @@ test "a write-off removes every lot in its locker" {
     expect changes(skipper().post("/lockers/{b}/write-off", `{}`))
       == ["-70 2027-02-01", "-70 2027-03-04", "-10000"]
     expect held(b, chicken) == 0 and held(a, chicken) == 140
+  })
+}
+
+test "a take or a spoil goes earliest first, even past the date, unless it names its lot" {
+  action = each("take", "spoil")
+  with_server(() => {
+    fit_out()
+    for use_by in ["none", "2027-03-02", "2027-02-28"] { put_lot(a, chicken, 100, use_by) }
+    expect is_refused(send(action, a, 301, none), "not_enough")
+    expect is_refused(send(action, a, 101, "none"), "not_enough")
+    expect is_refused(send(action, a, 1, "2027-03-03"), "not_enough")
+    expect changes(send(action, a, 10, "none")) == ["-10"]
+    expect changes(send(action, a, 20, "2027-03-02")) == ["-20 2027-03-02"]
+    expect changes(send(action, a, 200, none)) == ["-100 2027-02-28", "-80 2027-03-02", "-20"]
+    expect lots_shown(a) == `[{"amount":70}]`
+  })
+}
+
+test "moved food keeps its date, and is counted and written off by its lots" {
+  with_server(() => {
+    fit_out()
+    for use_by in ["2027-03-02", "2027-03-04"] { put_lot(a, chicken, 100, use_by) }
+    put_lot(b, chicken, 20, "2027-03-04")
+    expect changes(send("move", a, 150, none))
+      == ["-100 2027-03-02", "100 2027-03-02", "-50 2027-03-04", "50 2027-03-04"]
+    expect lots_shown(a) == `[{"use_by":"2027-03-04","amount":50}]` and held(b, chicken) == 170
+    expect lots_shown(b)
+      == `[{"use_by":"2027-03-02","amount":100},{"use_by":"2027-03-04","amount":70}]`
+
+    expect is_refused(send("count", b, 60, none), "which_lot")
+    expect changes(send("count", b, 60, "2027-03-04")) == ["-10 2027-03-04"]
+    expect changes(skipper().post("/lockers/{b}/write-off", `{}`))
+      == ["-100 2027-03-02", "-60 2027-03-04", "-10000"]
+    expect lots_shown(a) == `[{"use_by":"2027-03-04","amount":50}]`
+  })
+}
+
+test "a move of several lots is refused whole if the last won't fit" {
+  with_server(() => {
+    fit_out()
+    for use_by in ["2027-03-02", "2027-03-04"] { put_lot(a, chicken, 100, use_by) }
+    put_lot(b, chicken, units.max_amount - 150, none)
+    expect is_refused(send("move", a, 151, none), "too_much") and held(a, chicken) == 200
+    expect skipper().get("/entries").int_at("items.size") == 4
   })
 }
 

@@ -8,7 +8,7 @@ import server/owned
 import server/verbs { Verbs }
 import ./access { Crew, WatchLeader }
 import ./ledger { Entry, Kind, Movement }
-import ./lots { LotName }
+import ./lots { Lot, LotName }
 import ./units { Amount, Note, PositiveAmount }
 
 pub fn add_routes(edit router: http.Router<access.Bearer>) {
@@ -54,8 +54,24 @@ fn Goods.into(self, locker_id: Int, kind: Kind) -> Movement {
   }
 }
 
-fn Goods.out_of(self, locker_id: Int, kind: Kind) -> Movement {
-  Movement { ..@into(locker_id, kind), change: -@amount }
+// What to take from each lot. If the goods name none, the locker's earliest go first.
+fn Goods.parts_in(self, edit tx: Tx, locker_id: Int) -> List<Lot> {
+  check_date(@item_id, @use_by)
+  var held = lots.of_item(edit tx, locker_id, @item_id)
+  if @use_by is some(named) { held.retain(lot => lot.use_by == named.use_by) }
+
+  total = held.sum(lot => lot.amount)
+  if total < @amount {
+    place: Literal = if @use_by is none { "locker" } else { "lot" }
+    fail error.conflict("The records place only {total} in that {place}.", code: "not_enough")
+  }
+
+  lots.first_of(held, @amount)
+}
+
+fn removal(part: Lot, kind: Kind, note: Note?) -> Movement {
+  Lot { locker_id, item_id, use_by, amount } = part
+  Movement { locker_id, item_id, use_by, kind, change: -amount, note }
 }
 
 fn stow(leader: WatchLeader, edit tx: Tx, id: Int, goods: Goods) -> Created<Recorded> {
@@ -76,28 +92,54 @@ table Purpose | kind: Kind {
   other       | :taken_for_other
 }
 
-data Taking is Json { item_id: Int, amount: PositiveAmount, purpose: Purpose, note: Note? = none }
+data Taking is Json {
+  item_id: Int,
+  amount: PositiveAmount,
+  purpose: Purpose,
+  use_by: LotName? = none,
+  note: Note? = none,
+}
 
 fn take_stores(leader: WatchLeader, edit tx: Tx, id: Int, taking: Taking) -> Created<Recorded> {
   if taking.purpose is :drinking and taking.item_id != units.water_id {
     fail error.bad_request("Only water is taken for drinking.")
   }
 
-  taken = Goods { item_id: taking.item_id, amount: taking.amount, note: taking.note }
-  record_all(edit tx, leader, [taken.out_of(id, taking.purpose.kind)])
+  taken = Goods {
+    item_id: taking.item_id,
+    amount: taking.amount,
+    use_by: taking.use_by,
+    note: taking.note,
+  }
+
+  parts = taken.parts_in(edit tx, id)
+  record_all(edit tx, leader, parts.map(part => removal(part, taking.purpose.kind, taking.note)))
 }
 
 fn spoil(leader: WatchLeader, edit tx: Tx, id: Int, goods: Goods) -> Created<Recorded> {
-  record_all(edit tx, leader, [goods.out_of(id, :spoiled)])
+  parts = goods.parts_in(edit tx, id)
+  record_all(edit tx, leader, parts.map(part => removal(part, :spoiled, goods.note)))
 }
 
-data Move is Json { item_id: Int, amount: PositiveAmount, to_locker_id: Int, note: Note? = none }
+data Move is Json {
+  item_id: Int,
+  amount: PositiveAmount,
+  to_locker_id: Int,
+  use_by: LotName? = none,
+  note: Note? = none,
+}
 
 fn move_stores(leader: WatchLeader, edit tx: Tx, id: Int, move: Move) -> Created<Recorded> {
   if move.to_locker_id == id { fail error.bad_request("Those are the same locker.") }
 
-  moved = Goods { item_id: move.item_id, amount: move.amount, note: move.note }
-  record_all(edit tx, leader, [moved.out_of(id, :moved), moved.into(move.to_locker_id, :moved)])
+  moved = Goods { item_id: move.item_id, amount: move.amount, use_by: move.use_by, note: move.note }
+  var movements = List<Movement>()
+  for part in moved.parts_in(edit tx, id) {
+    out = removal(part, :moved, move.note)
+    movements.extend([out, Movement { ..out, locker_id: move.to_locker_id, change: part.amount }])
+  }
+
+  record_all(edit tx, leader, movements)
 }
 
 data Count is Json { item_id: Int, amount: Amount, use_by: LotName? = none, note: Note? = none }
