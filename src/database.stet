@@ -314,5 +314,26 @@ pub Migrations is db.Schema {
             and item_id = new.item_id and use_by = new.use_by and kind = 'moved')
         """,
     ),
+
+    // A record has no ship's date if there was no voyage, and it then goes by UTC.
+    db.step(
+      "check_cooking_date",
+      """
+        alter table entry add constraint cooked_food_is_good check (kind <> 'taken_for_cooking'
+          or use_by >= coalesce(ship_date, timezone('UTC', recorded_at)::date))
+        """,
+    ),
+
+    // The reserve is what keeps longest. So it's untouched just if that much is left which keeps at
+    // least as long as what was taken.
+    db_rules.on_insert(
+      "cooking_spares_what_keeps_longest",
+      "entry",
+      """
+        new.kind <> 'taken_for_cooking'
+          or (select sum(amount) from stock where item_id = new.item_id and use_by >= new.use_by)
+            >= (select coalesce(sum(amount), 0) from reserve where item_id = new.item_id)
+        """,
+    ),
   ]
 }

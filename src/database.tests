@@ -285,3 +285,34 @@ test "a move can't change a date" {
     }
   })
 }
+
+fn is_lot_cooked(locker_id: Int, use_by: Str, amount: Int) -> Bool {
+  is_saved(lot_movement(locker_id, use_by, "taken_for_cooking", -amount))
+}
+
+test "a take for cooking can't have food that's past its date by the ship's clock" {
+  with_server(() => {
+    (bilge, rice) = (new_locker("Bilge"), new_food("Rice"))
+    for use_by in ["2027-02-28", "2027-03-01"] { scene.put_lot(bilge, rice, 10, use_by) }
+    expect not is_lot_cooked(bilge, "2027-02-28", 1) and is_lot_cooked(bilge, "2027-03-01", 1)
+
+    set_sail(people: 1, latest: "2027-03-05", utc_offset_hours: -12)
+    expect is_lot_cooked(bilge, "2027-02-28", 1)
+    move_clock(4h)
+    set_sail(people: 1, latest: "2027-03-05", utc_offset_hours: 12)
+    expect not is_lot_cooked(bilge, "2027-03-01", 1)
+    expect is_saved(lot_movement(bilge, "2027-03-01", "taken_for_other", -1))
+  })
+}
+
+test "a take for cooking can't leave a reserve that goes off sooner" {
+  with_server(() => {
+    (bilge, galley, rice) = (new_locker("Bilge"), new_locker("Galley"), new_food("Rice"))
+    for use_by in ["2027-03-02", "2027-03-03", "none"] { scene.put_lot(bilge, rice, 10, use_by) }
+    scene.put_lot(galley, rice, 10, "2027-03-03")
+    keep_back(rice, 23)
+    expect not is_lot_cooked(bilge, "infinity", 1) and not is_lot_cooked(galley, "2027-03-03", 8)
+    expect is_lot_cooked(galley, "2027-03-03", 7) and not is_lot_cooked(bilge, "2027-03-03", 1)
+    expect is_lot_cooked(bilge, "2027-03-02", 10)
+  })
+}

@@ -9,7 +9,6 @@ import server/row
 import server/row_ids { Id }
 import ./access { Entries, WatchLeader }
 import ./lots
-import ./set_aside
 import ./units { Amount, Note }
 
 pub type Kind =
@@ -56,16 +55,6 @@ pub const entry_columns: Sql = """
 pub fn record(edit tx: Tx, leader: WatchLeader, movement: Movement) -> Entry {
   Movement { locker_id, item_id, use_by, kind, change, note } = movement
   all = lots.of_item(edit tx, locker_id, item_id)
-  if kind is :taken_for_cooking {
-    free = set_aside.free_for_cooking(edit tx, item_id)
-    if -change > free {
-      fail error.conflict(
-        "Only {free} may be used for cooking. The rest is set aside.",
-        code: "set_aside",
-      )
-    }
-  }
-
   if all.sum(lot => lot.amount) + change > units.max_amount {
     fail error.conflict("That's more than a locker can hold.", code: "too_much")
   }

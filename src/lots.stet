@@ -8,6 +8,12 @@ import ./units { Amount }
 
 pub data Lot is Row { locker_id: Int, item_id: Int, use_by: Date?, amount: Amount }
 
+// Food is good through its date.
+pub fn Lot.is_good_on(self, date: Date) -> Bool {
+  last = @use_by else return true
+  date <= last
+}
+
 // A request's `use_by`, which is a date, or "none" for the undated lot.
 pub data LotName { use_by: Date? }
 

@@ -1,7 +1,8 @@
 // Today is 2027-03-01.
 import json
 import keys { KeyChecks }
-import server/scenarios { Reply }
+import tasks
+import server/scenarios { Reply, move_clock }
 import ./scene { held, is_refused, lot, new_food, new_locker, put_lot, skipper, with_server }
 
 with scenarios, Keys, KeyChecks = scene.fake_keys()
@@ -26,6 +27,11 @@ fn send(action: Str, locker: Int, amount: Int, use_by: Str?, item: Int = chicken
   }
 
   skipper().post("/lockers/{locker}/{action}", body.finish())
+}
+
+fn cook(locker: Int, amount: Int, use_by: Str? = none) -> Reply {
+  body = lot(chicken, amount, use_by).put("purpose", "cooking")
+  skipper().post("/lockers/{locker}/take", body.finish())
 }
 
 // Those of the locker's first item.
@@ -153,6 +159,57 @@ test "a move of several lots is refused whole if the last won't fit" {
     put_lot(b, chicken, units.max_amount - 150, none)
     expect is_refused(send("move", a, 151, none), "too_much") and held(a, chicken) == 200
     expect skipper().get("/entries").int_at("items.size") == 4
+  })
+}
+
+test "a take for cooking passes over food that's past its date" {
+  with_server(() => {
+    fit_out()
+    for use_by in ["2027-02-28", "2027-03-01", "none"] { put_lot(a, chicken, 100, use_by) }
+    expect is_refused(cook(a, 1, "2027-02-28"), "past_use_by")
+    expect is_refused(cook(a, 101, "2027-02-28"), "not_enough")
+    expect is_refused(cook(a, 301), "not_enough") and is_refused(cook(a, 201), "past_use_by")
+    expect changes(cook(a, 150)) == ["-100 2027-03-01", "-50"]
+    expect changes(send("spoil", a, 100, none)) == ["-100 2027-02-28"]
+    expect lots_shown(a) == `[{"amount":50}]`
+  })
+}
+
+test "food goes off at midnight by the ship's clock, and stays aboard" {
+  with_server(() => {
+    fit_out()
+    move_clock(4h)  // 13:00 UTC
+    scene.set_sail(people: 1, latest: "2027-03-05")
+    put_lot(a, chicken, 500, "2027-03-01")
+    expect cook(a, 100).status() == 201
+
+    scene.set_sail(people: 1, latest: "2027-03-05", utc_offset_hours: 12)
+    expect is_refused(cook(a, 100), "past_use_by")
+    expect skipper().get("/items").int_at("items.2.aboard") == 400
+  })
+}
+
+test "the reserve is what keeps longest, even if plenty with an earlier date is aboard" {
+  with_server(() => {
+    fit_out()
+    put_lot(a, chicken, 300, "2027-03-02")
+    put_lot(a, chicken, 200, none)
+    scene.keep_back(chicken, 200)
+    expect is_refused(cook(a, 1, "none"), "set_aside") and is_refused(cook(a, 301), "set_aside")
+    expect cook(a, 301).contains("Only 300 may be used")
+    expect changes(cook(a, 300)) == ["-300 2027-03-02"] and lots_shown(a) == `[{"amount":200}]`
+  })
+}
+
+test "two watches at two lockers can't leave a reserve that goes off sooner between them" {
+  with_server(() => {
+    fit_out()
+    put_lot(a, chicken, 100, "2027-03-02")
+    for locker in [a, b] { put_lot(locker, chicken, 10, "2027-03-09") }
+    scene.keep_back(chicken, 10)
+    replies = simulate(only: [], () => tasks.map_index(2, at => cook([a, b][at], 6, "2027-03-09")))
+    expect replies.count(reply => is_refused(reply, "set_aside")) == 1
+    expect held(a, chicken) + held(b, chicken) == 114
   })
 }
 

@@ -9,7 +9,9 @@ import server/verbs { Verbs }
 import ./access { Crew, WatchLeader }
 import ./ledger { Entry, Kind, Movement }
 import ./lots { Lot, LotName }
+import ./set_aside
 import ./units { Amount, Note, PositiveAmount }
+import ./voyage
 
 pub fn add_routes(edit router: http.Router<access.Bearer>) {
   router.change("POST /lockers/:id/stow", stow)
@@ -54,8 +56,9 @@ fn Goods.into(self, locker_id: Int, kind: Kind) -> Movement {
   }
 }
 
-// What to take from each lot. If the goods name none, the locker's earliest go first.
-fn Goods.parts_in(self, edit tx: Tx, locker_id: Int) -> List<Lot> {
+// The lot that the goods name, or else all of the locker's, earliest first. Fails with 409 if those
+// don't hold the amount.
+fn Goods.lots_in(self, edit tx: Tx, locker_id: Int) -> List<Lot> {
   check_date(@item_id, @use_by)
   var held = lots.of_item(edit tx, locker_id, @item_id)
   if @use_by is some(named) { held.retain(lot => lot.use_by == named.use_by) }
@@ -66,7 +69,36 @@ fn Goods.parts_in(self, edit tx: Tx, locker_id: Int) -> List<Lot> {
     fail error.conflict("The records place only {total} in that {place}.", code: "not_enough")
   }
 
-  lots.first_of(held, @amount)
+  held
+}
+
+// What to take from each lot.
+fn Goods.parts_in(self, edit tx: Tx, locker_id: Int) -> List<Lot> {
+  lots.first_of(@lots_in(edit tx, locker_id), @amount)
+}
+
+// The same for cooking, which passes over what's past its date, and stops at what's set aside.
+fn Goods.parts_to_cook(self, edit tx: Tx, locker_id: Int) -> List<Lot> {
+  today = voyage.date_of_records(edit tx)
+  good = @lots_in(edit tx, locker_id).filter(lot => lot.is_good_on(today))
+  total = good.sum(lot => lot.amount)
+  if total < @amount {
+    fail error.conflict("Only {total} is good. The rest is past its date.", code: "past_use_by")
+  }
+
+  parts = lots.first_of(good, @amount)
+  for at, part in parts {
+    free = set_aside.free_for_cooking(edit tx, @item_id, part.use_by)
+    if part.amount > free {
+      most = parts[..at].sum(earlier => earlier.amount) + free
+      fail error.conflict(
+        "Only {most} may be used for cooking. The rest is set aside.",
+        code: "set_aside",
+      )
+    }
+  }
+
+  parts
 }
 
 fn removal(part: Lot, kind: Kind, note: Note?) -> Movement {
@@ -112,7 +144,12 @@ fn take_stores(leader: WatchLeader, edit tx: Tx, id: Int, taking: Taking) -> Cre
     note: taking.note,
   }
 
-  parts = taken.parts_in(edit tx, id)
+  parts = if taking.purpose is :cooking {
+    taken.parts_to_cook(edit tx, id)
+  } else {
+    taken.parts_in(edit tx, id)
+  }
+
   record_all(edit tx, leader, parts.map(part => removal(part, taking.purpose.kind, taking.note)))
 }
 

@@ -39,14 +39,14 @@ fn drawn_to_drink(edit tx: Tx, day: Date) -> Size {
     """))
 }
 
-// How much of an item may be taken for cooking now, from all lockers together.
-pub fn free_for_cooking(edit tx: Tx, item_id: Int) -> Total {
+// How much of an item may be taken for cooking now, from all the lots with this date together. The
+// reserve is what keeps longest, so what goes off sooner does nothing to cover it.
+pub fn free_for_cooking(edit tx: Tx, item_id: Int, use_by: Date?) -> Total {
   stock = Stock {
-    aboard: row.required(
-      tx.one<Total>(
-        "select coalesce(sum(amount), 0)::bigint from {access.stock()} where item_id = {item_id}"
-      )
-    ),
+    aboard: row.required(tx.one<Total>("""
+      select coalesce(sum(amount), 0)::bigint from {access.stock()}
+      where item_id = {item_id} and use_by >= coalesce({use_by}::date, 'infinity')
+      """)),
     reserve: tx.one<Amount>("select amount from {access.reserves()} where item_id = {item_id}")
       else 0,
   }

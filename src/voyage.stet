@@ -5,6 +5,7 @@ import sql { Row }
 import time { Date }
 import server/db { Tx }
 import server/http
+import server/row
 import server/verbs { Verbs }
 import ./access { Crew, Skipper }
 import ./units { Days, People, Ration, ShipDate }
@@ -39,6 +40,13 @@ fn find(edit tx: Tx) -> Voyage? { tx.one<Voyage>("select * from {access.voyage()
 
 pub fn current(edit tx: Tx) -> Voyage {
   find(edit tx) else fail error.conflict("The skipper hasn't set the voyage.", code: "no_voyage")
+}
+
+// The ship's date at the time that this transaction's records are given, which is what the
+// database's rules go by. With no voyage, it's the date in UTC.
+pub fn date_of_records(edit tx: Tx) -> Date {
+  now = row.required(tx.one<Moment>("select now()"))
+  if find(edit tx) is some(crossing) { crossing.today(now) } else { time.date(now) }
 }
 
 fn show_voyage(_: Crew, edit tx: Tx) -> Voyage { error.found(find(edit tx)) }
