@@ -3,7 +3,7 @@
 // A slot is one sitting on one day. Slot 0 is the next sitting that hasn't been served, and day 0
 // is today.
 import ./supply { Drinking, Stock }
-import ./units { Days, Total }
+import ./units { Days, Total, max_days }
 
 pub const water = 0  // its position among the items
 pub const sittings_a_day = 3
@@ -17,12 +17,25 @@ pub data Galley {
   usual: List<[Size; 3]>,    // one turn of the usual rotation, from today
   options: [List<Size>; 3],  // for each sitting, the meals that may be served at it
   served_today: SittingCount,
-} where not stocks.is_empty() and not usual.is_empty() and has_no_gaps(needs, options, stocks.size)
+
+  // For each day of the year, how much of each item's stock is past its date by then. A ship with
+  // no dates has no table.
+  gone_off: List<List<Total>> = [],
+}
+  where not stocks.is_empty()
+    and not usual.is_empty()
+    and has_no_gaps(needs, options, stocks.size)
+    and covers_the_year(gone_off, stocks.size)
 
 // Each meal that may be served has an amount for every item, so none is ever taken to need nothing.
 fn has_no_gaps(needs: [List<Total>], options: [List<Size>; 3], item_count: Size) -> Bool {
   needs.all(amounts => amounts.size == item_count)
     and options.all(meals => meals.all(meal => meal < needs.size))
+}
+
+fn covers_the_year(gone_off: [List<Total>], item_count: Size) -> Bool {
+  (gone_off.is_empty() or gone_off.size == max_days)
+    and gone_off.all(amounts => amounts.size == item_count and amounts.get(water) == 0)
 }
 
 // How many slots so many days have.
@@ -32,9 +45,10 @@ pub fn Galley.slot_count(self, days: Days) -> Size {
 
 pub fn Galley.sitting_of(self, slot: Size) -> Size { (slot + @served_today) % sittings_a_day }
 
+pub fn Galley.day_of(self, slot: Size) -> Size { (slot + @served_today) / sittings_a_day }
+
 pub fn Galley.usual_at(self, slot: Size) -> Size {
-  day = (slot + @served_today) / sittings_a_day
-  @usual[day % @usual.size][@sitting_of(slot)]
+  @usual[@day_of(slot) % @usual.size][@sitting_of(slot)]
 }
 
 pub fn Galley.usual_meals(self, days: Days) -> List<Size> {
@@ -46,6 +60,12 @@ pub fn Galley.usual_meals(self, days: Days) -> List<Size> {
 pub fn Galley.allowance(self, item: Size, days: Days) -> Total {
   kept = if item == water { @drinking.needed_for(max(days, @drinking.days_to_go)) } else { 0 }
   @stocks[item].for_cooking(kept)
+}
+
+// How much of an item's allowance is past its date on a day. The reserve is what keeps longest, so
+// it's the last to go off.
+pub fn Galley.lost_by(self, item: Size, day: Size) -> Total {
+  if @gone_off.is_empty() { 0 } else { min(@gone_off[day][item], @stocks[item].for_cooking(0)) }
 }
 
 pub fn Galley.can_drink_for(self, days: Days) -> Bool {

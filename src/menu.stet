@@ -8,21 +8,48 @@ pub type Menu {
   pub readonly galley: Frozen<Galley>,
   pub readonly days: Days,
   pub readonly meals: List<Size>,  // one for each slot
-  pub readonly used: List<Total>,  // for each item
+
+  // For each item, how much of its allowance has been cooked, earliest first, or has gone off
+  // before it could be.
+  pub readonly used: List<Total>,
 }
   claim @used.size == @galley.stocks.size
-  claim every item in 0..@used.size { @used[item] == cooked(@galley, @meals, item) }
+  claim every item in 0..@used.size { is_used(@galley, @meals, @days, item, @used[item]) }
   claim is_complete(@galley, @meals, @days)
   claim suit_their_sittings(@galley, @meals)
   claim every meal in @meals {
     meal < @galley.needs.size and @galley.needs[meal].size == @used.size
   }
-  claim every item in 0..@used.size { is_spare(@galley, item, @used[item], @days) }
+  claim every item in 0..@used.size { is_supplied(@galley, @meals, @days, item) }
 
 // How much of an item some meals take, for everyone aboard. A Menu's own meals never reach the
 // `else`, since its claims say that the table has an amount of every item for each of them.
 pub spec fn cooked(galley: Galley, meals: [Size], item: Int) -> Int {
   meals.sum(meal => galley.needs.get(meal)?.get(item) else 0)
+}
+
+// The same, for the meals from one day on.
+pub spec fn cooked_from(galley: Galley, meals: [Size], day: Int, item: Int) -> Int {
+  cooked(galley, meals[min(max(3 * day - galley.served_today, 0), meals.size)..], item)
+}
+
+// How much of an item's stock is past its date on a day.
+pub spec fn past_date(galley: Galley, day: Int, item: Int) -> Int {
+  galley.gone_off.get(day)?.get(item) else 0
+}
+
+// What's gone off by a day, other than the reserve, and what's cooked from then on.
+spec fn used_from(galley: Galley, meals: [Size], day: Int, item: Int) -> Int {
+  stock = galley.stocks.get(item) else return 0
+  lost = min(past_date(galley, day, item), max(stock.aboard - stock.reserve, 0))
+  lost + cooked_from(galley, meals, day, item)
+}
+
+// The amount is the most that `used_from` comes to on any of the days.
+spec fn is_used(galley: Galley, meals: [Size], days: Int, item: Int, amount: Int) -> Bool {
+  if days == 0 { return amount == 0 }
+  every day in 0..days { used_from(galley, meals, day, item) <= amount }
+    and any day in 0..days { used_from(galley, meals, day, item) == amount }
 }
 
 // Each day has its three meals and its drinking water, without the reserve.
@@ -39,10 +66,18 @@ spec fn suit_their_sittings(galley: Galley, meals: [Size]) -> Bool {
   every slot, meal in meals { galley.options[(galley.served_today + slot) % 3].has(meal) }
 }
 
-// The amount is aboard, and cooking it leaves the reserve and the drinking water whole.
-spec fn is_spare(galley: Galley, item: Int, amount: Int, days: Int) -> Bool {
+// From each day on, the meals can be cooked from what's still good on that day.
+spec fn is_supplied(galley: Galley, meals: [Size], days: Int, item: Int) -> Bool {
+  every day in 0..days {
+    is_spare(galley, item, cooked_from(galley, meals, day, item), day, days)
+  }
+}
+
+// The amount is aboard and is good on this day, and cooking it leaves the reserve and the drinking
+// water whole.
+spec fn is_spare(galley: Galley, item: Int, amount: Int, day: Int, days: Int) -> Bool {
   stock = galley.stocks.get(item) else return false
-  left = stock.aboard - amount - stock.reserve
+  left = stock.aboard - past_date(galley, day, item) - amount - stock.reserve
   if amount == 0 { return true }
   if item != water { return left >= 0 }
   left >= thirst(galley.drinking, galley.drinking.days_to_go)
@@ -51,6 +86,11 @@ spec fn is_spare(galley: Galley, item: Int, amount: Int, days: Int) -> Bool {
 
 pub fn Menu.new(galley: Frozen<Galley>) -> Menu {
   Menu { galley, days: 0, meals: [], used: List.filled(galley.stocks.size, 0) }
+}
+
+// What's used of an item once the next day has begun, and before its meals are cooked.
+pub fn Menu.used_by_next_day(self, item: Size) -> Total {
+  max(@used[item], @galley.lost_by(item, @days))
 }
 
 // Adds a day with these meals. Returns false if the stores don't support it, or if a meal isn't for
@@ -64,7 +104,7 @@ pub fn Menu.add_day(edit self, meals: [Size]) -> Bool {
     == (is_complete(@galley, old @meals + meals, old @days + 1)
       and suit_their_sittings(@galley, old @meals + meals)
       and every item in 0..@used.size {
-        is_spare(@galley, item, cooked(@galley, old @meals + meals, item), old @days + 1)
+        is_supplied(@galley, old @meals + meals, old @days + 1, item)
       })
 
   claim if result {
@@ -84,10 +124,10 @@ pub fn Menu.add_day(edit self, meals: [Size]) -> Bool {
   for item in 0..@used.size {
     // The items so far have their new totals, and each of those can be spared.
     invariant used.size == item
-    invariant every done in 0..item { used[done] == cooked(@galley, @meals + meals, done) }
-    invariant every done in 0..item { is_spare(@galley, done, used[done], days) }
+    invariant every done in 0..item { is_used(@galley, @meals + meals, days, done, used[done]) }
+    invariant every done in 0..item { is_supplied(@galley, @meals + meals, days, done) }
 
-    total = @used[item] + need_of(@galley, meals, item)
+    total = @used_by_next_day(item) + need_of(@galley, meals, item)
     if total > @galley.allowance(item, days) { return false }
     used.push(total)
   }

@@ -52,3 +52,29 @@ test "a meal is only added at a sitting where it may be served" {
   expect not menu.add_day([0, 1]) and menu.add_day([1, 0])
   expect not menu.add_day([1, 0, 0]) and menu.add_day([0, 1, 0])
 }
+
+// Of the 1,000 of rice, so much is good through each of the first days. The rest keeps.
+fn with_dated_rice(amounts: [Total], reserve: Int = 0) -> Frozen<Galley> {
+  var ship = at_sea(1_000, 100, days_to_go: 5)
+  ship.stocks[2].reserve = reserve
+  ship.gone_off = List.filled_by(max_days, day => [0, 0, amounts.first_items(day).sum(), 0])
+  Frozen.of(ship)
+}
+
+test "food is good through its date, and what's cooked by then isn't lost again" {
+  var menu = Menu.new(with_dated_rice([2, 997]))
+  expect menu.add_day([0, 0, 0]) and menu.add_day([0, 0, 0])
+  expect not menu.add_day([0, 0, 1]) and menu.add_day([0, 1, 1])
+  expect not menu.add_day([0, 1, 1]) and menu.add_day([1, 1, 1])
+}
+
+test "food that keeps isn't there for later if it was needed earlier" {
+  var menu = Menu.new(with_dated_rice([1, 0, 0, 0], reserve: 995))
+  expect menu.add_day([0, 0, 0]) and not menu.add_day([0, 0, 0]) and menu.add_day([0, 0, 1])
+}
+
+test "what keeps longest is the reserve, and a menu outlasts a reserve that goes off" {
+  var menu = Menu.new(with_dated_rice([990, 10], reserve: 10))
+  expect menu.add_day([0, 0, 0]) and not menu.add_day([0, 1, 1])
+  expect menu.add_day([1, 1, 1]) and menu.add_day([1, 1, 1])
+}

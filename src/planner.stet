@@ -125,8 +125,10 @@ type NextDay = meals(List<Size>) | short_of(List<Size>)
 
 fn next_day(so_far: Menu) -> NextDay {
   (galley, days) = (so_far.galley, so_far.days + 1)
-  var left =
-    List.filled_by(so_far.used.size, item => galley.allowance(item, days) - so_far.used[item])
+  var left = List.filled_by(
+    so_far.used.size,
+    item => galley.allowance(item, days) - so_far.used_by_next_day(item),
+  )
   if not galley.can_drink_for(days) or left[water] < 0 {
     return :short_of(shortage.water_first(galley))
   }
