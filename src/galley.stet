@@ -68,6 +68,40 @@ pub fn Galley.lost_by(self, item: Size, day: Size) -> Total {
   if @gone_off.is_empty() { 0 } else { min(@gone_off[day][item], @stocks[item].for_cooking(0)) }
 }
 
+// How much of an item the meals from `first_day` on may use.
+pub data Allowance { item: Size, first_day: Days, amount: Total }
+
+// All the limits on the meals of so many days, in order of day. Each item has one from today, at
+// its own position, and another from each day on which some of it has just gone off. Food is picked
+// earliest first, so meals that keep to all of these can be cooked.
+pub fn Galley.allowances(self, days: Days) -> List<Allowance> {
+  var found = List.filled_by(@stocks.size, item => @allowance_from(0, item, days))
+  if @gone_off.is_empty() { return found }
+
+  largest_needs = List.filled_by(@stocks.size, item => @largest_need(item))
+  for day in 1..days {
+    slots = @slot_count(days) - @slot_count(day)
+    for item, need in largest_needs {
+      if @lost_by(item, day) <= @lost_by(item, day - 1) { continue }
+
+      // One that no meals could break would only slow the search.
+      later = @allowance_from(day, item, days)
+      if later.amount < need * slots { found.push(later) }
+    }
+  }
+
+  found
+}
+
+fn Galley.allowance_from(self, first_day: Days, item: Size, days: Days) -> Allowance {
+  Allowance { item, first_day, amount: @allowance(item, days) - @lost_by(item, first_day) }
+}
+
+// The most of an item that any one meal takes.
+pub fn Galley.largest_need(self, item: Size) -> Total {
+  @needs.map(amounts => amounts[item]).max() else 0
+}
+
 pub fn Galley.can_drink_for(self, days: Days) -> Bool {
   @drinking.needed_for(days) <= max(@stocks[water].aboard - @stocks[water].reserve, 0)
 }

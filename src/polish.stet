@@ -1,5 +1,5 @@
 // Makes a revised menu better to eat, out of the stores that it leaves over.
-import ./galley { Galley }
+import ./galley { Allowance, Galley }
 import ./menu { Menu }
 
 // Nobody minds the same meal again after this many slots, which is three days.
@@ -7,12 +7,14 @@ const wide_gap = 9
 
 pub fn polished(revised: Menu) -> List<Size> {
   galley = revised.galley
+  allowances = galley.allowances(revised.days)
   var draft = Draft {
     meals: revised.meals,
-    left: List.filled_by(
-      revised.used.size,
-      item => galley.allowance(item, revised.days) - revised.used[item],
-    ),
+    allowances,
+    left: allowances.map(allowance => {
+      later = revised.meals[galley.slot_count(allowance.first_day)..]
+      allowance.amount - later.sum(meal => galley.needs[meal][allowance.item])
+    }),
   }
 
   draft.restore_usual_meals(galley)
@@ -21,7 +23,8 @@ pub fn polished(revised: Menu) -> List<Size> {
   draft.meals
 }
 
-type Draft { meals: List<Size>, left: List<Int> }
+// `left` has what the meals leave of each allowance.
+type Draft { meals: List<Size>, allowances: List<Allowance>, left: List<Int> }
 
 // A search that gave up may have swapped more than it had to.
 fn Draft.restore_usual_meals(edit self, galley: Galley) {
@@ -63,15 +66,21 @@ fn Draft.gap(self, galley: Galley, slot: Size, meal: Size) -> Int {
 }
 
 fn Draft.can_serve(self, galley: Galley, slot: Size, meal: Size) -> Bool {
-  freed = galley.needs[@meals[slot]]
-  for item, need in galley.needs[meal] {
-    if need > @left[item] + freed[item] { return false }
+  (needs, freed, day) = (galley.needs[meal], galley.needs[@meals[slot]], galley.day_of(slot))
+  for at, allowance in @allowances {
+    if allowance.first_day > day { break }
+    if needs[allowance.item] > @left[at] + freed[allowance.item] { return false }
   }
 
   true
 }
 
 fn Draft.serve(edit self, galley: Galley, slot: Size, meal: Size) {
-  for item, freed in galley.needs[@meals[slot]] { @left[item] += freed - galley.needs[meal][item] }
+  (needs, freed, day) = (galley.needs[meal], galley.needs[@meals[slot]], galley.day_of(slot))
+  for at, allowance in @allowances {
+    if allowance.first_day > day { break }
+    @left[at] += freed[allowance.item] - needs[allowance.item]
+  }
+
   @meals[slot] = meal
 }
