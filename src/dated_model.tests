@@ -1,0 +1,169 @@
+// Sets the planner against a model that tries every meal in every slot, on small ships whose food
+// has dates. The model keeps the lots themselves, and calls nothing of the planner's.
+import sim { Sim }
+import ./galley { Galley }
+import ./planner
+import ./supply { Drinking, Stock }
+import ./units
+
+const item_count = 3  // water and two foods
+const meal_count = 4
+const keeps = 99  // the last day of an undated lot
+
+data Lot { item: Size, last_day: Int, amount: Int }
+
+// The galley is given its dates by `tables`. The lots are earliest first.
+data Ship { galley: Galley, lots: List<Lot> }
+
+fn draw_ship() -> Ship {
+  var lots = [Lot { item: 0, last_day: keeps, amount: Sim.below(25) }] + List<Lot>()
+  for item in 1..item_count {
+    for _ in 0..Sim.below(4) {
+      lots.push(Lot { item, last_day: Sim.below(7) - 1, amount: 1 + Sim.below(12) })
+    }
+
+    lots.push(Lot { item, last_day: keeps, amount: Sim.below(12) })
+  }
+
+  usual = List.filled_by(1 + Sim.below(2), _ => [draw_meal(), draw_meal(), draw_meal()])
+  galley = Galley {
+    stocks: List.filled_by(item_count, _ => Stock { aboard: 0, reserve: Sim.below(5) }),
+    drinking: Drinking {
+      people: 1,
+      ml_per_person: 1,
+      drawn_today: 0,
+      days_to_go: 1 + Sim.below(7),
+    },
+    needs: List.filled_by(meal_count, meal => {
+      (more, less) = (1 + Sim.below(3), Sim.below(3) / 2)
+      if meal % 2 == 0 { [Sim.below(2), more, less] } else { [Sim.below(2), less, more] }
+    }),
+    options: [draw_options(usual, 0), draw_options(usual, 1), draw_options(usual, 2)],
+    usual,
+    served_today: Sim.below(4),
+  }
+
+  Ship { galley, lots: lots.sorted_by(lot => lot.last_day) }
+}
+
+fn draw_meal() -> Size { Sim.below(meal_count) }
+
+fn draw_options(usual: [[Size; 3]], sitting: Size) -> List<Size> {
+  all = List.filled_by(meal_count, meal => Size(meal))
+  all.filter(meal => usual.any(day => day[sitting] == meal) or Sim.below(3) > 0)
+}
+
+fn Ship.going_off_before(self, day: Int, item: Size) -> Int {
+  @lots.filter(lot => lot.item == item and lot.last_day < day).sum(lot => lot.amount)
+}
+
+fn Ship.tables(self) -> Frozen<Galley> {
+  var dated = copy @galley
+  for item, edit stock in dated.stocks { stock.aboard = @going_off_before(keeps + 1, item) }
+  dated.gone_off = List.filled_by(units.max_days, day => {
+    List.filled_by(item_count, item => units.Total(@going_off_before(min(day, keeps), item)))
+  })
+
+  Frozen.of(dated)
+}
+
+// What the cook may have of each lot over so many days, or none if there isn't enough to drink.
+fn Ship.free(self, days: Int) -> List<Int>? {
+  var kept = @galley.stocks.map(stock => Int(stock.reserve)), free = @lots.map(lot => lot.amount)
+  if days > max(@going_off_before(keeps + 1, 0) - kept[0], 0) { return none }
+
+  kept[0] += max(days, @galley.drinking.days_to_go)
+  for at, lot in reverse @lots {
+    part = min(lot.amount, kept[lot.item])
+    free[at] -= part
+    kept[lot.item] -= part
+  }
+
+  free
+}
+
+// What's left once a meal is cooked at the sitting `at`, which is counted from today's breakfast.
+fn Ship.after_cooking(self, free: [Int], meal: Size, at: Int) -> List<Int>? {
+  var left = copy free, missing = @galley.needs[meal].map(need => Int(need))
+  for position, lot in @lots {
+    if lot.last_day < at / 3 { left[position] = 0 }
+    part = min(left[position], missing[lot.item])
+    left[position] -= part
+    missing[lot.item] -= part
+  }
+
+  if missing.sum() == 0 { left } else { none }
+}
+
+fn Ship.usual_meal(self, at: Int) -> Size { @galley.usual[at / 3 % @galley.usual.size][at % 3] }
+
+// The fewest swaps with which the stores support so many days, or none if they can't.
+fn Ship.fewest_swaps(self, days: Int) -> Int? {
+  var swaps_by_left = Map.of_pairs([(try @free(days), 0)])
+  for at in @galley.served_today..3 * days {
+    var next = Map<List<Int>, Int>()
+    for left, swaps in swaps_by_left {
+      for meal in @galley.options[at % 3] {
+        after = @after_cooking(left, meal, at) else continue
+        total = swaps + (if meal == @usual_meal(at) { 0 } else { 1 })
+        next[after] = min(total, next.get(after) else total)
+      }
+    }
+
+    swaps_by_left = next
+  }
+
+  swaps_by_left.values().min()
+}
+
+fn Ship.can_cook(self, meals: [Size], days: Int) -> Bool {
+  var left = @free(days) else return false
+  for slot, meal in meals {
+    at = @galley.served_today + slot
+    if not @galley.options[at % 3].has(meal) { return false }
+    left = @after_cooking(left, meal, at) else return false
+  }
+
+  true
+}
+
+test "the planner finds as many days, and as few swaps, as trying everything does" (_seed: u64) {
+  ship = draw_ship()
+  found = planner.forecast(ship.tables())
+  days = found.complete_days
+  expect ship.fewest_swaps(days) is not none and ship.fewest_swaps(days + 1) is none
+  expect found.at_most_days == days
+  expect ship.fewest_swaps(found.usual_days) == 0 and ship.fewest_swaps(found.usual_days + 1) != 0
+
+  listed = found.revised
+  expect listed.days == min(days, ship.galley.drinking.days_to_go)
+  expect ship.can_cook(listed.meals, listed.days)
+
+  var swaps = 0
+  for slot, meal in listed.meals {
+    if meal != ship.usual_meal(ship.galley.served_today + slot) { swaps += 1 }
+  }
+
+  expect ship.fewest_swaps(listed.days) == swaps
+}
+
+// Each bit of `items` gives the ship all that it could use of one item, undated.
+fn Ship.is_possible_with_plenty_of(self, days: Int, items: Int) -> Bool {
+  var stocked = copy self
+  for edit lot in stocked.lots {
+    if lot.last_day == keeps and (items >> lot.item) & 1 == 1 { lot.amount += 1_000 }
+  }
+
+  stocked.fewest_swaps(days) is not none
+}
+
+test "more of what runs out first is needed for another day, if it's more that keeps" (_seed: u64) {
+  ship = draw_ship()
+  found = planner.forecast(ship.tables())
+  named = found.runs_out else panic("these stores don't last a year")
+  days = found.complete_days + 1
+  expect List.filled_by(1 << item_count, items => items).any(others => {
+    not ship.is_possible_with_plenty_of(days, others)
+      and ship.is_possible_with_plenty_of(days, others | (1 << named))
+  })
+}
