@@ -147,6 +147,23 @@ test "the planner finds as many days, and as few swaps, as trying everything doe
   expect ship.fewest_swaps(listed.days) == swaps
 }
 
+test "a stand-in only comes before its usual meal if they couldn't change places" (_seed: u64) {
+  ship = draw_ship()
+  listed = planner.forecast(ship.tables()).revised
+  over = ship.galley.served_today
+  for slot, meal in listed.meals {
+    usual = ship.usual_meal(over + slot)
+    for later in slot..listed.meals.size by 3 {
+      is_kept = listed.meals[later] == usual and ship.usual_meal(over + later) == usual
+      if meal == usual or not is_kept { continue }
+
+      var changed = copy listed.meals
+      changed.swap(slot, later)
+      expect not ship.can_cook(changed, listed.days)
+    }
+  }
+}
+
 // Each bit of `items` gives the ship all that it could use of one item, undated.
 fn Ship.is_possible_with_plenty_of(self, days: Int, items: Int) -> Bool {
   var stocked = copy self

@@ -1,5 +1,5 @@
 // Makes a revised menu better to eat, out of the stores that it leaves over.
-import ./galley { Allowance, Galley }
+import ./galley { Allowance, Galley, sittings_a_day }
 import ./menu { Menu }
 
 // Nobody minds the same meal again after this many slots, which is three days.
@@ -17,14 +17,20 @@ pub fn polished(revised: Menu) -> List<Size> {
     }),
   }
 
-  draft.restore_usual_meals(galley)
+  draft.favor_usual_meals(galley)
   draft.vary_stand_ins(galley)
-  draft.restore_usual_meals(galley)  // Another stand-in may have freed what one lacked.
+  draft.favor_usual_meals(galley)  // Another stand-in may have freed what one lacked.
   draft.meals
 }
 
 // `left` has what the meals leave of each allowance.
 type Draft { meals: List<Size>, allowances: List<Allowance>, left: List<Int> }
+
+fn Draft.favor_usual_meals(edit self, galley: Galley) {
+  @restore_usual_meals(galley)
+  has_periods = @allowances.any(allowance => allowance.first_day > 0)
+  while has_periods and @put_off_swaps(galley) { @restore_usual_meals(galley) }
+}
 
 // A search that gave up may have swapped more than it had to.
 fn Draft.restore_usual_meals(edit self, galley: Galley) {
@@ -38,6 +44,38 @@ fn Draft.restore_usual_meals(edit self, galley: Galley) {
       has_changed = true
     }
   }
+}
+
+// The search doesn't mind which period a swap is in, but one should only come early if it has to.
+// Returns whether any was moved.
+fn Draft.put_off_swaps(edit self, galley: Galley) -> Bool {
+  var has_changed = false
+  for slot in 0..@meals.size {
+    (stand_in, usual) = (copy @meals[slot], galley.usual_at(slot))
+    if stand_in == usual { continue }
+
+    later = @next_kept(galley, slot) else continue
+    @serve(galley, slot, usual)  // This may overspend, until the later one is swapped.
+    options = [stand_in] + galley.options[galley.sitting_of(slot)]
+    if options.first_where(meal => @can_serve(galley, later, meal)) is some(meal) {
+      @serve(galley, later, meal)
+      has_changed = true
+    } else {
+      @serve(galley, slot, stand_in)
+    }
+  }
+
+  has_changed
+}
+
+// The next slot at this sitting that has the same usual meal, and serves it.
+fn Draft.next_kept(self, galley: Galley, slot: Size) -> Size? {
+  usual = galley.usual_at(slot)
+  for later in slot + sittings_a_day..@meals.size by sittings_a_day {
+    if @meals[later] == usual and galley.usual_at(later) == usual { return later }
+  }
+
+  none
 }
 
 fn Draft.vary_stand_ins(edit self, galley: Galley) {
