@@ -1,19 +1,53 @@
 // A day's picks as the cook reads them: locker by locker, with ids and names in place of positions.
-import ./picking { Pick, picked, picked_from }
+import json { Json }
+import time { Date }
+import ./lots { keeps_until }
+import ./picking { Pick, picked, picked_from, picked_good_on }
 import ./ship { Ship }
 import ./units { Unit }
 
 pub data LockerToOpen { locker_id: Int, name: Text, items: List<ItemToTake> }
-pub data ItemToTake { item_id: Int, name: Text, amount: Int, unit: Unit }
+
+// A pick from one lot. An undated lot's `use_by` is left out, though a plan's other nones are null.
+pub data ItemToTake is Json { item_id: Int, name: Text, use_by: Date?, amount: Int, unit: Unit }
 
 // How much of an item a list has the cook take, from all of its lockers.
 pub spec fn taken(lockers: [LockerToOpen], item_id: Int) -> Int {
   lockers.sum(locker => amount_of(locker.items, item_id))
 }
 
-pub spec fn taken_from(lockers: [LockerToOpen], locker_id: Int, item_id: Int) -> Int {
+// The same, from one lot.
+pub spec fn taken_from(
+  lockers: [LockerToOpen],
+  locker_id: Int,
+  item_id: Int,
+  use_by: Date?,
+) -> Int {
   lockers.sum(locker => if locker.locker_id == locker_id {
-    amount_of(locker.items, item_id)
+    amount_dated(locker.items, item_id, use_by)
+  } else {
+    0
+  })
+}
+
+// The same, from the lots that would still have been good on a date.
+pub spec fn taken_good_on(lockers: [LockerToOpen], item_id: Int, date: Date) -> Int {
+  lockers.sum(locker => amount_good_on(locker.items, item_id, date))
+}
+
+pub spec fn are_good_on(lockers: [LockerToOpen], date: Date) -> Bool {
+  every listed in lockers {
+    every line in listed.items { keeps_until(line.use_by, date) }
+  }
+}
+
+spec fn amount_dated(lines: [ItemToTake], item_id: Int, use_by: Date?) -> Int {
+  lines.sum(line => if line.item_id == item_id and line.use_by == use_by { line.amount } else { 0 })
+}
+
+spec fn amount_good_on(lines: [ItemToTake], item_id: Int, date: Date) -> Int {
+  lines.sum(line => if line.item_id == item_id and keeps_until(line.use_by, date) {
+    line.amount
   } else {
     0
   })
@@ -38,70 +72,59 @@ pub spec fn are_on_record(records: Ship, lockers: [LockerToOpen]) -> Bool {
   }
 }
 
+// Of one item, the list has the cook take just what the picks do, however that's added up.
+pub spec fn lists(lockers: [LockerToOpen], item_id: Int, picks: [Pick], row: Int) -> Bool {
+  taken(lockers, item_id) == picked(picks, row)
+    and every locker_id: Int {
+      every use_by: Date? {
+        taken_from(lockers, locker_id, item_id, use_by)
+          == picked_from(picks, row, locker_id, use_by)
+      }
+    }
+    and every date: Date {
+      taken_good_on(lockers, item_id, date) == picked_good_on(picks, row, date)
+    }
+}
+
 pub fn listed_by_locker(records: Ship, picks: [Pick]) -> List<LockerToOpen> {
   proved require every pick in picks { pick.amount > 0 }
   claim are_on_record(records, result)
-  claim every row, item in records.items { taken(result, item.id) == picked(picks, row) }
-  claim every row, item in records.items {
-    every at, locker in records.lockers {
-      taken_from(result, locker.id, item.id) == picked_from(picks, at, row)
-    }
+  claim every row, item in records.items { lists(result, item.id, picks, row) }
+  claim every date: Date {
+    if every pick in picks { keeps_until(pick.use_by, date) } { are_good_on(result, date) }
   }
 
   var lockers = List<LockerToOpen>()
-  runs = picks.chunks_by(pick => pick.locker)
+  runs = picks.chunks_by(pick => pick.locker_id)
   for done, from_one in runs {
     invariant are_on_record(records, lockers)
     invariant every row, item in records.items {
-      taken(lockers, item.id) == runs[..done].sum(run => picked(run, row))
+      lists(lockers, item.id, runs[..done].flat_map(run => run), row)
     }
 
-    invariant every row, item in records.items {
-      every at, locker in records.lockers {
-        taken_from(lockers, locker.id, item.id)
-          == runs[..done].sum(run => picked_from(run, at, row))
-      }
+    invariant every date: Date {
+      if every pick in picks { keeps_until(pick.use_by, date) } { are_good_on(lockers, date) }
     }
 
-    locker = records.lockers[from_one[0].locker]
-    items = from_one.map(pick => {
-      item = records.items[pick.item]
-      ItemToTake { item_id: item.id, name: item.name, amount: pick.amount, unit: item.unit }
-    })
-
-    // A run is from one locker, and no two items or lockers share an id.
-    prove every pick in from_one { pick.locker == from_one[0].locker }
-    prove every row, item in records.items { amount_of(items, item.id) == picked(from_one, row) }
-    prove every row in 0..records.items.size {
-      every at, other in records.lockers {
-        picked_from(from_one, at, row)
-          == if other.id == locker.id { picked(from_one, row) } else { 0 }
-      }
-    }
-
-    lockers.push(LockerToOpen { locker_id: locker.id, name: locker.name, items })
+    lockers.push(one_locker(records, from_one))
   }
 
-  proof runs_add_up(picks, runs)
   lockers
 }
 
-// Splitting the picks into runs changes none of their totals.
-proof fn runs_add_up(picks: [Pick], runs: [List<Pick>]) {
-  require identical(runs.flat_map(run => run), picks)
-  claim every item: Int { runs.sum(run => picked(run, item)) == picked(picks, item) } by {
-    sum_by_pieces(picks, runs, pick => if pick.item == item { pick.amount } else { 0 })
-  }
-
-  claim every locker: Int {
-    every item: Int {
-      runs.sum(run => picked_from(run, locker, item)) == picked_from(picks, locker, item)
+fn one_locker(records: Ship, picks: [Pick]) -> LockerToOpen {
+  locker = records.lockers.first_where(each => each.id == picks[0].locker_id)
+    else panic("a lot refers to its locker")
+  items = picks.map(pick => {
+    item = records.items[pick.item]
+    ItemToTake {
+      item_id: item.id,
+      name: item.name,
+      use_by: pick.use_by,
+      amount: pick.amount,
+      unit: item.unit,
     }
-  } by {
-    sum_by_pieces(picks, runs, pick => if pick.locker == locker and pick.item == item {
-      pick.amount
-    } else {
-      0
-    })
-  }
+  })
+
+  LockerToOpen { locker_id: locker.id, name: locker.name, items }
 }

@@ -14,6 +14,20 @@ pub fn Lot.is_good_on(self, date: Date) -> Bool {
   date <= last
 }
 
+pub spec fn keeps_until(use_by: Date?, date: Date) -> Bool {
+  if use_by is some(last) { time.days_between(date, last) >= 0 } else { true }
+}
+
+// How much of some lots is still good on a date.
+pub spec fn good_on(held: [Lot], date: Date) -> Int {
+  held.sum(lot => if keeps_until(lot.use_by, date) { lot.amount } else { 0 })
+}
+
+// A number to sort by, which puts the earliest first and the undated last.
+pub fn last_day(use_by: Date?) -> Int {
+  if use_by is some(date) { date.day_number() } else { Int.max_value() }
+}
+
 // A request's `use_by`, which is a date, or "none" for the undated lot.
 pub data LotName { use_by: Date? }
 
@@ -38,6 +52,11 @@ fn stocked() -> sql.Rows<Lot> {
     select locker_id, item_id, nullif(use_by, 'infinity') as use_by, amount
     from {access.stock()} where amount > 0
     """
+}
+
+// In order of locker.
+pub fn all(edit tx: Tx) -> List<Lot> {
+  tx.all<Lot>("select * from {stocked()} lot order by locker_id, item_id, use_by")
 }
 
 // In order of item, and then earliest first. Fails with 404 if there's no such locker.

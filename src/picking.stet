@@ -1,41 +1,79 @@
-// Which lockers to open for a day's meals. A locker is known here by its position.
+// Which lots to take a day's meals from. An item is known here by its position.
+import time { Date }
+import ./lots { Lot, good_on, keeps_until, last_day }
 import ./units { Amount }
 
-// `held[item][locker]` is what the records place there.
-pub data Shelves { held: List<List<Amount>> }
+// `held[item]` has the item's lots, in order of locker.
+pub data Shelves { held: List<List<Lot>> }
 
-pub data Pick { locker: Size, item: Size, amount: Amount }
+pub data Pick { locker_id: Int, item: Size, use_by: Date?, amount: Amount }
 
 // How much of an item some picks take from all lockers together.
 pub spec fn picked(picks: [Pick], item: Int) -> Int {
   picks.sum(pick => if pick.item == item { pick.amount } else { 0 })
 }
 
-pub spec fn picked_from(picks: [Pick], locker: Int, item: Int) -> Int {
-  picks.sum(pick => if pick.locker == locker and pick.item == item { pick.amount } else { 0 })
+pub spec fn picked_from(picks: [Pick], item: Int, locker_id: Int, use_by: Date?) -> Int {
+  picks.sum(pick => if pick.item == item and pick.locker_id == locker_id and pick.use_by == use_by {
+    pick.amount
+  } else {
+    0
+  })
 }
 
-// `after` is what's left of `before` once the picks have been taken. No amount is negative, so no
-// locker has given more than it had.
-pub spec fn is_left_by(after: Shelves, picks: [Pick], before: Shelves) -> Bool {
-  after.held.size == before.held.size and every item, amounts in before.held {
-    after.held[item].size == amounts.size and every locker, amount in amounts {
-      after.held[item][locker] == amount - picked_from(picks, locker, item)
+// How much of that would still have been good on a date.
+pub spec fn picked_good_on(picks: [Pick], item: Int, date: Date) -> Int {
+  picks.sum(pick => if pick.item == item and keeps_until(pick.use_by, date) {
+    pick.amount
+  } else {
+    0
+  })
+}
+
+pub spec fn in_lot(held: [Lot], locker_id: Int, use_by: Date?) -> Int {
+  held.sum(lot => if lot.locker_id == locker_id and lot.use_by == use_by { lot.amount } else { 0 })
+}
+
+// `after` is what's left of one item's lots once the picks have been taken. No amount is negative,
+// so no lot has given more than it had.
+pub spec fn is_left_by(after: [Lot], picks: [Pick], item: Int, before: [Lot]) -> Bool {
+  every locker_id: Int {
+    every use_by: Date? {
+      in_lot(after, locker_id, use_by) + picked_from(picks, item, locker_id, use_by)
+        == in_lot(before, locker_id, use_by)
     }
+  }
+    and every date: Date {
+      good_on(after, date) + picked_good_on(picks, item, date) == good_on(before, date)
+    }
+}
+
+// Nothing that keeps until any date has been taken while something good that doesn't is left.
+pub spec fn went_earliest_first(after: [Lot], today: Date, before: [Lot]) -> Bool {
+  every date: Date {
+    good_on(after, date) >= min(good_on(before, date), good_on(after, today))
   }
 }
 
-// Takes a day's needs, which have an amount for each item, off the shelves. They have to be there.
-// The picks are in order of locker, and then of item.
-pub fn Shelves.pick_day(edit self, needs: [Size]) -> List<Pick> {
+// Takes a day's needs, which have an amount for each item, off the shelves. They have to be there,
+// and be good that day. The picks are in order of locker, item and date.
+pub fn Shelves.pick_day(edit self, needs: [Size], today: Date) -> List<Pick> {
+  require needs.size == @held.size
   claim every item, need in needs { picked(result, item) == need }
-  claim every pick in result { pick.item < needs.size and pick.amount > 0 }
-  claim is_left_by(self, result, old self)
+  claim every pick in result {
+    pick.item < needs.size and pick.amount > 0 and keeps_until(pick.use_by, today)
+  }
+
+  claim @held.size == needs.size and every item, before in old @held {
+    is_left_by(@held[item], result, item, before)
+      and went_earliest_first(@held[item], today, before)
+  }
 
   var wanted = List.filled_by(needs.size, item => item).filter(item => needs[item] > 0)
 
-  // An item that's only in one locker leaves no choice, and that locker may then do for others.
-  wanted.sort_by_int(item => @held[item].count(amount => amount > 0))
+  // An item whose next lot is only in one locker leaves no choice, and that locker may then do for
+  // others.
+  wanted.sort_by_int(item => earliest_good(@held[item], today).size)
 
   var picks = List<Pick>(), opened = Set<Int>()
 
@@ -49,67 +87,78 @@ pub fn Shelves.pick_day(edit self, needs: [Size]) -> List<Pick> {
       picked(picks, each) == wanted[..at].count_of(each) * need
     }
 
-    invariant every pick in picks { pick.item < needs.size and pick.amount > 0 }
+    invariant every pick in picks {
+      pick.item < needs.size and pick.amount > 0 and keeps_until(pick.use_by, today)
+    }
 
     // The shelves have lost just what's been picked.
-    invariant is_left_by(self, picks, old self)
-
-    spec before = picks
-    taken = draw(edit @held[item], needs[item], opened)
-    for locker, amount in taken {
-      // The new picks are what was drawn from the lockers so far, and are all of this item.
-      invariant every each: Int {
-        picked(picks, each)
-          == picked(before, each) + if each == item { taken[..locker].sum() } else { 0 }
-      }
-
-      invariant every each: Int {
-        every from: Int {
-          picked_from(picks, from, each)
-            == picked_from(before, from, each)
-              + if each == item and 0 <= from < locker { taken[from] } else { 0 }
-        }
-      }
-
-      if amount == 0 { continue }
-      picks.push(Pick { locker, item, amount })
-      opened.add(locker)
+    invariant @held.size == needs.size and every each, before in old @held {
+      is_left_by(@held[each], picks, each, before)
+        and went_earliest_first(@held[each], today, before)
     }
+
+    picks.extend(draw(edit @held[item], item, needs[item], today, edit opened))
   }
 
-  picks.sorted_by(pick => (pick.locker, pick.item))
+  picks.sorted_by(pick => (pick.locker_id, pick.item, last_day(pick.use_by)))
 }
 
-// Returns how much of one item to take from each locker.
-fn draw(edit held: List<Amount>, need: Size, opened: Set<Int>) -> List<Amount> {
-  claim result.sum() == need
-  claim result.size == held.size and held.size == (old held).size
-  claim every locker in 0..held.size { result[locker] + held[locker] == (old held)[locker] }
+// Takes one item's need off its lots.
+fn draw(
+  edit held: List<Lot>,
+  item: Size,
+  need: Size,
+  today: Date,
+  edit opened: Set<Int>,
+) -> List<Pick> {
+  claim picked(result, item) == need
+  claim every pick in result {
+    pick.item == item and pick.amount > 0 and keeps_until(pick.use_by, today)
+  }
 
-  var taken: List<Amount> = List.filled(held.size, 0), missing = need
+  claim is_left_by(held, result, item, old held) and went_earliest_first(held, today, old held)
+
+  var picks = List<Pick>(), missing = need
   while missing > 0 {
-    invariant taken.sum() + missing == need and missing >= 0
-    invariant taken.size == held.size and held.size == (old held).size
-    invariant every locker in 0..held.size { taken[locker] + held[locker] == (old held)[locker] }
+    invariant picked(picks, item) + missing == need and missing >= 0
+    invariant every pick in picks {
+      pick.item == item and pick.amount > 0 and keeps_until(pick.use_by, today)
+    }
 
-    from = next_locker(held, opened)
-    amount = min(held[from], missing)
-    held[from] -= amount
-    taken[from] += amount
+    invariant is_left_by(held, picks, item, old held) and went_earliest_first(held, today, old held)
+
+    at = next_lot(held, today, opened)
+    (locker_id, amount) = (copy held[at].locker_id, min(held[at].amount, missing))
+    picks.push(Pick { locker_id, item, use_by: held[at].use_by, amount })
+    opened.add(locker_id)
+    held[at].amount -= amount
     missing -= amount
   }
 
-  taken
+  picks
 }
 
-// A locker that's open anyway comes first, and then the one with least, so that it's finished
-// before a full one is broached.
-fn next_locker(held: [Amount], opened: Set<Int>) -> Size {
-  var stocked = List<Size>()
-  for locker, amount in held {
-    if amount > 0 { stocked.push(locker) }
+// Of the lots that go first, one whose locker is open anyway is best. Next is the one in the locker
+// with least of the item, so that it's finished before a full one is broached.
+fn next_lot(held: [Lot], today: Date, opened: Set<Int>) -> Size {
+  var by_locker = Map<Int, Int>()
+  for lot in held { by_locker.get_or_insert(lot.locker_id, 0) += lot.amount }
+
+  earliest_good(held, today)
+      .min_by(at => (not opened.has(held[at].locker_id), by_locker[held[at].locker_id]))
+    else panic("a menu only uses what's aboard and good")
+}
+
+// The positions of the lots that share the earliest date, of those that are good and aren't empty.
+fn earliest_good(held: [Lot], today: Date) -> List<Size> {
+  var found = List<Size>(), earliest = Int.max_value()
+  for at, lot in held {
+    if lot.amount == 0 or not lot.is_good_on(today) { continue }
+
+    day = last_day(lot.use_by)
+    if day < earliest { (found, earliest) = ([], day) }
+    if day == earliest { found.push(at) }
   }
 
-  stocked.min_by(locker => (not opened.has(locker), held[locker]))
-    else panic("a menu only uses what's aboard")
+  found
 }

@@ -1,16 +1,29 @@
+const today = Date { year: 2027, month: 3, day: 1 }
+
+// `held[item][locker]` is an undated lot.
+fn undated(held: [List<Amount>]) -> Shelves {
+  Shelves {
+    held: List.filled_by(held.size, item_id => {
+      List.filled_by(held[item_id].size, locker_id => {
+        Lot { locker_id, item_id, use_by: none, amount: held[item_id][locker_id] }
+      })
+    }),
+  }
+}
+
 fn picks_for(edit shelves: Shelves, needs: [Size]) -> List<(Int, Int, Int)> {
-  shelves.pick_day(needs).map(pick => (Int(pick.locker), Int(pick.item), Int(pick.amount)))
+  shelves.pick_day(needs, today).map(pick => (pick.locker_id, Int(pick.item), Int(pick.amount)))
 }
 
 test "the emptiest locker is finished first, and isn't opened again" {
-  var shelves = Shelves { held: [[50, 0, 7]] }
+  var shelves = undated([[50, 0, 7]])
   expect picks_for(edit shelves, [5]) == [(2, 0, 5)]
   expect picks_for(edit shelves, [5]) == [(0, 0, 3), (2, 0, 2)]
   expect picks_for(edit shelves, [5]) == [(0, 0, 5)]
 }
 
 test "a locker that has to be opened for one item gives the others too" {
-  var shelves = Shelves { held: [[10, 90], [0, 90]] }
+  var shelves = undated([[10, 90], [0, 90]])
   expect picks_for(edit shelves, [5, 5]) == [(1, 0, 5), (1, 1, 5)]
 }
 
@@ -18,18 +31,44 @@ test "each day's picks are just what it needs, and are there to take" (
   held: [[u8; 4]; 3],
   days: List<[u8; 3]>,
 ) {
-  var shelves = Shelves { held: held.map(row => row.map(amount => Amount(amount))) }
+  var shelves = undated(held.map(row => row.map(amount => Amount(amount))))
   var left = held.map(row => row.map(amount => Int(amount)))
   for day in days {
     needs = List.filled_by(3, item => Size(min(Int(day[item]), left[item].sum())))
-    picks = shelves.pick_day(needs)
+    picks = shelves.pick_day(needs, today)
     for pick in picks {
-      left[pick.item][pick.locker] -= pick.amount
-      expect pick.amount > 0 and left[pick.item][pick.locker] >= 0
+      left[pick.item][pick.locker_id] -= pick.amount
+      expect pick.amount > 0 and left[pick.item][pick.locker_id] >= 0
     }
 
     for item, need in needs {
       expect picks.filter(pick => pick.item == item).sum(pick => pick.amount) == need
     }
   }
+}
+
+// It's good for so many more days.
+fn dated(locker_id: Int, days: Int, amount: Amount) -> Lot {
+  Lot { locker_id, item_id: 0, use_by: today.plus_days(days), amount }
+}
+
+test "the earliest that's good goes first, even if another locker is open or has less" {
+  var shelves = Shelves {
+    held: [[dated(0, 5, 9)], [dated(0, 1, 3), dated(1, -1, 2), dated(2, 0, 4)]],
+  }
+
+  expect picks_for(edit shelves, [1, 5]) == [(0, 0, 1), (0, 1, 1), (2, 1, 4)]
+}
+
+test "between lots of one date, an open locker comes first, and then the one with least in all" {
+  ties = [dated(0, 1, 5), dated(0, 9, 50), dated(1, 1, 20)]
+  var shelves = Shelves { held: [ties] }
+  expect picks_for(edit shelves, [3]) == [(1, 0, 3)]
+
+  shelves = Shelves { held: [[dated(0, 0, 1)] + ties] }
+  expect picks_for(edit shelves, [3]) == [(0, 0, 1), (0, 0, 2)]
+
+  // The second item is in both lockers, but its date leaves no choice.
+  shelves = Shelves { held: [ties, [dated(0, 1, 5), dated(1, 2, 5)]] }
+  expect picks_for(edit shelves, [3, 3]) == [(0, 0, 3), (0, 1, 3)]
 }

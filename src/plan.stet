@@ -5,8 +5,11 @@ import server/db
 import server/http
 import server/verbs { Verbs }
 import ./access { Crew }
-import ./lockers_to_open { LockerToOpen, are_on_record, listed_by_locker, taken, taken_from }
+import ./lockers_to_open {
+  LockerToOpen, are_good_on, are_on_record, listed_by_locker, taken, taken_from, taken_good_on,
+}
 import ./menu { Menu, cooked, meals_on }
+import ./picking { in_lot }
 import ./planner
 import ./recipe { Sitting }
 import ./ship { Ship }
@@ -68,11 +71,24 @@ spec fn eaten(records: Ship, meal_id: Int, item_id: Int) -> Int {
   meal.takes(item_id, records.voyage.people)
 }
 
-spec fn overdraws_no_locker(records: Ship, days: [PlannedDay]) -> Bool {
-  every locker in records.lockers {
-    every item in records.items {
-      days.sum(planned => taken_from(planned.lockers, locker.id, item.id))
-        <= records.placed_in(locker.id, item.id)
+spec fn overdraws_no_lot(records: Ship, days: [PlannedDay]) -> Bool {
+  every item in records.items {
+    every locker_id: Int {
+      every use_by: Date? {
+        days.sum(planned => taken_from(planned.lockers, locker_id, item.id, use_by))
+          <= records.placed_in(locker_id, item.id, use_by)
+      }
+    }
+  }
+}
+
+// Whatever the date, as much of the reserve will be good on it as if nothing had been cooked.
+spec fn spares_what_keeps_longest(records: Ship, days: [PlannedDay]) -> Bool {
+  every item in records.items {
+    every date: Date {
+      before = records.good_on(item.id, date)
+      after = before - days.sum(planned => taken_good_on(planned.lockers, item.id, date))
+      after >= min(before, item.reserve)
     }
   }
 }
@@ -111,12 +127,18 @@ fn plan_for(records: Ship) -> Plan {
   // What the cook is told to take each day is just what that day's meals need.
   claim every planned in result.rotation { fetches_its_needs(records, planned) }
 
-  // The cook is only sent to a locker for what's in it, and hasn't been taken on an earlier day.
+  // The cook is only sent to a lot for what's in it, and hasn't been taken on an earlier day.
   claim every planned in result.rotation { are_on_record(records, planned.lockers) }
-  claim overdraws_no_locker(records, result.rotation)
+  claim overdraws_no_lot(records, result.rotation)
 
   // A cook who takes all that's listed never leaves the crew without their water or their reserve.
   claim spares_what_is_set_aside(records, result.rotation)
+  claim spares_what_keeps_longest(records, result.rotation)
+
+  // Nobody is served food that's past its date.
+  claim every day, planned in result.rotation {
+    planned.date == records.today.plus_days(day) and are_good_on(planned.lockers, planned.date)
+  }
 
   // The stores support each count of days, and are only called enough if they last the crossing.
   claim is_supported(records, result.complete_days)
@@ -156,7 +178,11 @@ fn planned_days(records: Ship, revised: Menu) -> List<PlannedDay> {
     fetches_its_needs(records, planned) and are_on_record(records, planned.lockers)
   }
 
-  claim overdraws_no_locker(records, result) and spares_what_is_set_aside(records, result)
+  claim overdraws_no_lot(records, result) and spares_what_is_set_aside(records, result)
+  claim spares_what_keeps_longest(records, result)
+  claim every day, planned in result {
+    planned.date == records.today.plus_days(day) and are_good_on(planned.lockers, planned.date)
+  }
 
   var shelves = records.shelves(), days = List<PlannedDay>()
   for day in 0..revised.days {
@@ -166,11 +192,18 @@ fn planned_days(records: Ship, revised: Menu) -> List<PlannedDay> {
       fetches_its_needs(records, planned) and are_on_record(records, planned.lockers)
     }
 
-    // What's still on a shelf and what's been listed from it never come to more than the records.
+    invariant every done, planned in days {
+      planned.date == records.today.plus_days(done) and are_good_on(planned.lockers, planned.date)
+    }
+
+    // What's still in a lot and what's been listed from it come to what the records place there.
     invariant shelves.held.size == records.items.size and every row, item in records.items {
-      shelves.held[row].size == records.lockers.size and every at, locker in records.lockers {
-        shelves.held[row][at] + days.sum(planned => taken_from(planned.lockers, locker.id, item.id))
-          <= records.placed_in(locker.id, item.id)
+      every locker_id: Int {
+        every use_by: Date? {
+          in_lot(shelves.held[row], locker_id, use_by)
+              + days.sum(planned => taken_from(planned.lockers, locker_id, item.id, use_by))
+            == records.placed_in(locker_id, item.id, use_by)
+        }
       }
     }
 
@@ -180,10 +213,11 @@ fn planned_days(records: Ship, revised: Menu) -> List<PlannedDay> {
         == cooked(revised.galley, revised.meals[..revised.galley.slot_count(day)], row)
     }
 
+    date = units.days_after(records.today, day)
     days.push(PlannedDay {
-      date: units.days_after(records.today, day),
+      date,
       meals: planned_meals(records, revised, day),
-      lockers: listed_by_locker(records, shelves.pick_day(revised.needs_on(day))),
+      lockers: listed_by_locker(records, shelves.pick_day(revised.needs_on(day), date)),
     })
   }
 

@@ -6,14 +6,16 @@ import server/db { Tx }
 import ./access
 import ./galley { Galley, SittingCount }
 import ./items { Item }
+import ./lots { Lot, good_on }
 import ./meals { Meal }
+import ./menu
 import ./picking { Shelves }
 import ./recipe { Sitting }
 import ./rotation { UsualDay }
 import ./served
 import ./set_aside
 import ./supply { Drinking, Stock }
-import ./units { Amount }
+import ./units { Total, max_days }
 import ./voyage { Voyage }
 
 pub data Ship {
@@ -32,6 +34,7 @@ pub data Ship {
     and are_distinct(items.map(item => item.id))
     and are_distinct(meals.map(meal => meal.id))
     and are_distinct(lockers.map(locker => locker.id))
+    and add_up(items, lots)
     and drinking.people == voyage.people
 
 fn starts_with_water_and_gas(known: [Item]) -> Bool {
@@ -43,6 +46,12 @@ fn has_every_food(known: [Item], book: [Meal]) -> Bool {
   book.all(meal => meal.foods.all(food => known.any(item => item.id == food.item_id)))
 }
 
+fn add_up(known: [Item], held: [Lot]) -> Bool {
+  known.all(
+    item => item.aboard == held.sum(lot => if lot.item_id == item.id { lot.amount } else { 0 })
+  )
+}
+
 fn are_distinct(ids: [Int]) -> Bool {
   every at, id in ids {
     every earlier in 0..at { ids[earlier] != id }
@@ -50,7 +59,6 @@ fn are_distinct(ids: [Int]) -> Bool {
 }
 
 pub data Locker is Row { id: Int, name: Text }
-pub data Lot is Row { locker_id: Int, item_id: Int, amount: Amount }
 
 // Fails with 409 if the voyage or the rotation isn't set, or if the latest arrival has passed.
 pub fn load(edit tx: Tx, now: Moment) -> Ship {
@@ -70,7 +78,7 @@ pub fn load(edit tx: Tx, now: Moment) -> Ship {
     meals: meals.all(edit tx),
     usual: usual.turn_from(today),
     lockers: tx.all<Locker>("select * from {access.lockers()} order by id"),
-    lots: tx.all<Lot>("select * from {access.stock()} where amount > 0"),
+    lots: lots.all(edit tx),
   }
 }
 
@@ -97,6 +105,13 @@ pub spec fn Ship.agrees_with(self, tables: Galley) -> Bool {
     and every at, item in @items {
       tables.stocks[at].aboard == item.aboard and tables.stocks[at].reserve == item.reserve
     }
+    and every at, item in @items {
+      every day in 0..max_days {
+        if @today.plus_days(day) is some(date) {
+          item.aboard - menu.past_date(tables, day, at) == @good_on(item.id, date)
+        }
+      }
+    }
     and every row, meal in @meals {
       every at, item in @items { tables.needs[row][at] == meal.takes(item.id, @voyage.people) }
     }
@@ -112,21 +127,24 @@ pub spec fn Ship.agrees_with(self, tables: Galley) -> Bool {
     }
 }
 
-// How much of an item the records place in a locker.
-pub spec fn Ship.placed_in(self, locker_id: Int, item_id: Int) -> Int {
-  @lots.sum(lot => if lot.locker_id == locker_id and lot.item_id == item_id {
+// How much of an item the records place in a locker, with this date.
+pub spec fn Ship.placed_in(self, locker_id: Int, item_id: Int, use_by: Date?) -> Int {
+  @lots.sum(
+    lot => if lot.locker_id == locker_id and lot.item_id == item_id and lot.use_by == use_by {
+      lot.amount
+    } else {
+      0
+    }
+  )
+}
+
+// How much of an item the records have aboard that's still good on a date.
+pub spec fn Ship.good_on(self, item_id: Int, date: Date) -> Int {
+  @lots.sum(lot => if lot.item_id == item_id and lots.keeps_until(lot.use_by, date) {
     lot.amount
   } else {
     0
   })
-}
-
-// The shelves have nothing that the records don't place there.
-pub spec fn Ship.accounts_for(self, shelves: Shelves) -> Bool {
-  shelves.held.size == @items.size and every row, item in @items {
-    shelves.held[row].size == @lockers.size
-      and every at, locker in @lockers { shelves.held[row][at] <= @placed_in(locker.id, item.id) }
-  }
 }
 
 pub fn Ship.galley(self) -> Galley {
@@ -146,7 +164,19 @@ pub fn Ship.galley(self) -> Galley {
     ]),
     options: [@options_at(:breakfast), @options_at(:lunch), @options_at(:dinner)],
     served_today: @served_today,
+    gone_off: @gone_off(),
   }
+}
+
+fn Ship.gone_off(self) -> List<List<Total>> {
+  dated = @lots.filter(lot => lot.use_by is not none)
+  if dated.is_empty() { return [] }
+
+  by_item = @items.map(item => dated.filter(lot => lot.item_id == item.id))
+  List.filled_by(max_days, day => {
+    date = units.days_after(@today, day)
+    by_item.map(held => Total(held.sum(lot => if lot.is_good_on(date) { 0 } else { lot.amount })))
+  })
 }
 
 fn Ship.position_of(self, meal_id: Int) -> Size {
@@ -170,10 +200,5 @@ fn Ship.options_at(self, sitting: Sitting) -> List<Size> {
 }
 
 pub fn Ship.shelves(self) -> Shelves {
-  claim @accounts_for(result)
-
-  amounts = Map.of(@lots, lot => ((lot.item_id, lot.locker_id), lot.amount))
-  Shelves {
-    held: @items.map(item => @lockers.map(locker => amounts.get((item.id, locker.id)) else 0)),
-  }
+  Shelves { held: @items.map(item => @lots.filter(lot => lot.item_id == item.id)) }
 }

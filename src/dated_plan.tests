@@ -1,0 +1,118 @@
+// Plans for a ship whose chicken has dates. Today is 2027-03-01, and she arrives on the 5th.
+import keys { KeyChecks }
+import server/scenarios { Reply, move_clock }
+import ./scene { Dish, new_food, new_locker, new_meal, put_lot, rotate, skipper, with_server }
+import ./units
+
+with scenarios, Keys, KeyChecks = scene.fake_keys()
+
+// These are the ids that `provision` leaves.
+const a = 1
+const b = 2
+const tank = 3
+const chicken = 3
+const biscuit = 4
+const stew = 1
+const biscuit_meal = 2
+
+fn provision(biscuit_g: Int = 10_000) {
+  for name in ["A", "B", "Tank"] { _ = new_locker(name) }
+  for name in ["Chicken", "Biscuit"] { _ = new_food(name) }
+  put_lot(tank, units.water_id, 900_000, none)
+  put_lot(b, biscuit, biscuit_g, none)
+  set_menu()
+}
+
+fn set_menu() {
+  _ = new_meal(Dish { name: "Stew", suits: ["dinner"], foods: [(chicken, 100)] })
+  _ = new_meal(Dish { name: "Biscuit", foods: [(biscuit, 100)] })
+  _ = rotate([[biscuit_meal, biscuit_meal, stew]])
+  scene.set_sail(people: 1, latest: "2027-03-05")
+}
+
+fn shown() -> Reply { skipper().get("/plan") }
+
+fn dinners(plan: Reply) -> Text {
+  List
+    .filled_by(plan.int_at("rotation.size"), day => plan.text_at("rotation.{day}.meals.2.name"))
+    .join(" ")
+}
+
+// The complete days, the usual ones and the outlook.
+fn counts(plan: Reply) -> Text {
+  ["complete_days", "usual_rotation_days", "outlook"].map(name => plan.text_at(name)).join(" ")
+}
+
+test "a meal is only planned while its food is good, and the days are counted by that" {
+  with_server(() => {
+    provision(biscuit_g: 1_300)
+    put_lot(a, chicken, 500, "2027-03-02")
+    plan = shown()
+    expect dinners(plan) == "Stew Stew Biscuit Biscuit Biscuit" and counts(plan) == "5 2 enough"
+
+    _ = scene.take_out(b, biscuit, 100, "other")
+    expect counts(shown()) == "4 2 short"
+  })
+}
+
+test "the same chicken lasts the crossing if it's undated" {
+  with_server(() => {
+    provision(biscuit_g: 1_300)
+    put_lot(a, chicken, 500, none)
+    expect counts(shown()) == "6 5 enough" and not shown().contains("use_by")
+  })
+}
+
+test "a stand-in comes early where its food wouldn't keep" {
+  with_server(() => {
+    provision(biscuit_g: 1_300)
+    _ = rotate([[biscuit_meal; 3]])
+    put_lot(a, chicken, 200, "2027-03-02")
+    plan = shown()
+    expect dinners(plan) == "Stew Stew Biscuit Biscuit Biscuit" and counts(plan) == "5 4 enough"
+    expect plan.text_at("rotation.0.meals.2.instead_of") == "Biscuit"
+  })
+}
+
+test "food is picked earliest first over the whole ship, from what's good that day" {
+  with_server(() => {
+    provision()
+    put_lot(a, chicken, 200, "2027-03-02")
+    put_lot(a, chicken, 100, none)
+    for use_by in ["2027-02-28", "2027-03-03"] { put_lot(b, chicken, 100, use_by) }
+    plan = shown()
+    expect dinners(plan) == "Stew Stew Stew Stew Biscuit"
+    for day, (locker, dated) in [
+      (a, `"use_by":"2027-03-02",`),
+      (a, `"use_by":"2027-03-02",`),
+      (b, `"use_by":"2027-03-03",`),
+      (a, ""),
+    ] {
+      expect plan.int_at("rotation.{day}.lockers.0.locker_id") == locker
+      expect plan.json_at("rotation.{day}.lockers.0.items.0")
+        == `{"item_id":3,"name":"Chicken",` + dated + `"amount":100,"unit":"g"}`
+    }
+  })
+}
+
+test "the plan leaves what keeps longest as the reserve" {
+  with_server(() => {
+    provision()
+    put_lot(a, chicken, 300, "2027-03-02")
+    put_lot(a, chicken, 200, none)
+    scene.keep_back(chicken, 200)
+    plan = shown()
+    expect dinners(plan) == "Stew Stew Biscuit Biscuit Biscuit"
+  })
+}
+
+test "the plan goes by the ship's date" {
+  with_server(() => {
+    provision()
+    move_clock(4h)  // 13:00 UTC
+    put_lot(a, chicken, 500, "2027-03-01")
+    expect dinners(shown()) == "Stew Biscuit Biscuit Biscuit Biscuit"
+    scene.set_sail(people: 1, latest: "2027-03-05", utc_offset_hours: 12)
+    expect dinners(shown()) == "Biscuit Biscuit Biscuit Biscuit"
+  })
+}
