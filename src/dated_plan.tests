@@ -1,5 +1,7 @@
 // Plans for a ship whose chicken has dates. Today is 2027-03-01, and she arrives on the 5th.
+import json
 import keys { KeyChecks }
+import sql
 import server/scenarios { Reply, move_clock }
 import ./scene { Dish, new_food, new_locker, new_meal, put_lot, rotate, skipper, with_server }
 import ./units
@@ -38,6 +40,12 @@ fn dinners(plan: Reply) -> Text {
     .join(" ")
 }
 
+// It's all that's listed, and is chicken.
+fn expect_going_off(plan: Reply, locker: Int, use_by: Str, amount: Int) {
+  lot = json.object().put("locker_id", locker).put("item_id", chicken).put("name", "Chicken")
+  expect plan.json_at("going_off") == "[{lot.put("use_by", use_by).put("amount", amount).finish()}]"
+}
+
 // The complete days, the usual ones and the outlook.
 fn counts(plan: Reply) -> Text {
   ["complete_days", "usual_rotation_days", "outlook"].map(name => plan.text_at(name)).join(" ")
@@ -49,6 +57,7 @@ test "a meal is only planned while its food is good, and the days are counted by
     put_lot(a, chicken, 500, "2027-03-02")
     plan = shown()
     expect dinners(plan) == "Stew Stew Biscuit Biscuit Biscuit" and counts(plan) == "5 2 enough"
+    expect_going_off(plan, a, "2027-03-02", 300)
 
     _ = scene.take_out(b, biscuit, 100, "other")
     expect counts(shown()) == "4 2 short"
@@ -71,6 +80,7 @@ test "a stand-in comes early where its food wouldn't keep" {
     plan = shown()
     expect dinners(plan) == "Stew Stew Biscuit Biscuit Biscuit" and counts(plan) == "5 4 enough"
     expect plan.text_at("rotation.0.meals.2.instead_of") == "Biscuit"
+    expect plan.json_at("going_off") == "[]"
   })
 }
 
@@ -82,6 +92,7 @@ test "food is picked earliest first over the whole ship, from what's good that d
     for use_by in ["2027-02-28", "2027-03-03"] { put_lot(b, chicken, 100, use_by) }
     plan = shown()
     expect dinners(plan) == "Stew Stew Stew Stew Biscuit"
+    expect_going_off(plan, b, "2027-02-28", 100)
     for day, (locker, dated) in [
       (a, `"use_by":"2027-03-02",`),
       (a, `"use_by":"2027-03-02",`),
@@ -103,6 +114,7 @@ test "the plan leaves what keeps longest as the reserve" {
     scene.keep_back(chicken, 200)
     plan = shown()
     expect dinners(plan) == "Stew Stew Biscuit Biscuit Biscuit"
+    expect_going_off(plan, a, "2027-03-02", 100)
   })
 }
 
@@ -114,5 +126,49 @@ test "the plan goes by the ship's date" {
     expect dinners(shown()) == "Stew Biscuit Biscuit Biscuit Biscuit"
     scene.set_sail(people: 1, latest: "2027-03-05", utc_offset_hours: 12)
     expect dinners(shown()) == "Biscuit Biscuit Biscuit Biscuit"
+  })
+}
+
+test "what's going off is in order of date, locker and item, up to the day before arrival" {
+  with_server(() => {
+    provision()
+    (eggs, pears) = (new_food("Eggs"), new_food("Pears"))
+    in_order = [
+      ("2027-03-02", b, pears),
+      ("2027-03-04", a, eggs),
+      ("2027-03-04", a, pears),
+      ("2027-03-04", b, eggs),
+    ]
+    for (use_by, locker, item) in reverse in_order { put_lot(locker, item, 6, use_by) }
+    put_lot(a, eggs, 6, "2027-03-05")
+    scene.keep_back(eggs, 99)
+    _ = scene.arrive_between("2027-03-02", "2027-03-05")
+
+    plan = shown()
+    expect plan.int_at("going_off.size") == in_order.size
+    for at, (use_by, locker, item) in in_order {
+      expect plan.text_at("going_off.{at}.use_by") == use_by
+      expect plan.int_at("going_off.{at}.locker_id") == locker
+      expect plan.int_at("going_off.{at}.item_id") == item
+    }
+  })
+}
+
+test "a database from before there were dates has the plan that it had, and nothing going off" {
+  inserts: List<Sql> = [
+    "insert into locker (name) values ('A'), ('B'), ('Tank')",
+    "insert into item (name, unit) values ('Chicken', 'g'), ('Biscuit', 'g')",
+    """
+      with stocked as (
+        insert into stock values (1, 3, 500), (2, 4, 10000), (3, 1, 900000) returning *)
+      insert into entry (locker_id, item_id, kind, change, account_id)
+      select locker_id, item_id, 'stowed', amount, 1 from stocked
+      """,
+  ]
+  scene.with_upgraded_server(steps: 27, inserts, () => {
+    set_menu()
+    plan = shown()
+    expect dinners(plan) == "Stew Stew Stew Stew Stew" and counts(plan) == "35 5 enough"
+    expect plan.json_at("going_off") == "[]" and not plan.contains("use_by")
   })
 }

@@ -5,11 +5,12 @@ import server/db
 import server/http
 import server/verbs { Verbs }
 import ./access { Crew }
+import ./going_off { GoingOff }
 import ./lockers_to_open {
   LockerToOpen, are_good_on, are_on_record, listed_by_locker, taken, taken_from, taken_good_on,
 }
 import ./menu { Menu, cooked, meals_on }
-import ./picking { in_lot }
+import ./picking { Shelves, in_lot }
 import ./planner
 import ./recipe { Sitting }
 import ./ship { Ship }
@@ -33,6 +34,7 @@ data Plan {
   first_short_day: Date?,
   runs_out_first: Shortage?,
   rotation: List<PlannedDay>,
+  going_off: List<GoingOff>,
 }
 
 Plan is Json { writes_null = true }
@@ -148,6 +150,8 @@ fn plan_for(records: Ship) -> Plan {
   found = planner.forecast(Frozen.of(records.galley()))
   to_earliest = max(time.days_between(records.today, records.voyage.earliest_arrival) + 1, 1)
   to_latest = records.drinking.days_to_go
+  var shelves = records.shelves()
+  rotation = planned_days(records, found.revised, edit shelves)
   Plan {
     today: records.today,
     outlook: outlook(found.complete_days, to_earliest, to_latest),
@@ -161,7 +165,8 @@ fn plan_for(records: Ship) -> Plan {
       item_id: records.items[item].id,
       name: records.items[item].name,
     }),
-    rotation: planned_days(records, found.revised),
+    rotation,
+    going_off: going_off.listed(records, shelves),
   }
 }
 
@@ -170,8 +175,9 @@ fn outlook(complete_days: Int, to_earliest: Int, to_latest: Int) -> Outlook {
   if complete_days >= to_earliest { :enough_if_early } else { :short }
 }
 
-fn planned_days(records: Ship, revised: Menu) -> List<PlannedDay> {
-  proved require records.agrees_with(revised.galley)
+// Takes each day's picks off the shelves.
+fn planned_days(records: Ship, revised: Menu, edit shelves: Shelves) -> List<PlannedDay> {
+  proved require records.agrees_with(revised.galley) and records.accounts_for(shelves)
   claim result.size == revised.days
   claim every day, planned in result { fills_its_sittings(records, day, planned.meals) }
   claim every planned in result {
@@ -184,7 +190,7 @@ fn planned_days(records: Ship, revised: Menu) -> List<PlannedDay> {
     planned.date == records.today.plus_days(day) and are_good_on(planned.lockers, planned.date)
   }
 
-  var shelves = records.shelves(), days = List<PlannedDay>()
+  var days = List<PlannedDay>()
   for day in 0..revised.days {
     invariant days.size == day
     invariant every done, planned in days { fills_its_sittings(records, done, planned.meals) }

@@ -9,7 +9,7 @@ import ./items { Item }
 import ./lots { Lot, good_on }
 import ./meals { Meal }
 import ./menu
-import ./picking { Shelves }
+import ./picking { Shelves, in_lot }
 import ./recipe { Sitting }
 import ./rotation { UsualDay }
 import ./served
@@ -147,6 +147,17 @@ pub spec fn Ship.good_on(self, item_id: Int, date: Date) -> Int {
   })
 }
 
+// The shelves have just what the records do.
+pub spec fn Ship.accounts_for(self, shelves: Shelves) -> Bool {
+  shelves.held.size == @items.size and every row, item in @items {
+    every locker_id: Int {
+      every use_by: Date? {
+        in_lot(shelves.held[row], locker_id, use_by) == @placed_in(locker_id, item.id, use_by)
+      }
+    } and every date: Date { good_on(shelves.held[row], date) == @good_on(item.id, date) }
+  }
+}
+
 pub fn Ship.galley(self) -> Galley {
   claim @agrees_with(result)
 
@@ -200,5 +211,7 @@ fn Ship.options_at(self, sitting: Sitting) -> List<Size> {
 }
 
 pub fn Ship.shelves(self) -> Shelves {
+  claim @accounts_for(result)
+
   Shelves { held: @items.map(item => @lots.filter(lot => lot.item_id == item.id)) }
 }
