@@ -3,6 +3,7 @@
 import sim { Sim }
 import ./galley { Galley }
 import ./planner
+import ./servings
 import ./supply { Drinking, Stock }
 import ./units
 
@@ -162,6 +163,17 @@ test "a stand-in only comes before its usual meal if they couldn't change places
       expect not ship.can_cook(changed, listed.days)
     }
   }
+}
+
+test "a search that gives up never rules out days that the stores support" (_seed: u64) {
+  ship = draw_ship()
+  found = planner.forecast(ship.tables(), steps: sim.one_of([0, 3, 10, 30]))
+  expect ship.fewest_swaps(found.at_most_days + 1) is none
+  expect ship.fewest_swaps(found.complete_days) is not none
+  expect ship.can_cook(found.revised.meals, found.revised.days)
+
+  days = 1 + Sim.below(9)
+  if servings.rules_out(ship.tables(), days, 1_000) { expect ship.fewest_swaps(days) is none }
 }
 
 // Each bit of `items` gives the ship all that it could use of one item, undated.

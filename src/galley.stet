@@ -62,10 +62,12 @@ pub fn Galley.allowance(self, item: Size, days: Days) -> Total {
   @stocks[item].for_cooking(kept)
 }
 
+pub fn Galley.has_dates(self) -> Bool { not @gone_off.is_empty() }
+
 // How much of an item's allowance is past its date on a day. The reserve is what keeps longest, so
 // it's the last to go off.
 pub fn Galley.lost_by(self, item: Size, day: Size) -> Total {
-  if @gone_off.is_empty() { 0 } else { min(@gone_off[day][item], @stocks[item].for_cooking(0)) }
+  if @has_dates() { min(@gone_off[day][item], @stocks[item].for_cooking(0)) } else { 0 }
 }
 
 // How much of an item the meals from `first_day` on may use.
@@ -76,7 +78,7 @@ pub data Allowance { item: Size, first_day: Days, amount: Total }
 // earliest first, so meals that keep to all of these can be cooked.
 pub fn Galley.allowances(self, days: Days) -> List<Allowance> {
   var found = List.filled_by(@stocks.size, item => @allowance_from(0, item, days))
-  if @gone_off.is_empty() { return found }
+  if not @has_dates() { return found }
 
   largest_needs = List.filled_by(@stocks.size, item => @largest_need(item))
   for day in 1..days {

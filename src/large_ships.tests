@@ -9,7 +9,8 @@ import ./units { Days, Total }
 const item_count = 120
 const meal_count = 60
 
-fn stocked_for(days: Days, seed: u64) -> Galley {
+// With a `period`, each food comes in lots that only keep until the end of so many days.
+fn stocked_for(days: Days, seed: u64, period: Days? = none) -> Galley {
   var rng = random.new(seed)
   needs = List.filled_by(meal_count, _ => {
     var amounts: List<Total> = List.filled(item_count, 0)
@@ -19,8 +20,15 @@ fn stocked_for(days: Days, seed: u64) -> Galley {
 
   var stocks = List.filled_by(item_count, _ => Stock { aboard: rng.below(2_000), reserve: 0 })
   stocks[galley.water].aboard += days * 60_000
-  for _ in 0..3 * days {
-    for item, need in needs[rng.below(meal_count)] { stocks[item].aboard += need }
+  var gone_off =
+    List.filled(if period is none { 0 } else { units.max_days }, List.filled(item_count, Total(0)))
+  for slot in 0..3 * days {
+    for item, need in needs[rng.below(meal_count)] {
+      stocks[item].aboard += need
+      if period is some(length) and item != galley.water and need > 0 {
+        for day in (slot / 3 + 1).round_up(length)..gone_off.size { gone_off[day][item] += need }
+      }
+    }
   }
 
   every_meal = List.filled_by(meal_count, meal => Size(meal))
@@ -35,6 +43,7 @@ fn stocked_for(days: Days, seed: u64) -> Galley {
     ]),
     options: [every_meal, every_meal, every_meal],
     served_today: 0,
+    gone_off,
   }
 }
 
@@ -42,6 +51,13 @@ test "days that the stores support are never ruled out, and are nearly all found
   set_time_limit(120s)
   found = planner.forecast(Frozen.of(stocked_for(25, seed: u64(each(0..12)))))
   expect found.at_most_days >= 25 and found.complete_days >= 23
+}
+
+test "that's so too if every food goes off, in few periods or in too many to search" {
+  set_time_limit(120s)
+  ship = stocked_for(25, seed: u64(each(0..2)), period: each(1, 9))
+  found = planner.forecast(Frozen.of(ship), steps: 3_000)
+  expect 25 <= found.at_most_days <= 27 and found.complete_days >= 23
 }
 
 test "no meal is swapped that could be put back" {

@@ -82,7 +82,11 @@ fn stretch(edit longest: Menu, steps: Size) -> Days {
     days = (not_ruled_out + at_most + 1) / 2
     search = servings.any_for(galley, days, steps)
     if search is :found(found) { longest = menu_of(galley, found.lay_out(galley, days), days) }
-    if search is :impossible { at_most = days - 1 } else { not_ruled_out = days }
+    is_ruled_out = search is :impossible
+      or (search is :gave_up
+        and galley.has_dates()
+        and servings.rules_out(galley, days, steps / 10))
+    if is_ruled_out { at_most = days - 1 } else { not_ruled_out = days }
   }
 
   at_most

@@ -14,6 +14,11 @@ data Chosen { choice: Choice, times: Size }
 
 pub type Search = found(Servings) | impossible | gave_up
 
+// Periods make a search's table larger, and each step slower. With more cells than `usual_cells` it
+// gets fewer steps, and with more than `most_cells` it would get too few to be worth building.
+const usual_cells = 100_000
+const most_cells = 2_000_000
+
 // Looks for any servings that the stores support.
 pub fn any_for(galley: Galley, days: Days, steps: Size) -> Search {
   solve(galley, days, :first_found, steps)
@@ -22,6 +27,27 @@ pub fn any_for(galley: Galley, days: Days, steps: Size) -> Search {
 // Looks for the servings that keep the most of the usual rotation.
 pub fn fewest_swaps_for(galley: Galley, days: Days, steps: Size) -> Search {
   solve(galley, days, :fewest_swaps, steps)
+}
+
+// Where there are too many periods to search, this may still show that the stores don't support so
+// many days. It tries all of them, then the last half, and so on, each as a single period.
+pub fn rules_out(galley: Galley, days: Days, steps: Size) -> Bool {
+  var last = days
+  while last > 0 {
+    if any_for(undated_from(galley, days - last), last, steps) is :impossible { return true }
+    last /= 2
+  }
+
+  false
+}
+
+// The stores on a day, if nothing is cooked before it and nothing more goes off after it.
+fn undated_from(galley: Galley, day: Days) -> Galley {
+  var later = copy galley
+  for item, edit stock in later.stocks { stock.aboard -= galley.lost_by(item, day) }
+  later.gone_off = []
+  if day > 0 { later.served_today = 0 }
+  later
 }
 
 // The servings of one meal at one sitting before the day `until`, of which there may be up to
@@ -94,9 +120,16 @@ fn solve(galley: Galley, days: Days, goal: Goal, steps: Size) -> Search {
   allowances = galley.allowances(days)
   ends = ends_of(allowances, days)
   usual = if goal is :fewest_swaps { usual_meals(galley, days, ends) } else { [] }
-  choices = (usual + stand_ins(galley, days, allowances)).filter(
-    choice => most_servings(galley, choice, allowances) > 0
-  )
+  offered = usual + stand_ins(galley, days, allowances)
+  cells = if ends.size == 1 {
+    0
+  } else {
+    offered.size * (allowances.size + sittings_a_day * ends.size)
+  }
+
+  if cells > most_cells { return :gave_up }
+
+  choices = offered.filter(choice => most_servings(galley, choice, allowances) > 0)
   variables = choices.map(choice => Variable {
     most: min(choice.most, most_servings(galley, choice, allowances)),
     cost: goal.cost(choice, strain(galley, choice, allowances), allowances.size),
@@ -107,7 +140,8 @@ fn solve(galley: Galley, days: Days, goal: Goal, steps: Size) -> Search {
     + each_period_within(galley, ends, choices)
     + each_item_within(galley, allowances, choices)
 
-  answer = whole_numbers.search(variables, limits, goal.least_saving(), steps)
+  its_steps = steps * usual_cells / max(cells, usual_cells)
+  answer = whole_numbers.search(variables, limits, goal.least_saving(), its_steps)
   values = answer.values else return if answer.is_final { :impossible } else { :gave_up }
 
   chosen = List.filled_by(choices.size, at => Chosen { choice: choices[at], times: values[at] })

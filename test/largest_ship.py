@@ -18,6 +18,7 @@ TOKEN = "the-skipper's-token-for-tests"
 WATER, GAS = 1, 2
 SITTINGS = ["breakfast", "lunch", "dinner"]
 PEOPLE, RATION, DAYS_TO_GO = 1000, 2000, 365
+UNDATED = "undated"  # It sorts after every date.
 rng = random.Random(1)
 
 
@@ -50,6 +51,10 @@ def add_to_the_limit(path, bodies):
     return added
 
 
+def date_in(days):
+    return str(datetime.datetime.now(datetime.timezone.utc).date() + datetime.timedelta(days=days))
+
+
 def name(number):
     return str(number).ljust(100, "é")
 
@@ -76,15 +81,14 @@ def needs(meal):
 
 
 def provision():
-    """Returns the meals by id, the amounts by locker and item, and the reserves by item."""
+    """Returns the meals by id, the amounts by locker, item and date, and the reserves by item."""
     lockers = list(add_to_the_limit("/lockers", [{"name": name(n)} for n in range(201)]))
     foods = list(add_to_the_limit("/items", [{"name": name(n), "unit": "g"} for n in range(299)]))
     meals = add_to_the_limit("/meals", [draw_meal(n, foods) for n in range(201)])
     days = [{sitting: rng.choice(list(meals)) for sitting in SITTINGS} for _ in range(60)]
     call("PUT", "/rotation", {"starts_on": "2020-01-01", "days": days})
 
-    today = datetime.datetime.now(datetime.timezone.utc).date()
-    arrival = str(today + datetime.timedelta(days=DAYS_TO_GO - 1))
+    arrival = date_in(DAYS_TO_GO - 1)
     call("PUT", "/voyage", {"people": PEOPLE, "drinking_ml_per_person": RATION,
                             "earliest_arrival": arrival, "latest_arrival": arrival})
 
@@ -94,64 +98,111 @@ def provision():
         total = int(once_each * 3 * DAYS_TO_GO / len(meals) * rng.uniform(0.4, 1.2))
         total += PEOPLE * RATION * DAYS_TO_GO if item == WATER else 0
         for locker in [lockers[0], *rng.sample(lockers[1:], 2)]:
-            held[locker, item] = total // 3
+            held[locker, item, UNDATED] = total // 3
             call("POST", f"/lockers/{locker}/stow", {"item_id": item, "amount": total // 3})
         reserves[item] = total // 50
         call("PUT", f"/items/{item}/reserve", {"amount": reserves[item]})
     return meals, held, reserves
 
 
-def check_plan(meals, held, reserves):
+def date_the_food(held):
+    """Restocks locker 1 after its write-off, and makes that all the food, in five lots of each."""
+    for item in (WATER, GAS):
+        held[1, item, UNDATED] = next(amount for lot, amount in held.items() if lot[1] == item)
+        call("POST", "/lockers/1/stow", {"item_id": item, "amount": held[1, item, UNDATED]})
+
+    totals = collections.Counter()
+    for (locker, item, use_by), amount in list(held.items()):
+        if item not in (WATER, GAS):
+            call("POST", f"/lockers/{locker}/count", {"item_id": item, "amount": 0})
+            totals[item] += held.pop((locker, item, use_by))
+    for item, total in totals.items():
+        for days in rng.sample(range(-1, DAYS_TO_GO + 70), 5):
+            lot = {"item_id": item, "amount": total // 3, "use_by": date_in(days)}
+            held[1, item, lot["use_by"]] = lot["amount"]
+            call("POST", "/lockers/1/stow", lot)
+
+
+def longest_keeping(lots, amount):
+    """The amounts by date that make up a reserve."""
+    kept = collections.Counter()
+    for use_by, there in sorted(lots, reverse=True):
+        kept[use_by] += min(there, amount - sum(kept.values()))
+    return +kept
+
+
+def check_plan(meals, held, reserves, share_found):
     began = time.monotonic()
     plan = call("GET", "/plan")
     print(f"{plan['complete_days']} days, of at most {plan['complete_days_at_most']},",
           f"in {time.monotonic() - began:.1f} s")
     assert len(plan["rotation"]) == plan["complete_days"] > plan["usual_rotation_days"]
-    assert 0.9 * plan["complete_days_at_most"] <= plan["complete_days"] <= plan["complete_days_at_most"]
+    assert share_found * plan["complete_days_at_most"] <= plan["complete_days"] <= plan["complete_days_at_most"]
 
-    left = collections.Counter(held)
+    left, lots_of = collections.Counter(held), collections.defaultdict(list)
+    for lot in held:
+        lots_of[lot[1]].append(lot)
     for day in plan["rotation"]:
         assert [meal["sitting"] for meal in day["meals"]] == SITTINGS
-        taken = collections.Counter()
+        taken, picks = collections.Counter(), []
         for locker in day["lockers"]:
             for item in locker["items"]:
                 taken[item["item_id"]] += item["amount"]
-                left[locker["locker_id"], item["item_id"]] -= item["amount"]
+                picks.append((locker["locker_id"], item["item_id"], item.get("use_by", UNDATED)))
+                left[picks[-1]] -= item["amount"]
+        for _, item, use_by in picks:
+            assert use_by >= day["date"]
+            assert not any(day["date"] <= lot[2] < use_by and left[lot] for lot in lots_of[item])
         assert taken == sum((needs(meals[meal["meal_id"]]) for meal in day["meals"]), collections.Counter())
 
     assert min(left.values()) >= 0
     for item, reserve in reserves.items():
         to_drink = PEOPLE * RATION * plan["days_to_latest_arrival"] if item == WATER else 0
-        assert sum(amount for (_, each), amount in left.items() if each == item) >= reserve + to_drink
+        before, after = ([(lot[2], amounts[lot]) for lot in lots_of[item]] for amounts in (held, left))
+        assert sum(amount for _, amount in after) >= reserve + to_drink
+        assert longest_keeping(after, reserve) == longest_keeping(before, reserve)
+
+    arrival = call("GET", "/voyage")["latest_arrival"]
+    assert [(lot["use_by"], lot["locker_id"], lot["item_id"], lot["amount"]) for lot in plan["going_off"]] == sorted(
+        (use_by, locker, item, amount) for (locker, item, use_by), amount in left.items() if amount and use_by < arrival)
 
 
-def check_write_off(held):
-    flooded = {item: amount for (locker, item), amount in held.items() if locker == 1}
+def check_write_off(held, lot_count):
+    flooded = {lot: amount for lot, amount in held.items() if lot[0] == 1}
+    assert sum(len(item["lots"]) for item in call("GET", "/lockers/1")["contents"]) == lot_count
+    began = time.monotonic()
     entries = call("POST", "/lockers/1/write-off", {"note": "é" * 500})["entries"]
-    assert {entry["item_id"]: -entry["change"] for entry in entries} == flooded and len(flooded) == 300
-    for item in flooded:
-        del held[1, item]
+    print(f"{len(entries)} lots written off in {time.monotonic() - began:.1f} s")
+    lost = {(1, entry["item_id"], entry.get("use_by", UNDATED)): -entry["change"] for entry in entries}
+    assert lost == flooded and len(entries) == lot_count
+    for lot in flooded:
+        del held[lot]
 
 
 def check_watches_at_once(held):
-    tank = next(locker for locker, item in held if item == WATER)
+    tank = next(locker for locker, item, _ in held if item == WATER)
     with concurrent.futures.ThreadPoolExecutor(4) as watches:
         list(watches.map(lambda _: call("POST", f"/lockers/{tank}/water-made", {"amount": 7}), range(100)))
-    held[tank, WATER] += 700
+    held[tank, WATER, UNDATED] += 700
 
 
 server = start()
 try:
     meals, held, reserves = provision()
-    check_plan(meals, held, reserves)
-    check_write_off(held)
+    check_plan(meals, held, reserves, share_found=0.9)
+    check_write_off(held, lot_count=300)
     check_watches_at_once(held)
+
+    # With this many dates, the most days that can't be ruled out are a looser bound.
+    date_the_food(held)
+    check_plan(meals, held, reserves, share_found=0.7)
+    check_write_off(held, lot_count=2 + 298 * 5)
 
     server.kill()
     server.wait()
     server = start()
     for item in call("GET", "/items")["items"]:
-        assert item["aboard"] == sum(amount for (_, each), amount in held.items() if each == item["id"])
+        assert item["aboard"] == sum(amount for (_, each, _), amount in held.items() if each == item["id"])
     assert len(call("GET", "/meals")["meals"]) == len(call("GET", "/lockers")["lockers"]) == 200
 finally:
     server.kill()
