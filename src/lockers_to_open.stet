@@ -106,13 +106,30 @@ pub fn listed_by_locker(records: Ship, picks: [Pick]) -> List<LockerToOpen> {
       if every pick in picks { keeps_until(pick.use_by, date) } { are_good_on(lockers, date) }
     }
 
-    lockers.push(one_locker(records, from_one))
+    next = one_locker(records, from_one)
+    spec before = runs[..done].flat_map(run => run)
+    prove identical(runs[..done + 1].flat_map(run => run), before + from_one)
+    prove every row, item in records.items {
+      lists(lockers + [next], item.id, before + from_one, row)
+    } by {
+      lists_add_up(lockers, [next], item.id, before, from_one, row)
+    }
+
+    lockers.push(next)
   }
 
   lockers
 }
 
 fn one_locker(records: Ship, picks: [Pick]) -> LockerToOpen {
+  proved require picks.size > 0
+  proved require every pick in picks { pick.amount > 0 and pick.locker_id == picks[0].locker_id }
+  claim are_on_record(records, [result])
+  claim every row, item in records.items { lists([result], item.id, picks, row) }
+  claim every date: Date {
+    if every pick in picks { keeps_until(pick.use_by, date) } { are_good_on([result], date) }
+  }
+
   locker = records.lockers.first_where(each => each.id == picks[0].locker_id)
     else panic("a lot refers to its locker")
   items = picks.map(pick => {
@@ -127,4 +144,16 @@ fn one_locker(records: Ship, picks: [Pick]) -> LockerToOpen {
   })
 
   LockerToOpen { locker_id: locker.id, name: locker.name, items }
+}
+
+proof fn lists_add_up(
+  first: [LockerToOpen],
+  second: [LockerToOpen],
+  item_id: Int,
+  first_picks: [Pick],
+  second_picks: [Pick],
+  row: Int,
+) {
+  require lists(first, item_id, first_picks, row) and lists(second, item_id, second_picks, row)
+  claim lists(first + second, item_id, first_picks + second_picks, row)
 }

@@ -128,6 +128,9 @@ pub fn Menu.add_day(edit self, meals: [Size]) -> Bool {
     invariant every done in 0..item { is_supplied(@galley, @meals + meals, days, done) }
 
     total = @used_by_next_day(item) + need_of(@galley, meals, item)
+    prove is_used(@galley, @meals + meals, days, item, total)
+    prove is_supplied(@galley, @meals + meals, days, item)
+      == (total <= @galley.allowance(item, days))
     if total > @galley.allowance(item, days) { return false }
     used.push(total)
   }

@@ -132,15 +132,33 @@ fn draw(
     picks.push(Pick { locker_id, item, use_by: held[at].use_by, amount })
     opened.add(locker_id)
     held[at].amount -= amount
+
+    // Every good lot that's left keeps at least as long as this one.
+    prove every date: Date {
+      if keeps_until(held[at].use_by, date) { good_on(held, date) >= good_on(held, today) }
+    }
+
     missing -= amount
   }
 
   picks
 }
 
+spec fn is_usable(lot: Lot, today: Date) -> Bool {
+  lot.amount > 0 and keeps_until(lot.use_by, today)
+}
+
+spec fn goes_first(held: [Lot], at: Int, today: Date) -> Bool {
+  0 <= at < held.size and is_usable(held[at], today) and every other in held {
+    if is_usable(other, today) { last_day(held[at].use_by) <= last_day(other.use_by) }
+  }
+}
+
 // Of the lots that go first, one whose locker is open anyway is best. Next is the one in the locker
 // with least of the item, so that it's finished before a full one is broached.
 fn next_lot(held: [Lot], today: Date, opened: Set<Int>) -> Size {
+  claim goes_first(held, result, today)
+
   var by_locker = Map<Int, Int>()
   for lot in held { by_locker.get_or_insert(lot.locker_id, 0) += lot.amount }
 
@@ -151,8 +169,18 @@ fn next_lot(held: [Lot], today: Date, opened: Set<Int>) -> Size {
 
 // The positions of the lots that share the earliest date, of those that are good and aren't empty.
 fn earliest_good(held: [Lot], today: Date) -> List<Size> {
+  claim every at in result { goes_first(held, at, today) }
+
   var found = List<Size>(), earliest = Int.max_value()
   for at, lot in held {
+    invariant every each in found {
+      each < at and is_usable(held[each], today) and last_day(held[each].use_by) == earliest
+    }
+
+    invariant every other in held[..at] {
+      if is_usable(other, today) { earliest <= last_day(other.use_by) }
+    }
+
     if lot.amount == 0 or not lot.is_good_on(today) { continue }
 
     day = last_day(lot.use_by)

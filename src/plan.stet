@@ -9,8 +9,9 @@ import ./going_off { GoingOff }
 import ./lockers_to_open {
   LockerToOpen, are_good_on, are_on_record, listed_by_locker, taken, taken_from, taken_good_on,
 }
-import ./menu { Menu, cooked, meals_on }
-import ./picking { Shelves, in_lot }
+import ./lots { Lot, good_on }
+import ./menu { Menu, cooked, cooked_from, meals_on }
+import ./picking { Pick, Shelves, in_lot, is_left_by, picked, went_earliest_first }
 import ./planner
 import ./recipe { Sitting }
 import ./ship { Ship }
@@ -213,21 +214,113 @@ fn planned_days(records: Ship, revised: Menu, edit shelves: Shelves) -> List<Pla
       }
     }
 
+    invariant every row, item in records.items {
+      every date: Date {
+        good_on(shelves.held[row], date)
+            + days.sum(planned => taken_good_on(planned.lockers, item.id, date))
+          == records.good_on(item.id, date)
+      }
+    }
+
+    invariant every row in 0..records.items.size {
+      is_stocked(records, revised, day, row, shelves.held[row])
+    }
+
     // The days so far take just what the menu cooks on them, which it keeps clear of the reserve.
     invariant every row, item in records.items {
       days.sum(planned => taken(planned.lockers, item.id))
         == cooked(revised.galley, revised.meals[..revised.galley.slot_count(day)], row)
     }
 
-    date = units.days_after(records.today, day)
-    days.push(PlannedDay {
-      date,
-      meals: planned_meals(records, revised, day),
-      lockers: listed_by_locker(records, shelves.pick_day(revised.needs_on(day), date)),
-    })
+    days.push(planned_day(records, revised, day, edit shelves))
   }
 
   days
+}
+
+// Of one item, what keeps longest is whole. What's good on each day from this one on also covers
+// the meals that are then still to come.
+spec fn is_stocked(records: Ship, revised: Menu, day: Int, row: Int, held: [Lot]) -> Bool {
+  item = records.items.get(row) else return false
+  every date: Date {
+    good_on(held, date) >= min(records.good_on(item.id, date), item.reserve)
+  }
+    and every later in day..revised.days {
+      to_cook = cooked_from(revised.galley, revised.meals, later, row)
+      if to_cook > 0 and records.today.plus_days(later) is some(date) {
+        good_on(held, date) >= item.reserve + to_cook
+      }
+    }
+}
+
+fn planned_day(records: Ship, revised: Menu, day: Days, edit shelves: Shelves) -> PlannedDay {
+  proved require records.agrees_with(revised.galley) and day < revised.days
+  proved require shelves.held.size == records.items.size
+    and every row, held in shelves.held { is_stocked(records, revised, day, row, held) }
+
+  claim fills_its_sittings(records, day, result.meals) and fetches_its_needs(records, result)
+  claim result.date == records.today.plus_days(day)
+  claim are_on_record(records, result.lockers) and are_good_on(result.lockers, result.date)
+  claim every row, item in records.items {
+    taken(result.lockers, item.id) == cooked(revised.galley, meals_on(revised, day), row)
+  }
+
+  // The shelves lose just what's listed, and are still stocked for the days to come.
+  claim shelves.held.size == records.items.size and every row, item in records.items {
+    every locker_id: Int {
+      every use_by: Date? {
+        in_lot(shelves.held[row], locker_id, use_by)
+            + taken_from(result.lockers, locker_id, item.id, use_by)
+          == in_lot((old shelves).held[row], locker_id, use_by)
+      }
+    }
+      and every date: Date {
+        good_on(shelves.held[row], date) + taken_good_on(result.lockers, item.id, date)
+          == good_on((old shelves).held[row], date)
+      }
+  }
+
+  claim every row, held in shelves.held { is_stocked(records, revised, day + 1, row, held) }
+
+  date = units.days_after(records.today, day)
+  picks = shelves.pick_day(revised.needs_on(day), date)
+  prove every row, held in shelves.held { is_stocked(records, revised, day + 1, row, held) } by {
+    stays_stocked(records, revised, day, date, row, (old shelves).held[row], picks, held)
+  }
+
+  PlannedDay {
+    date,
+    meals: planned_meals(records, revised, day),
+    lockers: listed_by_locker(records, picks),
+  }
+}
+
+// Why picking earliest first is enough: of what keeps until a later date, a day's picks either take
+// nothing, or leave all that's still good, which covers the rest of the menu and the reserve.
+proof fn stays_stocked(
+  records: Ship,
+  revised: Menu,
+  day: Int,
+  today: Date,
+  row: Int,
+  before: [Lot],
+  picks: [Pick],
+  after: [Lot],
+) {
+  require 0 <= day < revised.days and records.today.plus_days(day) == today
+  require is_stocked(records, revised, day, row, before)
+  require picked(picks, row) == cooked(revised.galley, meals_on(revised, day), row)
+  require is_left_by(after, picks, row, before) and went_earliest_first(after, today, before)
+  claim is_stocked(records, revised, day + 1, row, after)
+
+  need = picked(picks, row)
+  prove every date: Date { good_on(after, date) >= good_on(before, date) - need }
+  prove every later in day + 1..=revised.days {
+    cooked_from(revised.galley, revised.meals, day, row)
+      >= need + cooked_from(revised.galley, revised.meals, later, row)
+  }
+
+  prove cooked_from(revised.galley, revised.meals, day, row) >= need
 }
 
 fn planned_meals(records: Ship, revised: Menu, day: Days) -> List<PlannedMeal> {

@@ -180,14 +180,38 @@ pub fn Ship.galley(self) -> Galley {
 }
 
 fn Ship.gone_off(self) -> List<List<Total>> {
+  claim every at, item in @items {
+    every day in 0..max_days {
+      if @today.plus_days(day) is some(date) {
+        item.aboard - (result.get(day)?.get(at) else 0) == @good_on(item.id, date)
+      }
+    }
+  }
+
   dated = @lots.filter(lot => lot.use_by is not none)
   if dated.is_empty() { return [] }
 
   by_item = @items.map(item => dated.filter(lot => lot.item_id == item.id))
+
+  // What isn't good on a date is among the dated lots.
+  prove every at, item in @items {
+    every date: Date {
+      item.aboard
+          - by_item[at].sum(lot => if lots.keeps_until(lot.use_by, date) { 0 } else { lot.amount })
+        == @good_on(item.id, date)
+    }
+  }
+
   List.filled_by(max_days, day => {
     date = units.days_after(@today, day)
-    by_item.map(held => Total(held.sum(lot => if lot.is_good_on(date) { 0 } else { lot.amount })))
+    by_item.map(held => past_date(held, date))
   })
+}
+
+fn past_date(held: [Lot], date: Date) -> Total {
+  claim result == held.sum(lot => if lots.keeps_until(lot.use_by, date) { 0 } else { lot.amount })
+
+  held.sum(lot => if lot.is_good_on(date) { 0 } else { lot.amount })
 }
 
 fn Ship.position_of(self, meal_id: Int) -> Size {
