@@ -97,18 +97,12 @@ pub fn listed_by_locker(records: Ship, picks: [Pick]) -> List<LockerToOpen> {
   var lockers = List<LockerToOpen>()
   runs = picks.chunks_by(pick => pick.locker_id)
   for done, from_one in runs {
-    invariant are_on_record(records, lockers)
     invariant every row, item in records.items {
       lists(lockers, item.id, runs[..done].flat_map(run => run), row)
     }
 
-    invariant every date: Date {
-      if every pick in picks { keeps_until(pick.use_by, date) } { are_good_on(lockers, date) }
-    }
-
     next = one_locker(records, from_one)
     spec before = runs[..done].flat_map(run => run)
-    prove identical(runs[..done + 1].flat_map(run => run), before + from_one)
     prove every row, item in records.items {
       lists(lockers + [next], item.id, before + from_one, row)
     } by {

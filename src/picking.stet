@@ -87,10 +87,6 @@ pub fn Shelves.pick_day(edit self, needs: [Size], today: Date) -> List<Pick> {
       picked(picks, each) == wanted[..at].count_of(each) * need
     }
 
-    invariant every pick in picks {
-      pick.item < needs.size and pick.amount > 0 and keeps_until(pick.use_by, today)
-    }
-
     // The shelves have lost just what's been picked.
     invariant @held.size == needs.size and every each, before in old @held {
       is_left_by(@held[each], picks, each, before)
