@@ -155,12 +155,17 @@ spec fn goes_first(held: [Lot], at: Int, today: Date) -> Bool {
 fn next_lot(held: [Lot], today: Date, opened: Set<Int>) -> Size {
   claim goes_first(held, result, today)
 
-  var by_locker = Map<Int, Int>()
-  for lot in held { by_locker.get_or_insert(lot.locker_id, 0) += lot.amount }
-
   earliest_good(held, today)
-      .min_by(at => (not opened.has(held[at].locker_id), by_locker[held[at].locker_id]))
+      .min_by(at => (not opened.has(held[at].locker_id), locker_total(held, at)))
     else panic("a menu only uses what's aboard and good")
+}
+
+// How much of the item is in one lot's locker. The other lots there are its neighbors in the list.
+fn locker_total(held: [Lot], at: Size) -> Int {
+  var first = at, last = at
+  while first > 0 and held[first - 1].locker_id == held[at].locker_id { first -= 1 }
+  while held.get(last + 1)?.locker_id == held[at].locker_id { last += 1 }
+  held[first..=last].sum(lot => lot.amount)
 }
 
 // The positions of the lots that share the earliest date, of those that are good and aren't empty.
