@@ -7,6 +7,9 @@ import random
 import ./galley { Allowance, Galley }
 import ./units { Days }
 
+// A step looks at every allowance, so with very many dates it counts as several.
+const allowances_per_step = 2_000
+
 // `meals` has one for each slot of so many days.
 pub fn fitted(
   galley: Galley,
@@ -16,8 +19,9 @@ pub fn fitted(
 ) -> List<Size>? {
   var draft = Draft.new(galley, days, meals)
   var rng = random.new(0)  // The same records always give the same plan.
-  while steps_left > 0 {
-    steps_left -= 1
+  step_cost = 1 + draft.allowances.size / allowances_per_step
+  while steps_left >= step_cost {
+    steps_left -= step_cost
     broken = draft.allowances[rng.choice(draft.overspent()) else return draft.meals]
     (item, first) = (broken.item, galley.slot_count(broken.first_day))
 
