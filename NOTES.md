@@ -25,13 +25,13 @@
 - The emergency reserve is an amount of any item, food and gas as well as water, that the skipper sets for the whole ship. It isn't tied to a locker, so after a flood it's made up from what's left.
 - A food's reserve is whatever keeps longest in the whole ship: undated first, then the latest dates. Neither the plan nor a take for cooking may use that part, even if plenty with an earlier date is aboard.
 - Food is good through its `use_by` date by the ship's clock, which is UTC if there's no voyage. Undated food keeps for ever. Food that's past its date stays aboard until it's recorded out, and any take but one for cooking may have it.
-- A `use_by` of null is the same as leaving it out. Stowing with `"none"` is stowing undated. Water and gas may be named by `"none"`, but a date for them gets 400 on every route.
+- A `use_by` of null is the same as leaving it out. Stowing with `"none"` is stowing undated. Water and gas may be named by `"none"`, but a date for them gets 400 on every route. A date is in the years 1 to 9999.
 - The crew's drinking water is everyone's daily ration up to and including the *latest* arrival date. Water that the watermaker hasn't made yet isn't counted.
 - Once the latest arrival date has passed, there's no plan, and no water may be taken for cooking, until the skipper gives new dates.
 - If a count finds extra water in a tank that was drawn from today, the extra is taken off today's draws, and is kept for drinking again. If it was really water that nobody recorded making, up to a day's ration too much is kept until midnight.
 - Only a take *for cooking* is refused for breaking into the reserve or the drinking water. One for drinking or for any other purpose isn't, so the records can always say what really happened.
 - The resource that runs out first is the one that ends the complete days: more of it would give another day, by itself or along with other items. More of a food means more that keeps. If several would, it's water if there's none to drink, and otherwise the plan leans to what the usual rotation's meals lack. So a ship that lives on biscuit for want of gas is told "gas". If water and gas are both lacking, it's told "water", though more water alone wouldn't add a day.
-- With dozens of meals the search may give up, and `complete_days` is then a day or two short, or about 2 to 5% on the largest ship. So the outlook can be `short` when the stores would just do, and a crew that follows a plan with nothing to spare can lose a day of it. `complete_days_at_most` is higher whenever that may be so.
+- With dozens of meals the search may give up, and `complete_days` is then a day or two short, or about 2 to 5% on the largest ship. So the outlook can be `short` when the stores would just do, and a crew that follows a plan with nothing to spare can lose a day of it. `complete_days_at_most` is higher whenever that may be so. Many dates make the search give up sooner, and it may then swap more meals than it had to. On the largest ship with dates, `complete_days_at_most` can be far too hopeful.
 - Food and cooking water are scaled to the number aboard and rounded up. Gas is counted for each batch that's begun.
 - Every day has breakfast, lunch and dinner, and everyone eats the same meal. A meal may stand in at the sittings that it `suits`, and at any where the rotation has it.
 - If the water won't cover drinking until the latest arrival, only meals that need no water are planned. A day past the latest arrival needs drinking water too, and no complete day drinks the reserve.
@@ -40,7 +40,7 @@
 - The plan has all of today's sittings until the cook marks them as served. Till then, stores that were already taken for them are counted twice, which errs on the safe side.
 - At each sitting, a usual meal keeps its earliest days and its stand-ins come later, so an early arrival spares the crew some swaps. But a stand-in comes early where its food wouldn't keep. Stand-ins take turns as far as the stores allow.
 - Each day's food is picked earliest first over the whole ship, from what's good that day. Among lots of one date, an item is picked from a locker that's open that day anyway, and otherwise from the one that has least of it. The lockers to open are for the meals, and not for drinking water.
-- Nothing can be taken, spoiled or moved beyond what the records place in a locker. Count the locker first if there's more in it.
+- Nothing can be taken, spoiled or moved beyond what the records place in a locker, or in the lot that's named. Count the locker first if there's more in it.
 - A locker that's been written off can be used again, as for what's salvaged.
 - The latest arrival has to be today or within a year. An earliest arrival that has passed counts as today.
 - A meal can't be removed while it's in the rotation. A locker holds at most 1,000,000,000 of an item, in all its lots together.

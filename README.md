@@ -1,6 +1,6 @@
 # Stores Until Landfall
 
-An onboard HTTP service, on Postgres, that tracks a training ship's food, water and cooking gas together. Watch leaders record what goes in and out of each locker, and the skipper keeps the range of arrival dates up to date. The cook gets the number of complete days that the stores support, a revised meal rotation, the lockers to open and the resource that will run out first. NOTES.md has the rules, and the decisions that SPEC.md left open.
+An onboard HTTP service, on Postgres, that tracks a training ship's food, water and cooking gas together. Watch leaders record what goes in and out of each locker, and the skipper keeps the range of arrival dates up to date. The cook gets the number of complete days that the stores support, a revised meal rotation, the lockers to open, the resource that will run out first and the food that will go off. NOTES.md has the rules, and the decisions that SPEC.md left open.
 
 ## Running it
 Postgres 14 or later has to be installed.
@@ -10,6 +10,8 @@ Postgres 14 or later has to be installed.
     kit/bin/with-database tmp/main &
 
 That serves http://127.0.0.1:8080 on a development database. Aboard, set `DATABASE_URL` to the ship's Postgres and run the program directly. `HOST` and `PORT` say where it listens, and `HOSTS` lists the names that it answers to. `GET /healthz` needs no token, and only shows that the server is up. It doesn't check the database, so it answers 200 while that's down.
+
+Stop a build from before use-by dates before you start this one. It can't start again on the upgraded database, since it would cook food of any date.
 
 Here twelve people have ten days to go, with plenty of rice and too little gas:
 
@@ -45,7 +47,7 @@ Amounts are whole numbers of an item's unit, which is `g`, `ml` or `piece`. Item
 | | `PUT /voyage/arrival` | `earliest`, `latest` |
 | | `PUT /items/:id/reserve` | `amount` |
 | Watch leader | `POST /lockers` | `name`. A tank is a locker too |
-| | `POST /lockers/:id/stow`, `…/spoil` | `item_id`, `amount`. Any record may have a `note` |
+| | `POST /lockers/:id/stow`, `…/spoil` | `item_id`, `amount`. Any record may have a `note`, and one of food a `use_by` (see Lots) |
 | | `POST /lockers/:id/take` | The same, and a `purpose` of `cooking`, `drinking` or `other` |
 | | `POST /lockers/:id/move` | The same, and `to_locker_id` in place of a purpose |
 | | `POST /lockers/:id/water-made` | `amount` |
@@ -58,16 +60,26 @@ Amounts are whole numbers of an item's unit, which is `g`, `ml` or `piece`. Item
 | | `GET /plan`, `/voyage`, `/rotation`, `/meals`, `/items`, `/lockers`, `/lockers/:id` | |
 | | `GET /entries`, `/accounts` | These are paged by `limit` and `after`. Entries can be narrowed by `locker_id` and `item_id` |
 
-A plan has these fields. Each count of days includes today.
+### Lots
+Food may be stowed with a `use_by` date, even a past one, and is good through that date by the ship's clock. A lot is all of an item in one locker with the same date, or with none. "Earliest first" puts undated last. Each item in a locker shows its total `amount`, and its `lots` earliest first. Each record and each of the plan's picks is of one lot. Replies leave `use_by` out for undated stock.
+
+- A take, spoil, move or count may name a lot by `use_by`, with `"none"` for the undated one, and then touches only that lot.
+- Otherwise a take, spoil or move goes earliest first within the locker. It makes records for each lot, or is refused whole. Moved food keeps its date.
+- A count that names no lot gets 409 `which_lot` if the locker holds any of that item with a date. To correct a date, count the wrong lot as 0, and then count the right one.
+- A take for cooking passes over food that's past its date. It gets 409 `not_enough` if the amount isn't there at all, else `past_use_by` if too little of it is good, else `set_aside` if it breaks into the reserve, which is whatever keeps longest in the whole ship.
+
+### The plan
+A meal uses only food that's good on the day it's served. A plan has these fields. Each count of days includes today.
 
 | Field | Meaning |
 |-|-|
 | `complete_days` | How many days have three meals and drinking water for everyone, if meals are swapped as freely as need be from today |
-| `complete_days_at_most` | The same, unless the search gave up before it could rule out more. With dozens of meals it's often a few days higher |
+| `complete_days_at_most` | The same, unless the search gave up before it could rule out more. With dozens of meals it's often a few days higher, and with hundreds of dates as well it can be much higher |
 | `usual_rotation_days` | How many there are with no swap |
 | `days_to_earliest_arrival`, `days_to_latest_arrival`, `outlook` | The outlook is `enough`, `enough_if_early` or `short` |
 | `runs_out_first`, `first_short_day` | What ends the complete days, and when. They're null if the stores last 366 days |
 | `rotation` | Each day's `meals` and the `lockers` to open for them, until the latest arrival or the last complete day. A stand-in says what it's served `instead_of` |
+| `going_off` | Each lot dated before the latest arrival that has something left after the rotation's picks, with its `locker_id`, `item_id`, `name`, `use_by` and the `amount` left. They're in order of date, locker and item |
 
 ## What's proved, and what isn't
 The rules are numbered as in NOTES.md.
@@ -75,9 +87,10 @@ The rules are numbered as in NOTES.md.
 **Proved** of every plan, from the records as they were read to the value that's sent as JSON (`plan_for` in src/plan.stet):
 - The rotation has every day until the latest arrival or the last complete day. Each sitting that's still to come has one meal, which may be served at that sitting (rules 3 and 8).
 - What the cook is told to take on a day is exactly what that day's meals need, of water, of gas and of each food. Food and water are scaled to everyone aboard and rounded up, and gas is one batch's for each batch that's begun (rule 2).
-- The cook is only sent to real lockers, and over all the days no locker gives more of an item than the records place in it (rule 6).
-- Taking all that's listed never breaks into the reserve, or the water that the crew will drink until the latest arrival (rule 1).
-- `complete_days` and `usual_rotation_days` are never more than the stores support: some choice of meals fills that many days under the same rules, and leaves each day its drinking water (rule 3). The outlook is `enough` just when the complete days reach the latest arrival.
+- The cook is only sent to real lockers, and over all the days no lot gives more than the records place in it (rule 6).
+- The days run on from the ship's date, and no pick is from a lot that's past its date on its day (rule 13).
+- Taking all that's listed never breaks into the reserve, or the water that the crew will drink until the latest arrival (rule 1). On any date, as much of the reserve is still good as if nothing had been cooked (rule 14).
+- `complete_days` and `usual_rotation_days` are never more than the stores support: some choice of meals fills that many days, and leaves each day its drinking water (rule 3). From each day on, those meals need no more than is good on that day and isn't set aside. The outlook is `enough` just when the complete days reach the latest arrival.
 
 These are proved of a plan that's given. The searches that choose the meals aren't proved. Each day that they propose is checked on every call (src/menu.stet), and that check is proved to pass just the days that keep to the rules. If a search broke one, the request would get a 500.
 
@@ -85,25 +98,28 @@ These are proved of a plan that's given. The searches that choose the meals aren
 - Given what's aboard, the reserve, the days to go and the water drawn today, what's free for cooking is exactly what's left after the reserve and the drinking water (src/supply.stet).
 - The write-off route gives the ledger nothing but write-offs, and only for the locker in its path (src/movements.stet).
 
-**Checked each time that records are read for a plan,** since the proofs start from it: water and gas are among the items, and so is each food of each meal. No meal lists an item twice, and no two items, meals or lockers share an id.
+**Checked each time that records are read for a plan,** since the proofs start from it: water and gas are among the items, and so is each food of each meal. No meal lists an item twice, and no two items, meals or lockers share an id. Each item's lots add up to what's aboard.
 
 **Checked by the database at every commit,** whichever route writes (src/database.stet):
 - A take for cooking leaves the reserve and the drinking water whole. The database works those out for itself, and stamps each record with the ship's date to do so (rule 1).
+- A take for cooking is from a lot that isn't past its date, and leaves at least the reserve in lots that keep as long as that one (rules 13 and 14).
+- What a transaction moves out of a lot goes into lots of the same item and date (rule 15). Only food has a date.
 - A write-off leaves its locker empty, and its transaction records nothing else, there or in any other locker (rule 4).
-- A locker's stock is the sum of its records and is never negative, and no record is changed or deleted (rule 5). A record's kind has to fit its item and its direction.
+- Each lot is the sum of its records and is never negative, and no record is changed or deleted (rule 5). A record's kind has to fit its item and its direction.
 - Account 1 has no stored token (rule 11).
 - No new item's or locker's name looks like another's (rule 12).
 
 A search over generated requests fails if a route runs into one of these and answers 500.
 
 **Only tested:**
-- Reading the records for a plan or a take: the amounts, the recipes, the ship's date, the days to go, the water drawn today and the sittings that are over. That each route records what it was sent, and that a take which keeps to the rules is accepted. For the stores and the voyage, the server is compared with a plain model over runs of generated requests (src/server_model.tests).
+- Reading the records for a plan or a take: the amounts, the lots' dates, the recipes, the ship's date, the days to go, the water drawn today and the sittings that are over. That each route records what it was sent, and that a take which keeps to the rules is accepted. For the stores and the voyage, the server is compared with a plain model over runs of generated requests (src/server_model.tests).
+- Which lots a request touches, and which refusal it gets. That the plan picks earliest first over the whole ship, and what's `going_off`. These are compared with a model that keeps each gram (src/lots_model.tests).
 - That the ship's clock changes only when an offset is given (rule 10). It's compared with that model's after each request.
 - That a new name is trimmed, and is accepted if it looks like no other.
 - That the rules hold when watches act at once, and that a retry or a crash doesn't repeat or split a write-off.
-- That there's a plan at all, and that it has the most days and the fewest swaps. On small ships the planner is compared with a model that tries everything. On large ones it may find fewer days or swap more.
-- The rest of a plan: its dates, `instead_of`, `complete_days_at_most`, the other two outlooks, and that `usual_rotation_days` has no swap. Which locker is chosen, if several would do.
+- That there's a plan at all, and that it has the most days and the fewest swaps. On small ships, with dates and without, the planner is compared with models that try everything. On large ones it may find fewer days or swap more.
+- The rest of a plan: `first_short_day`, `instead_of`, `complete_days_at_most`, the other two outlooks, and that `usual_rotation_days` has no swap. Which locker is chosen, if several would do.
 - Which resource runs out first. On small ships, the model checks that more of it makes the difference to another day. Where a search gives up, it's a best guess.
 - Who may call each route (rule 7), and that a token which has been ended starts no write (rule 9) and never signs in again (rule 11).
 
-The largest ship has 200 lockers, 300 items, 200 meals of 30 foods each, a 60-day rotation and 1,000 people. Its plan took 5 to 7 s and about 60 MB. One with 30 meals usually takes well under a second.
+The largest ship has 200 lockers, 300 items, 200 meals of 30 foods each, a 60-day rotation and 1,000 people. Its plan took 5 to 7 s and about 60 MB. With five dates for each food it took 4 to 10 s and up to 90 MB. One with 30 meals usually takes well under a second, or up to 2 s if every food has a dozen dates.

@@ -209,7 +209,7 @@ pub Migrations is db.Schema {
     ),
 
     // This says again what src/set_aside.stet works out, and shares no code with it. It has no
-    // message, since the ledger refuses such a take first, and a 500 is what the tests notice. With
+    // message, since the route refuses such a take first, and a 500 is what the tests notice. With
     // no voyage, or one that's overdue, the drinking water is null, and that breaks the rule.
     db_rules.on_insert(
       "cooking_spares_drink_and_reserve",
