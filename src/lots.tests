@@ -234,3 +234,15 @@ test "what was aboard before there were dates is one undated lot, which a count 
     expect lots_shown(a) == `[{"use_by":"2027-03-02","amount":400}]`
   })
 }
+
+test "two watches who stow different dates at once can't overfill a locker" {
+  with_server(() => {
+    fit_out()
+    replies = simulate(only: [], () => {
+      tasks.map_index(2, at => send("stow", a, units.max_amount, "2027-03-0{at + 1}"))
+    })
+
+    expect replies.count(reply => is_refused(reply, "too_much")) == 1
+    expect held(a, chicken) == units.max_amount
+  })
+}
