@@ -1,8 +1,7 @@
 # Notes
 
 ## Open questions for the owner
-- When lots of one date are in several lockers and none is open, the cook is sent to the locker that has least of the *item*, counting all its lots. Did "ties go as now" mean the smallest *lot* instead?
-- Food that's past its date still makes up the reserve if nothing else can, and food that will go off before landfall does too. The plan lists it in `going_off`, but the outlook doesn't change. Should a reserve that won't last the crossing get a warning of its own?
+- Writing off a locker that the records show as empty makes no record, so it overtakes nothing, and couldn't itself be undone. An earlier take or spoil can then still be undone, which puts its stores back in the flooded locker. Should such a write-off leave a record?
 
 ## Rules that must always hold
 1. Our drinking water and the emergency reserve are never spent on cooking.
@@ -20,10 +19,13 @@
 13. Food that's past its date is never planned or taken for cooking.
 14. Cooking never leaves us a reserve that's smaller, or that goes off sooner.
 15. Moving food never changes its date.
+16. A request is undone whole or not at all, and never twice, even if two watches try at once.
+17. Undoing changes only the lots that the request changed, each by exactly the opposite amount.
 
 ## Other rules
 - The emergency reserve is an amount of any item, food and gas as well as water, that the skipper sets for the whole ship. It isn't tied to a locker, so after a flood it's made up from what's left.
 - A food's reserve is whatever keeps longest in the whole ship: undated first, then the latest dates. Neither the plan nor a take for cooking may use that part, even if plenty with an earlier date is aboard.
+- Food that's past its date, or that will be before landfall, still makes up the reserve if nothing else can. The plan lists it in `going_off`, and gives no other warning.
 - Food is good through its `use_by` date by the ship's clock, which is UTC if there's no voyage. Undated food keeps for ever. Food that's past its date stays aboard until it's recorded out, and any take but one for cooking may have it.
 - A `use_by` of null is the same as leaving it out. Stowing with `"none"` is stowing undated. Water and gas may be named by `"none"`, but a date for them gets 400 on every route. A date is in the years 1 to 9999.
 - The crew's drinking water is everyone's daily ration up to and including the *latest* arrival date. Water that the watermaker hasn't made yet isn't counted.
@@ -36,11 +38,14 @@
 - Every day has breakfast, lunch and dinner, and everyone eats the same meal. A meal may stand in at the sittings that it `suits`, and at any where the rotation has it.
 - If the water won't cover drinking until the latest arrival, only meals that need no water are planned. A day past the latest arrival needs drinking water too, and no complete day drinks the reserve.
 - Water that's recorded as taken for drinking today counts toward today's ration, and never toward tomorrow's. Its day is the one that the ship's clock showed when it was recorded, so water that's drawn before there's a voyage counts toward no ration.
+- Once a draw for drinking or a count has been undone, the day's drinking water is worked out as if it had never been made. So undoing today's draw sets that water aside again, and undoing yesterday's leaves today's ration alone.
 - A record's time, and so the day on which a take for cooking is judged, comes from the database's clock. The plan goes by the server's.
 - The plan has all of today's sittings until the cook marks them as served. Till then, stores that were already taken for them are counted twice, which errs on the safe side.
 - At each sitting, a usual meal keeps its earliest days and its stand-ins come later, so an early arrival spares the crew some swaps. But a stand-in comes early where its food wouldn't keep. Stand-ins take turns as far as the stores allow.
-- Each day's food is picked earliest first over the whole ship, from what's good that day. Among lots of one date, an item is picked from a locker that's open that day anyway, and otherwise from the one that has least of it. The lockers to open are for the meals, and not for drinking water.
+- Each day's food is picked earliest first over the whole ship, from what's good that day. Among lots of one date, an item is picked from a locker that's open that day anyway, and otherwise from the one that has least of the item, counting all its lots. The lockers to open are for the meals, and not for drinking water.
 - Nothing can be taken, spoiled or moved beyond what the records place in a locker, or in the lot that's named. Count the locker first if there's more in it.
+- An undo isn't refused for breaking into the reserve or the drinking water, or for putting back food that's past its date. A count overtakes earlier requests even if it found no difference.
+- One request is later than another if its records have higher ids, whatever the clock said. The oldest records, from before each had its transaction's id, are taken for one request if they have the same account, kind and time, to the microsecond.
 - A locker that's been written off can be used again, as for what's salvaged.
 - The latest arrival has to be today or within a year. An earliest arrival that has passed counts as today.
 - A meal can't be removed while it's in the rotation. A locker holds at most 1,000,000,000 of an item, in all its lots together.
