@@ -335,5 +335,56 @@ pub Migrations is db.Schema {
             >= (select coalesce(sum(amount), 0) from reserve where item_id = new.item_id)
         """,
     ),
+
+    // The index is what keeps a record from being undone twice. An older build can't read a record
+    // of the new kind, and would take water for drunk after its draw was undone.
+    db.step(
+      "add_entry_undoes",
+      """
+        alter table entry add column undoes bigint references entry,
+          drop constraint entry_fits_its_kind,
+          add constraint entry_fits_its_kind check ((kind = 'undone') = (undoes is not null) and case
+            when kind = 'stowed' then change > 0
+            when kind = 'water_made' then change > 0 and item_id = 1
+            when kind = 'taken_for_drinking' then change < 0 and item_id = 1
+            when kind in ('taken_for_cooking', 'taken_for_other', 'spoiled', 'written_off')
+              then change < 0
+            else kind in ('moved', 'counted', 'undone') end);
+        create unique index entry_is_undone_once on entry (undoes) where undoes is not null
+        """,
+    ).block_rollback(),
+
+    // A transaction that undoes a record has the opposite of each of that request's, in order, and
+    // nothing else. Its first such record checks that for the rest, as there can be thousands. The
+    // oldest records have no transaction, so there the time, account and kind have to do.
+    //
+    // As one of db_rules, this would have every record wait its turn to commit. It needs no turns,
+    // since a request's records are saved together and never change.
+    db.step(
+      "undo_mirrors_one_request",
+      """
+        create function check_undo() returns trigger language plpgsql as $$ begin
+          if exists (
+            select 1 from entry
+            where recorded_at = new.recorded_at and transaction_id = new.transaction_id
+              and kind = 'undone' and id < new.id)
+          then return null; end if;
+          if array(
+            select (undoes, locker_id, item_id, use_by, -change) from entry
+            where recorded_at = new.recorded_at and transaction_id = new.transaction_id order by id)
+          = array(
+            select (part.id, part.locker_id, part.item_id, part.use_by, part.change)
+            from entry original join entry part using (recorded_at, account_id, kind)
+            where original.id = new.undoes and kind <> 'undone'
+              and part.transaction_id is not distinct from original.transaction_id
+            order by part.id)
+          then return null; end if;
+          raise 'an undo has to be the opposite of one whole request';
+        end $$;
+        create constraint trigger undo_mirrors_one_request after insert on entry
+          deferrable initially deferred for each row when (new.kind = 'undone')
+          execute function check_undo()
+        """,
+    ),
   ]
 }

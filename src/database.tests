@@ -316,3 +316,61 @@ test "a take for cooking can't leave a reserve that goes off sooner" {
     expect is_lot_cooked(bilge, "2027-03-02", 10)
   })
 }
+
+// Adds a record that undoes another, and changes the lot to match.
+fn undoing(
+  id: Int?,
+  locker_id: Int,
+  change: Int,
+  item_id: Int = 3,
+  use_by: Str = "infinity",
+  kind: Str = "undone",
+) -> List<sql.Statement> {
+  [
+    """
+      insert into entry (locker_id, item_id, use_by, kind, change, account_id, undoes)
+      values ({locker_id}, {item_id}, {use_by}::text::date, {kind}, {change}, 1, {id})
+      """,
+    """
+      update stock set amount = amount + {change}
+      where locker_id = {locker_id} and item_id = {item_id} and use_by = {use_by}::text::date
+      """,
+  ]
+}
+
+test "a record is only undone once, in its own lot and by the opposite amount" {
+  with_server(() => {
+    (bilge, galley) = (new_locker("Bilge"), new_locker("Galley"))
+    (rice, beans) = (new_food("Rice"), new_food("Beans"))
+    for (locker, item) in [(bilge, rice), (bilge, rice), (galley, rice), (bilge, beans)] {
+      put_in(locker, item, 10)
+    }
+
+    scene.put_lot(bilge, rice, 10, "2027-03-02")
+    expect not is_saved(undoing(1, bilge, -9)) and not is_saved(undoing(1, bilge, 10))
+    expect not is_saved(undoing(1, galley, -10))
+    expect not is_saved(undoing(1, bilge, -10, item_id: beans))
+    expect not is_saved(undoing(1, bilge, -10, use_by: "2027-03-02"))
+    expect not is_saved(undoing(none, bilge, -10))
+    expect not is_saved(undoing(1, bilge, -10, kind: "spoiled"))
+    expect is_saved(undoing(1, bilge, -10)) and not is_saved(undoing(1, bilge, -10))
+
+    undone = test_db.rows("select id from entry where undoes = 1")[0][0]?.to_int()
+    expect undone is not none and not is_saved(undoing(undone, bilge, 10))
+  })
+}
+
+test "a request is only undone whole, in order and by itself" {
+  with_server(() => {
+    (bilge, galley, rice) = (new_locker("Bilge"), new_locker("Galley"), new_food("Rice"))
+    for locker in [bilge, galley] { put_in(locker, rice, 10) }
+    _ = scene.move_to(bilge, rice, 4, galley)
+    (back, out) = (undoing(3, bilge, 4), undoing(4, galley, -4))
+    expect not is_saved(back) and not is_saved(out) and not is_saved(out + back)
+    for other in [movement(bilge, rice, "stowed", 1), undoing(1, bilge, -10)] {
+      expect not is_saved(back + out + other) and not is_saved(other + back + out)
+    }
+
+    expect is_saved(back + out)
+  })
+}
