@@ -338,6 +338,10 @@ fn undoing(
   ]
 }
 
+fn newest_id() -> Int {
+  test_db.rows("select max(id) from entry")[0][0]?.to_int() else panic("there's a record")
+}
+
 test "a record is only undone once, in its own lot and by the opposite amount" {
   with_server(() => {
     (bilge, galley) = (new_locker("Bilge"), new_locker("Galley"))
@@ -354,9 +358,7 @@ test "a record is only undone once, in its own lot and by the opposite amount" {
     expect not is_saved(undoing(none, bilge, -10))
     expect not is_saved(undoing(1, bilge, -10, kind: "spoiled"))
     expect is_saved(undoing(1, bilge, -10)) and not is_saved(undoing(1, bilge, -10))
-
-    undone = test_db.rows("select id from entry where undoes = 1")[0][0]?.to_int()
-    expect undone is not none and not is_saved(undoing(undone, bilge, 10))
+    expect not is_saved(undoing(newest_id(), bilge, 10))
   })
 }
 
@@ -372,5 +374,47 @@ test "a request is only undone whole, in order and by itself" {
     }
 
     expect is_saved(back + out)
+  })
+}
+
+// The database and the route have to agree on this.
+fn expect_free_water(tank: Int, ml: Int) {
+  expect not is_cooked(tank, water_id, ml + 1)
+  expect scene.is_refused(take_out(tank, water_id, ml + 1, "cooking"), "set_aside")
+  expect take_out(tank, water_id, ml, "cooking").status() == 201
+}
+
+test "a draw or a count that's been undone has no part in the day's drinking water" {
+  with_server(() => {
+    (tank, cask) = (new_locker("Tank"), new_locker("Cask"))
+    put_in(tank, water_id, 4_000)
+    put_in(cask, water_id, 1_500)
+    set_sail(people: 1, latest: "2027-03-01")
+    _ = take_out(tank, water_id, 1_500, "drinking")
+    expect is_saved(undoing(newest_id(), tank, 1_500, item_id: water_id))
+    expect_free_water(tank, 3_500)
+
+    // Nothing was drawn from the tank, so what's found in it can't be part of the cask's draw.
+    _ = take_out(cask, water_id, 1_000, "drinking")
+    expect is_saved(movement(tank, water_id, "counted", 300))
+    expect_free_water(cask, 300)
+
+    expect is_saved(movement(cask, water_id, "counted", 400))
+    expect is_saved(undoing(newest_id(), cask, -400, item_id: water_id))
+    put_in(tank, water_id, 50)
+    expect_free_water(tank, 50)
+  })
+}
+
+test "undoing yesterday's draw leaves today's drinking water alone" {
+  with_server(() => {
+    tank = new_locker("Tank")
+    put_in(tank, water_id, 5_000)
+    set_sail(people: 1, latest: "2027-03-02")
+    id = take_out(tank, water_id, 1_500, "drinking").int_at("entries.0.id")
+    move_clock(24h)
+    _ = take_out(tank, water_id, 1_800, "drinking")
+    expect is_saved(undoing(id, tank, 1_500, item_id: water_id))
+    expect_free_water(tank, 3_000)
   })
 }

@@ -52,6 +52,12 @@ pub const entry_columns: Sql = """
   recorded_at
   """
 
+// The records that haven't been undone.
+pub fn standing() -> sql.Rows<Entries> {
+  access.entries()
+    .where("not exists (select 1 from {access.entries()} undo where undo.undoes = entry.id)")
+}
+
 pub fn record(edit tx: Tx, leader: WatchLeader, movement: Movement) -> Entry {
   Movement { locker_id, item_id, use_by, kind, change, note } = movement
   all = lots.of_item(edit tx, locker_id, item_id)

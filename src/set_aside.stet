@@ -25,7 +25,7 @@ pub fn drinking(edit tx: Tx, crossing: Voyage, now: Moment) -> Drinking {
 }
 
 // A count that finds extra water in a tank may be correcting a draw from it, so the crew aren't
-// taken to have had that water.
+// taken to have had that water. A draw or a count that's been undone is left out.
 fn drawn_to_drink(edit tx: Tx, day: Date) -> Size {
   row.required(tx.one<Size>("""
     select greatest(0, coalesce(-sum(change), 0))::bigint
@@ -33,7 +33,7 @@ fn drawn_to_drink(edit tx: Tx, day: Date) -> Size {
       select id, kind, change,
         min(id) filter (where kind = {Kind.taken_for_drinking})
           over (partition by locker_id) as first_draw
-      from {access.entries()} where ship_date = {day} and item_id = {units.water_id}) water
+      from {ledger.standing()} where ship_date = {day} and item_id = {units.water_id}) water
     where kind = {Kind.taken_for_drinking}
       or (kind = {Kind.counted} and change > 0 and id > first_draw)
     """))
