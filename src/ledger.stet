@@ -21,6 +21,7 @@ pub type Kind =
   | moved
   | counted
   | written_off
+  | undone
 
 pub Kind is Json
 pub Kind is Row
@@ -33,6 +34,7 @@ pub data Movement {
   kind: Kind,
   change: Int,
   note: Note?,
+  undoes: Int? = none,
 }
 
 pub data Entry is Json, Row {
@@ -45,11 +47,12 @@ pub data Entry is Json, Row {
   note: Text?,
   account_id: Int,
   recorded_at: Moment,
+  undoes: Int?,
 }
 
 pub const entry_columns: Sql = """
   id, locker_id, item_id, nullif(use_by, 'infinity') as use_by, kind, change, note, account_id,
-  recorded_at
+  recorded_at, undoes
   """
 
 // The records that haven't been undone.
@@ -59,7 +62,7 @@ pub fn standing() -> sql.Rows<Entries> {
 }
 
 pub fn record(edit tx: Tx, leader: WatchLeader, movement: Movement) -> Entry {
-  Movement { locker_id, item_id, use_by, kind, change, note } = movement
+  Movement { locker_id, item_id, use_by, kind, change, note, undoes } = movement
   all = lots.of_item(edit tx, locker_id, item_id)
   if all.sum(lot => lot.amount) + change > units.max_amount {
     fail error.conflict("That's more than a locker can hold.", code: "too_much")
@@ -75,9 +78,9 @@ pub fn record(edit tx: Tx, leader: WatchLeader, movement: Movement) -> Entry {
     """)
   row.required(tx.execute_one<Entry>("""
     insert into {access.entries_to_change(leader)}
-      (locker_id, item_id, use_by, kind, change, note, account_id)
+      (locker_id, item_id, use_by, kind, change, note, account_id, undoes)
     values ({locker_id}, {item_id}, coalesce({use_by}::date, 'infinity'), {kind}, {change}, {note},
-      {leader.account_id})
+      {leader.account_id}, {undoes})
     returning {entry_columns}
     """))
 }

@@ -10,6 +10,7 @@ import ./access { Crew, WatchLeader }
 import ./ledger { Entry, Kind, Movement }
 import ./lots { Lot, LotName }
 import ./set_aside
+import ./undo
 import ./units { Amount, Note, PositiveAmount }
 import ./voyage
 
@@ -21,6 +22,7 @@ pub fn add_routes(edit router: http.Router<access.Bearer>) {
   router.change("POST /lockers/:id/move", move_stores)
   router.change("POST /lockers/:id/count", count_stores)
   router.change("POST /lockers/:id/write-off", write_off)
+  router.change("POST /entries/:id/undo", undo_request)
   router.read("GET /entries", list_entries)
 }
 
@@ -181,8 +183,8 @@ fn move_stores(leader: WatchLeader, edit tx: Tx, id: Int, move: Move) -> Created
 
 data Count is Json { item_id: Int, amount: Amount, use_by: LotName? = none, note: Note? = none }
 
-// A record is never edited, so this is how a mistake is put right. It records the difference
-// between what was found in a lot and what the records said, even if that's nothing.
+// Records the difference between what was found in a lot and what the records said, even if that's
+// nothing.
 fn count_stores(leader: WatchLeader, edit tx: Tx, id: Int, count: Count) -> Created<Recorded> {
   check_date(count.item_id, count.use_by)
   held = lots.of_item(edit tx, id, count.item_id)
@@ -203,11 +205,11 @@ fn count_stores(leader: WatchLeader, edit tx: Tx, id: Int, count: Count) -> Crea
   record_all(edit tx, leader, [found])
 }
 
-data WriteOff is Json { note: Note? = none }
+data Reason is Json { note: Note? = none }
 
 // The contents are read in the transaction that removes them, so nothing can be stowed or taken in
 // between. The locker can be used again afterward.
-fn write_off(leader: WatchLeader, edit tx: Tx, id: Int, reason: WriteOff) -> Created<Recorded> {
+fn write_off(leader: WatchLeader, edit tx: Tx, id: Int, reason: Reason) -> Created<Recorded> {
   // The database sees that one locker is emptied, but can't know which was asked for.
   claim before ledger.record(_, _, movement) {
     movement.locker_id == id and movement.kind is :written_off
@@ -223,6 +225,24 @@ fn write_off(leader: WatchLeader, edit tx: Tx, id: Int, reason: WriteOff) -> Cre
   })
 
   record_all(edit tx, leader, losses)
+}
+
+// A record is never edited, so each of the request's gets a new one that's its opposite.
+fn undo_request(leader: WatchLeader, edit tx: Tx, id: Int, reason: Reason) -> Created<Recorded> {
+  // The database checks an undo against its request, but only knows one by its kind.
+  claim before ledger.record(_, _, movement) { movement.kind is :undone }
+
+  opposites = undo.records_to_undo(edit tx, id).map(original => Movement {
+    locker_id: original.locker_id,
+    item_id: original.item_id,
+    use_by: original.use_by,
+    kind: :undone,
+    change: -original.change,
+    note: reason.note,
+    undoes: original.id.value,
+  })
+
+  record_all(edit tx, leader, opposites)
 }
 
 data Filter is http.Query { locker_id: Int? = none, item_id: Int? = none }

@@ -87,6 +87,8 @@ pub fn move_to(locker_id: Int, item_id: Int, amount: Int, to_locker_id: Int) -> 
   skipper().post("/lockers/{locker_id}/move", body.put("to_locker_id", to_locker_id).finish())
 }
 
+pub fn undo(id: Int) -> Reply { skipper().post("/entries/{id}/undo", `{}`) }
+
 pub fn held(locker_id: Int, item_id: Int) -> Int {
   locker = skipper().get("/lockers/{locker_id}")
   for at in 0..locker.int_at("contents.size") {

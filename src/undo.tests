@@ -1,0 +1,203 @@
+// Today is 2027-03-01.
+import json
+import keys { KeyChecks }
+import server/scenarios { Reply }
+import ./scene {
+  held, is_refused, lot, move_to, put_in, put_lot, sign_on, skipper, take_out, undo, with_server,
+}
+import ./units
+
+with scenarios, Keys, KeyChecks = scene.fake_keys()
+
+// These are the ids that `with_ship` leaves.
+const a = 1
+const b = 2
+const rice = 3
+const chicken = 4
+
+fn with_ship(steps: fn()) {
+  with_server(() => {
+    for name in ["A", "B"] { _ = scene.new_locker(name) }
+    for name in ["Rice", "Chicken"] { _ = scene.new_food(name) }
+    steps()
+  })
+}
+
+fn send(action: Str, locker: Int, item: Int, amount: Int, use_by: Str? = none) -> Reply {
+  skipper().post("/lockers/{locker}/{action}", lot(item, amount, use_by).finish())
+}
+
+fn write_off(locker: Int) -> Reply { skipper().post("/lockers/{locker}/write-off", `{}`) }
+
+fn id_in(reply: Reply, at: Int = 0) -> Int { reply.int_at("entries.{at}.id") }
+fn record_count() -> Int { skipper().get("/entries").int_at("items.size") }
+fn contents(locker: Int) -> Text { skipper().get("/lockers/{locker}").json_at("contents") }
+
+data Undone is json.Json { locker_id: Int, use_by: Text = "undated", kind: Text, change: Int }
+
+// Each record that an undo made, as in "A -100 2027-03-02".
+fn changes(reply: Reply) -> List<Text> {
+  expect reply.status() == 201
+  json.decode<List<Undone>>(reply.json_at("entries")).map(each => {
+    expect each.kind == "undone"
+    "{if each.locker_id == a { "A" } else { "B" }} {each.change} {each.use_by}"
+  })
+}
+
+test "a watch leader takes back an extra zero, once, and the first records stay" {
+  with_ship(() => {
+    (ann, cook) = (sign_on("ann", "watch_leader"), sign_on("bob", "cook"))
+    put_in(a, rice, 500)
+    slip = id_in(send("stow", a, rice, 5_000))
+    before = skipper().get("/entries")
+    expect cook.post("/entries/{slip}/undo", `{}`).status() == 403
+
+    undone = ann.post("/entries/{slip}/undo", `{"note":"extra zero"}`)
+    expect changes(undone) == ["A -5000 undated"] and held(a, rice) == 500
+    expect undone.text_at("entries.0.note") == "extra zero"
+    expect undone.int_at("entries.0.account_id") == 2 and undone.int_at("entries.0.undoes") == slip
+
+    after = skipper().get("/entries")
+    expect after.int_at("items.size") == 3 and not before.contains("undoes")
+    expect after.json_at("items.0") == undone.json_at("entries.0")
+    for at in 0..2 {
+      expect after.json_at("items.{at + 1}") == before.json_at("items.{at}")
+    }
+
+    expect is_refused(undo(slip), "already_undone")
+    expect is_refused(undo(id_in(undone)), "cannot_undo")
+    for unknown in [999_999, 0, -1, Int.max_value()] { expect undo(unknown).status() == 404 }
+  })
+}
+
+fn move_two_lots() -> Reply {
+  for use_by in ["2027-03-02", "2027-03-04"] { put_lot(a, chicken, 100, use_by) }
+  move_to(a, chicken, 150, b)
+}
+
+test "any record of a move undoes both ends of every lot, in order" {
+  with_ship(() => {
+    moved = move_two_lots()
+    undone = undo(id_in(moved, 2))
+    expect changes(undone)
+      == ["A 100 2027-03-02", "B -100 2027-03-02", "A 50 2027-03-04", "B -50 2027-03-04"]
+    for at in 0..4 {
+      expect undone.int_at("entries.{at}.undoes") == id_in(moved, at)
+    }
+
+    expect skipper().get("/lockers/{a}").json_at("contents.0.lots")
+      == `[{"use_by":"2027-03-02","amount":100},{"use_by":"2027-03-04","amount":100}]`
+    expect contents(b) == "[]" and is_refused(undo(id_in(moved)), "already_undone")
+  })
+}
+
+test "other lots don't make up for one that's short" {
+  with_ship(() => {
+    moved = id_in(move_two_lots())
+    spoiled = id_in(send("spoil", b, chicken, 10, "2027-03-04"))
+    put_in(b, chicken, 500)
+    expect is_refused(undo(moved), "not_enough") and record_count() == 8
+
+    expect undo(spoiled).status() == 201 and undo(moved).status() == 201
+    expect skipper().get("/lockers/{b}").json_at("contents.0.lots") == `[{"amount":500}]`
+  })
+}
+
+test "undoing a write-off puts back every lot with its date" {
+  at = each(0..3)
+  with_ship(() => {
+    for (amount, use_by) in [(100, "2027-02-28"), (200, "none")] {
+      put_lot(a, chicken, amount, use_by)
+    }
+
+    put_in(a, rice, 1_000)
+    lost = write_off(a)
+    put_in(a, rice, 300)
+    expect changes(undo(id_in(lost, at))) == ["A 1000 undated", "A 100 2027-02-28", "A 200 undated"]
+    expect held(a, rice) == 1_300
+    expect skipper().get("/lockers/{a}").json_at("contents.1.lots")
+      == `[{"use_by":"2027-02-28","amount":100},{"amount":200}]`
+
+    cooking = lot(chicken, 1, "2027-02-28").put("purpose", "cooking").finish()
+    expect is_refused(skipper().post("/lockers/{a}/take", cooking), "past_use_by")
+  })
+}
+
+test "a later count overtakes a take, until it's undone itself" {
+  with_ship(() => {
+    put_in(a, rice, 1_000)
+    taken = id_in(take_out(a, rice, 400, "cooking"))
+    counted = id_in(send("count", a, rice, 950))
+    expect is_refused(undo(taken), "overtaken")
+    expect changes(undo(counted)) == ["A -350 undated"]
+    expect changes(undo(taken)) == ["A 400 undated"] and held(a, rice) == 1_000
+  })
+}
+
+test "a count that found no difference overtakes too, and one of another lot doesn't" {
+  with_ship(() => {
+    stowed = id_in(send("stow", a, rice, 100))
+    _ = send("count", a, rice, 5, "2027-03-02")
+    _ = send("count", a, chicken, 5)
+    _ = send("count", b, rice, 5)
+    _ = write_off(b)
+    counted = id_in(send("count", a, rice, 100, "none"))
+    expect is_refused(undo(stowed), "overtaken")
+    expect changes(undo(counted)) == ["A 0 undated"] and changes(undo(stowed)) == ["A -100 undated"]
+  })
+}
+
+test "a later write-off overtakes whatever was recorded in its locker, if it removed anything" {
+  has_chicken = each(true, false)
+  with_ship(() => {
+    put_in(a, rice, 100)
+    if has_chicken { put_in(a, chicken, 50) }
+    spoiled = id_in(send("spoil", a, rice, 100))
+    _ = write_off(a)
+    undone = undo(spoiled)
+    expect if has_chicken { is_refused(undone, "overtaken") } else { undone.status() == 201 }
+  })
+}
+
+test "an undo can't overfill a locker" {
+  with_ship(() => {
+    put_in(a, rice, units.max_amount)
+    taken = id_in(take_out(a, rice, 10, "other"))
+    put_in(a, rice, 5)
+    expect is_refused(undo(taken), "too_much") and held(a, rice) == units.max_amount - 5
+  })
+}
+
+test "the first refusal that applies is given, whichever of the request's records it's about" {
+  with_ship(() => {
+    moved = id_in(move_two_lots())
+    filled = id_in(send("stow", a, chicken, units.max_amount - 50))
+    spoiled = id_in(send("spoil", b, chicken, 1, "2027-03-04"))
+    counted = id_in(send("count", b, chicken, 49, "2027-03-04"))
+    for (code, cause) in [("overtaken", counted), ("not_enough", spoiled), ("too_much", filled)] {
+      before = record_count()
+      expect is_refused(undo(moved), code) and record_count() == before
+      expect undo(cause).status() == 201
+    }
+
+    undone = id_in(undo(moved))
+    _ = write_off(a)
+    expect is_refused(undo(moved), "already_undone") and is_refused(undo(undone), "cannot_undo")
+  })
+}
+
+test "an undo may break into the reserve, and leaves the sittings that are served" {
+  with_ship(() => {
+    scene.set_sail(people: 1, latest: "2027-03-01")
+    _ = scene.rotate([[scene.new_meal(scene.Dish { name: "Cakes", foods: [(rice, 1)] }); 3]])
+    put_in(b, units.water_id, 2_000)
+    stowed = id_in(send("stow", a, rice, 10))
+    cooked = id_in(take_out(a, rice, 1, "cooking"))
+    _ = skipper().put("/served", `{"date":"2027-03-01","through":"breakfast"}`)
+    expect undo(cooked).status() == 201
+    expect skipper().get("/plan").int_at("rotation.0.meals.size") == 2
+
+    scene.keep_back(rice, 10)
+    expect undo(stowed).status() == 201
+  })
+}
