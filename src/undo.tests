@@ -1,6 +1,8 @@
 // Today is 2027-03-01.
 import json
 import keys { KeyChecks }
+import sql
+import tasks
 import server/scenarios { Reply }
 import ./scene {
   held, is_refused, lot, move_to, put_in, put_lot, sign_on, skipper, take_out, undo, with_server,
@@ -199,5 +201,120 @@ test "an undo may break into the reserve, and leaves the sittings that are serve
 
     scene.keep_back(rice, 10)
     expect undo(stowed).status() == 201
+  })
+}
+
+// ## Older databases
+
+// A had 500 of rice, and 200 was moved to B.
+const old_ship: List<Sql> = [
+  "insert into locker (name) values ('A'), ('B')",
+  "insert into item (name, unit) values ('Rice', 'g')",
+  """
+    with stocked as (insert into stock values (1, 3, 300), (2, 3, 200))
+    insert into entry (locker_id, item_id, kind, change, account_id)
+    values (1, 3, 'stowed', 500, 1), (1, 3, 'moved', -200, 1), (2, 3, 'moved', 200, 1)
+    """,
+]
+
+test "two watches who undo an old move at once, by its two ends, only undo it once" {
+  // The first of these is from before records had their transaction's id.
+  steps = each(15, 33)
+  scene.with_upgraded_server(steps, old_ship, () => {
+    leaders = ["ann", "bob"].map(name => sign_on(name, "watch_leader"))
+    replies = simulate(only: [], () => {
+      tasks.map_index(2, at => leaders[at].post("/entries/{at + 2}/undo", `{}`))
+    })
+
+    expect replies.count(reply => reply.status() == 201) == 1
+    expect replies.count(reply => is_refused(reply, "already_undone")) == 1
+    expect held(a, rice) == 500 and contents(b) == "[]" and record_count() == 5
+  })
+}
+
+test "requests that share a time or a transaction's id are undone separately" {
+  inserts: List<Sql> = [
+    "insert into locker (name) values ('A')",
+    "insert into item (name, unit) values ('Rice', 'g')",
+    "insert into account (name, role) values ('ann', 'watch_leader')",
+    """
+      with stocked as (insert into stock values (1, 3, 28))
+      insert into entry (locker_id, item_id, kind, change, account_id, recorded_at, transaction_id)
+      select 1, 3, 'stowed', change, account_id, time::timestamptz, transaction::xid8
+      from (values
+        (1, 1, '2020-01-01 00:00:00.000001Z', null),
+        (2, 1, '2020-01-01 00:00:00.000002Z', null),
+        (3, 2, '2020-01-01 00:00:00.000002Z', null),
+        (4, 1, '2020-01-01 00:00:00.000002Z', '7'),
+        (5, 1, '2020-01-01 00:00:00.000002Z', '8'),
+        (6, 1, '2020-01-01 00:00:00.000003Z', '8'),
+        (7, 1, '2019-01-01 00:00:00.000000Z', '8')) old (change, account_id, time, transaction)
+      """,
+  ]
+  scene.with_upgraded_server(steps: 33, inserts, () => {
+    for id in 1..=7 { expect changes(undo(id)) == ["A -{id} undated"] }
+  })
+}
+
+// ## At once
+
+test "a count that's made during an undo has the last word" {
+  with_ship(() => {
+    put_in(a, rice, 1_000)
+    taken = id_in(take_out(a, rice, 400, "other"))
+    (undone, counted) =
+      simulate(only: [], () => tasks.all(() => undo(taken), () => send("count", a, rice, 600)))
+
+    expect counted.status() == 201 and held(a, rice) == 600
+    expect is_refused(undone, "overtaken") or id_in(undone) < id_in(counted)
+  })
+}
+
+test "an undo during a write-off leaves nothing in the flooded locker" {
+  with_ship(() => {
+    for item in [rice, chicken] { put_in(a, item, 100) }
+    spoiled = id_in(send("spoil", a, rice, 100))
+    (undone, lost) = simulate(only: [], () => tasks.all(() => undo(spoiled), () => write_off(a)))
+
+    expect contents(a) == "[]"
+    expect lost.int_at("entries.size") == (if is_refused(undone, "overtaken") { 1 } else { 2 })
+  })
+}
+
+test "what's stowed during a write-off is overtaken just if it was written off" {
+  with_ship(() => {
+    put_in(a, chicken, 100)
+    (stowed, lost) =
+      simulate(only: [], () => tasks.all(() => send("stow", a, rice, 10), () => write_off(a)))
+
+    undone = undo(id_in(stowed))
+    was_lost = lost.int_at("entries.size") == 2
+    expect if was_lost { is_refused(undone, "overtaken") } else { undone.status() == 201 }
+  })
+}
+
+test "food that's taken during the undo of its move comes out only once" {
+  with_ship(() => {
+    moved = id_in(move_two_lots())
+    replies = simulate(only: [], () => {
+      tasks.map_index(2, at => if at == 0 { undo(moved) } else { take_out(b, chicken, 1, "other") })
+    })
+
+    expect replies.count(reply => is_refused(reply, "not_enough")) == 1
+    expect (held(a, chicken), held(b, chicken))
+      == (if replies[0].status() == 201 { (200, 0) } else { (50, 149) })
+  })
+}
+
+test "an undo is whole or isn't made, whatever fails, and a retry doesn't repeat it" {
+  set_time_limit(5m)
+  with_ship(() => {
+    path = "/entries/{id_in(move_two_lots())}/undo"
+    retrying = skipper().with_header("idempotency-key", "slip")
+    _ = simulate(() => retrying.post(path, `{}`))
+    expect (held(a, chicken), held(b, chicken)) is (50, 150) | (200, 0)
+
+    expect retrying.post(path, `{}`).int_at("entries.size") == 4
+    expect held(a, chicken) == 200 and held(b, chicken) == 0 and record_count() == 10
   })
 }
