@@ -14,12 +14,25 @@ with scenarios, Keys, KeyChecks = scene.fake_keys()
 const locker_count = 3
 const rice = 3
 const undated = 999
+const first_date = time.Date { year: 2027, month: 3, day: 1 }
 
 // A day is counted from 2027-03-01, and an hour from its start in UTC. A locker is known by its id.
 data Gram { last_day: Int, locker: Int }
 
+data Record is json.Json {
+  id: Int,
+  locker_id: Int,
+  use_by: Text = "none",
+  kind: Text,
+  change: Int,
+  undoes: Int? = none,
+}
+
+data Request { records: List<Record>, is_undone: Bool = false }
+
 type Model {
-  grams: List<Gram> = [],  // earliest first
+  grams: List<Gram> = [],        // earliest first
+  requests: List<Request> = [],  // those that recorded something, oldest first
   reserve: Int = 0,
   hour: Int = 9,
   utc_offset_hours: Int = 0,
@@ -28,7 +41,7 @@ type Model {
 
 fn name_of(day: Int) -> Text {
   if day == undated { return "none" }
-  "{time.Date { year: 2027, month: 3, day: 1 }.plus_days(day) else panic("it's soon")}"
+  "{first_date.plus_days(day) else panic("it's soon")}"
 }
 
 fn Model.today(self) -> Int { (@hour + @utc_offset_hours).floor_div(24) }
@@ -80,13 +93,21 @@ fn body(amount: Int, named: Int?) -> json.Writer {
   }
 }
 
-fn post(locker: Int, action: Str, take sent: json.Writer) -> Reply {
-  skipper().post("/lockers/{locker}/{action}", sent.finish())
+fn Model.remember(edit self, reply: Reply) {
+  if reply.status() != 201 or reply.int_at("entries.size") == 0 { return }
+
+  @requests.push(Request { records: json.decode<List<Record>>(reply.json_at("entries")) })
+}
+
+fn Model.post(edit self, locker: Int, action: Str, take sent: json.Writer) -> Reply {
+  reply = skipper().post("/lockers/{locker}/{action}", sent.finish())
+  @remember(reply)
+  reply
 }
 
 fn Model.stow(edit self, locker: Int) {
   (amount, last_day) = (1 + Sim.below(4), @draw_day())
-  expect post(locker, "stow", body(amount, last_day)).status() == 201
+  expect @post(locker, "stow", body(amount, last_day)).status() == 201
   @add(Gram { last_day, locker }, amount)
 }
 
@@ -96,10 +117,10 @@ fn Model.take_out(edit self, action: Action, locker: Int, named: Int?) {
   amount = max(sim.one_of([there.size + 1, good.size + 1, good.size, 1, 1 + Sim.below(5)]), 1)
   to = locker % locker_count + 1
   reply = match action {
-    :cook => post(locker, "take", body(amount, named).put("purpose", "cooking"))
-    :use_up => post(locker, "take", body(amount, named).put("purpose", "other"))
-    :move => post(locker, "move", body(amount, named).put("to_locker_id", to))
-    else => post(locker, "spoil", body(amount, named))
+    :cook => @post(locker, "take", body(amount, named).put("purpose", "cooking"))
+    :use_up => @post(locker, "take", body(amount, named).put("purpose", "other"))
+    :move => @post(locker, "move", body(amount, named).put("to_locker_id", to))
+    else => @post(locker, "spoil", body(amount, named))
   }
 
   if amount > good.size {
@@ -123,7 +144,7 @@ fn Model.take_out(edit self, action: Action, locker: Int, named: Int?) {
 
 fn Model.count(edit self, locker: Int, named: Int?) {
   found = Sim.below(5)
-  reply = post(locker, "count", body(found, named))
+  reply = @post(locker, "count", body(found, named))
   if named is none and @grams.any(gram => gram.locker == locker and gram.last_day != undated) {
     expect is_refused(reply, "which_lot")
     return
@@ -137,6 +158,65 @@ fn Model.count(edit self, locker: Int, named: Int?) {
   @add(counted, found)
 }
 
+fn Record.gram(self) -> Gram {
+  if @use_by == "none" { return Gram { last_day: undated, locker: @locker_id } }
+
+  date = time.Date.parse(@use_by) else panic("it's a date")
+  Gram { last_day: time.days_between(first_date, date), locker: @locker_id }
+}
+
+fn Record.overtakes(self, earlier: Record) -> Bool {
+  (@kind == "counted" and @gram() == earlier.gram())
+    or (@kind == "written_off" and @locker_id == earlier.locker_id)
+}
+
+fn Model.refusal_to_undo(self, at: Int) -> Text? {
+  records = @requests[at].records
+  if records[0].kind == "undone" { return "cannot_undo" }
+  if @requests[at].is_undone { return "already_undone" }
+
+  for later in @requests[at + 1..].filter(each => not each.is_undone) {
+    if later.records.any(new => records.any(earlier => new.overtakes(earlier))) {
+      return "overtaken"
+    }
+  }
+
+  for record in records {
+    if @grams.count(gram => gram == record.gram()) < record.change { return "not_enough" }
+  }
+
+  none
+}
+
+// Half of these are aimed at the last few requests, which are the likeliest to be allowed.
+fn Model.undo(edit self) {
+  at = @requests.size - 1 - Sim.below(sim.one_of([3, @requests.size]))
+  records = copy @requests[at].records
+  reply = scene.undo(sim.one_of(records.map(record => record.id)))
+  if @refusal_to_undo(at) is some(code) {
+    expect is_refused(reply, code)
+    return
+  }
+
+  added = json.decode<List<Record>>(reply.json_at("entries"))
+  expect added.size == records.size
+  for i, record in records {
+    expect added[i] == Record {
+      ..record,
+      id: added[i].id,
+      kind: "undone",
+      change: -record.change,
+      undoes: record.id,
+    }
+
+    @add(record.gram(), max(-record.change, 0))
+    @remove(List.filled(max(record.change, 0), record.gram()))
+  }
+
+  @requests[at].is_undone = true
+  @remember(reply)
+}
+
 type Action =
   | stow
   | cook
@@ -145,6 +225,7 @@ type Action =
   | move
   | count
   | write_off
+  | undo
   | set_reserve
   | set_voyage
   | wait
@@ -163,9 +244,10 @@ fn Model.act(edit self, action: Action) {
     :cook | :use_up | :spoil | :move => @take_out(action, locker, named)
     :count => @count(locker, named)
     :write_off => {
-      expect lines(post(locker, "write-off", json.object()), "entries") == losses(here)
+      expect lines(@post(locker, "write-off", json.object()), "entries") == losses(here)
       @remove(here)
     }
+    :undo => @undo()
     :set_reserve => {
       @reserve = Sim.below(@grams.size + 2)
       scene.keep_back(rice, @reserve)
@@ -268,6 +350,20 @@ test "each request touches the lots that the rules say, and the plan follows the
       model.act(sim.one_of(Action.all[..] + [Action.stow, :cook, :cook, :cook, :set_voyage]))
       model.expect_lockers()
       model.expect_plan()
+    }
+  })
+}
+
+test "an undo takes back just its own request, or gets the first refusal that applies" (
+  _seed: u64,
+) {
+  set_time_limit(5m)
+  with_server(() => {
+    var model = provision()
+    for _ in 0..20 {
+      model.act(sim.one_of([Action.stow, :stow, :cook, :spoil, :move, :move, :count, :write_off]))
+      model.undo()
+      model.expect_lockers()
     }
   })
 }

@@ -27,6 +27,8 @@ fn set_up_crew(name: Str) -> Customer {
   for item in [water_id, rice] { _ = scene.take_out(bilge, item, 1, "cooking") }
   _ = scene.move_to(bilge, rice, 1, galley)
   _ = leader.post("/lockers/{galley}/write-off", `{}`)
+  slip = scene.take_out(bilge, water_id, 5, "drinking").int_at("entries.0.id")
+  expect leader.post("/entries/{slip}/undo", `{}`).status() == 201
 
   pilaf = scene.new_meal(Dish { name: "{name} pilaf", water_ml: 1, gas_g: 2, foods: [(rice, 1)] })
   cakes = Dish { name: "{name} rice cakes", foods: [(rice, 1)] }

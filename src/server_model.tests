@@ -19,12 +19,16 @@ const water = 0
 const portions = [[1, 2, 1], [0, 0, 2], [2, 1, 1]]
 const sittings: List<Text> = ["breakfast", "lunch", "dinner"]
 
+data Record is json.Json { id: Int, locker_id: Int, item_id: Int, kind: Text, change: Int }
+
+// `drunk` is what it added to the water that the crew were given on its day.
+data Request { records: List<Record>, day: Int, drunk: Int }
+
 // A day is counted from 2027-03-01, and an hour from its start in UTC.
 type Model {
   held: [[Int; item_count]; locker_count] = [[0; item_count]; locker_count],
   reserves: [Int; item_count] = [0; item_count],
-  drunk: Map<Int, Int> = Map(),     // what the crew were given, by the day that it then was aboard
-  tapped: Set<(Int, Int)> = Set(),  // each day and locker that had a draw for drinking
+  requests: List<Request> = [],  // those that recorded something and still stand, oldest first
   hour: Int = 9,
   people: Int = 1,
   ml_per_person: Int = 1,
@@ -40,11 +44,23 @@ fn date_of(day: Int) -> Text {
 fn Model.today(self) -> Int { (@hour + @utc_offset_hours).floor_div(24) }
 fn Model.is_overdue(self) -> Bool { @today() > @latest_day }
 
+// What the crew were given, by the day that it then was aboard.
+fn Model.drunk_on(self, day: Int) -> Int {
+  @requests.filter(request => request.day == day).sum(request => request.drunk)
+}
+
+fn Model.is_tapped_today(self, locker: Int) -> Bool {
+  @requests.any(request => {
+    first = request.records[0]
+    request.day == @today() and first.kind == "taken_for_drinking" and first.locker_id == locker + 1
+  })
+}
+
 fn Model.to_drink_through(self, last_day: Int) -> Int {
   var total = 0
   for day in @today()..=last_day {
     // A later day only has a draw if the clock was put back, and its ration is still kept whole.
-    drawn = if day == @today() { max(@drunk.get(day) else 0, 0) } else { 0 }
+    drawn = if day == @today() { max(@drunk_on(day), 0) } else { 0 }
     total += max(@people * @ml_per_person - drawn, 0)
   }
 
@@ -63,6 +79,12 @@ fn Model.free(self, item: Int) -> Int {
 
 fn post(locker: Int, action: Str, body: Str) -> Reply {
   skipper().post("/lockers/{locker + 1}/{action}", body)
+}
+
+fn Model.remember(edit self, reply: Reply, drunk: Int = 0) {
+  expect reply.status() == 201
+  records = json.decode<List<Record>>(reply.json_at("entries"))
+  if not records.is_empty() { @requests.push(Request { records, day: @today(), drunk }) }
 }
 
 fn draw_amount(limit: Int) -> Int { max(sim.one_of([limit, limit + 1, 1 + Sim.below(6)]), 1) }
@@ -96,18 +118,25 @@ fn Model.stow(edit self, locker: Int, item: Int) {
     post(locker, "stow", goods(item + 1, amount))
   }
 
-  expect reply.status() == 201
+  @remember(reply)
   @held[locker][item] += amount
 }
 
 // Returns whether the amount came out, as it has to if the locker holds it.
-fn Model.remove(edit self, locker: Int, item: Int, amount: Int, reply: Reply) -> Bool {
+fn Model.remove(
+  edit self,
+  locker: Int,
+  item: Int,
+  amount: Int,
+  reply: Reply,
+  drunk: Int = 0,
+) -> Bool {
   if amount > @held[locker][item] {
     expect is_refused(reply, "not_enough")
     return false
   }
 
-  expect reply.status() == 201
+  @remember(reply, drunk)
   @held[locker][item] -= amount
   true
 }
@@ -126,32 +155,27 @@ fn Model.cook(edit self, locker: Int, item: Int) {
 }
 
 fn Model.drink(edit self, locker: Int) {
-  (ml, today) = (1 + Sim.below(6), @today())
+  ml = 1 + Sim.below(6)
   reply = scene.take_out(locker + 1, water + 1, ml, "drinking")
-  if not @remove(locker, water, ml, reply) { return }
-
-  @drunk.get_or_insert(today, 0) += ml
-  @tapped.add((today, locker))
+  _ = @remove(locker, water, ml, reply, drunk: ml)
 }
 
 // A watch leader records the whole tank as drawn, and puts that right with a count.
 fn Model.drink_with_slip(edit self, locker: Int) {
-  (held, today) = (@held[locker][water], @today())
+  held = @held[locker][water]
   if held == 0 { return }
 
   really_drawn = min(Sim.below(4), held)
-  expect scene.take_out(locker + 1, water + 1, held, "drinking").status() == 201
-  expect post(locker, "count", goods(water + 1, held - really_drawn)).status() == 201
+  @remember(scene.take_out(locker + 1, water + 1, held, "drinking"), drunk: held)
+  @remember(post(locker, "count", goods(water + 1, held - really_drawn)), really_drawn - held)
   @held[locker][water] -= really_drawn
-  @drunk.get_or_insert(today, 0) += really_drawn
-  @tapped.add((today, locker))
 }
 
 // Water that's found in a tank after a draw from it may never have been drawn.
 fn Model.count(edit self, locker: Int, item: Int, found: Int) {
-  expect post(locker, "count", goods(item + 1, found)).status() == 201
-  (surplus, today) = (max(found - @held[locker][item], 0), @today())
-  if item == water and @tapped.has((today, locker)) { @drunk[today] -= surplus }
+  surplus = max(found - @held[locker][item], 0)
+  drunk = if item == water and @is_tapped_today(locker) { -surplus } else { 0 }
+  @remember(post(locker, "count", goods(item + 1, found)), drunk)
   @held[locker][item] = found
 }
 
@@ -166,6 +190,31 @@ fn Model.write_off(edit self, locker: Int) {
 
   expect lost == @held[locker]
   @held[locker] = [0; item_count]
+  @remember(reply)
+}
+
+fn Record.overtakes(self, earlier: Record) -> Bool {
+  @locker_id == earlier.locker_id
+    and (@kind == "written_off" or (@kind == "counted" and @item_id == earlier.item_id))
+}
+
+// Aims at one of the last few requests. If that's undone, the model forgets that it was ever made.
+fn Model.undo(edit self) {
+  if @requests.is_empty() { return }
+
+  at = @requests.size - 1 - Sim.below(min(@requests.size, 5))
+  records = copy @requests[at].records
+  reply = scene.undo(sim.one_of(records.map(record => record.id)))
+  later = @requests[at + 1..].flat_map(request => request.records)
+  if later.any(new => records.any(earlier => new.overtakes(earlier))) {
+    expect is_refused(reply, "overtaken")
+  } else if records.any(each => @held[each.locker_id - 1][each.item_id - 1] < each.change) {
+    expect is_refused(reply, "not_enough")
+  } else {
+    expect reply.status() == 201
+    for each in records { @held[each.locker_id - 1][each.item_id - 1] -= each.change }
+    _ = @requests.remove(at)
+  }
 }
 
 type Action =
@@ -180,6 +229,7 @@ type Action =
   | count
   | correct_water
   | write_off
+  | undo
   | set_reserve
   | set_voyage
   | set_arrival
@@ -206,6 +256,7 @@ fn Model.act(edit self, action: Action) {
     :count => @count(locker, item, Sim.below(30))
     :correct_water => @count(locker, water, max(@held[locker][water] + Sim.below(8) - 2, 0))
     :write_off => @write_off(locker)
+    :undo => @undo()
     :set_reserve => {
       @reserves[item] = Sim.below(30)
       scene.keep_back(item + 1, @reserves[item])
@@ -248,7 +299,7 @@ fn Model.expect_lockers(self) {
 fn Model.expect_free_water(edit self) {
   if @is_overdue() { return }
 
-  expect post(0, "stow", goods(water + 1, 50)).status() == 201
+  @remember(post(0, "stow", goods(water + 1, 50)))
   @held[0][water] += 50
   @reserves[water] += @free(water) - 1
   scene.keep_back(water + 1, @reserves[water])
@@ -350,6 +401,7 @@ test "the water that's kept from cooking is what the crew have still to drink" (
     for _ in 0..15 {
       model.act(sim.one_of([Action.drink, :drink, :drink_with_slip]))
       model.act(sim.one_of([Action.set_voyage, :set_voyage, :wait, :count, :correct_water]))
+      for _ in 0..Sim.below(3) { model.undo() }
       model.expect_free_water()
     }
   })
