@@ -173,10 +173,34 @@ def check_write_off(held, lot_count):
     began = time.monotonic()
     entries = call("POST", "/lockers/1/write-off", {"note": "é" * 500})["entries"]
     print(f"{len(entries)} lots written off in {time.monotonic() - began:.1f} s")
-    lost = {(1, entry["item_id"], entry.get("use_by", UNDATED)): -entry["change"] for entry in entries}
+    lost = {lot_of(entry): -entry["change"] for entry in entries}
     assert lost == flooded and len(entries) == lot_count
     for lot in flooded:
         del held[lot]
+    return entries
+
+
+def lot_of(entry):
+    return entry["locker_id"], entry["item_id"], entry.get("use_by", UNDATED)
+
+
+def check_undo(held, originals):
+    began = time.monotonic()
+    entries = call("POST", f"/entries/{rng.choice(originals)['id']}/undo", {"note": "é" * 500})["entries"]
+    print(f"{len(entries)} records undone in {time.monotonic() - began:.1f} s")
+    assert [(entry["undoes"], lot_of(entry), -entry["change"]) for entry in entries] == [
+        (original["id"], lot_of(original), original["change"]) for original in originals]
+    for entry in entries:
+        held[lot_of(entry)] += entry["change"]
+
+
+def check_undoing_at_once():
+    """Leaves the stores as they were."""
+    with concurrent.futures.ThreadPoolExecutor(4) as watches:
+        for _ in range(20):
+            moved = call("POST", "/lockers/1/move", {"item_id": WATER, "amount": 7, "to_locker_id": 2})["entries"]
+            replies = watches.map(lambda entry: call("POST", f"/entries/{entry['id']}/undo", {}, (201, 409)), moved * 2)
+            assert sorted(reply.get("code", "undone") for reply in replies) == ["already_undone"] * 3 + ["undone"]
 
 
 def check_watches_at_once(held):
@@ -196,7 +220,8 @@ try:
     # With this many dates, the most days that can't be ruled out are a looser bound.
     date_the_food(held)
     check_plan(meals, held, reserves, share_found=0.7)
-    check_write_off(held, lot_count=2 + 298 * 5)
+    check_undo(held, check_write_off(held, lot_count=2 + 298 * 5))
+    check_undoing_at_once()
 
     server.kill()
     server.wait()
