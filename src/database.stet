@@ -400,17 +400,16 @@ pub Migrations is db.Schema {
                 + greatest(0, people * drinking_ml_per_person - (
                   select greatest(0, coalesce(-sum(change), 0)) from entry
                   where item_id = new.item_id and ship_date = new.ship_date
-                    and not exists (
-                      select 1 from entry undo
-                      where undo.item_id = new.item_id and undo.undoes = entry.id)
+                    and entry.id not in (
+                      select undoes from entry where item_id = new.item_id and undoes is not null)
                     and (kind = 'taken_for_drinking' or kind = 'counted' and change > 0 and exists (
                       select 1 from entry draw
                       where draw.item_id = new.item_id and draw.ship_date = new.ship_date
                         and draw.kind = 'taken_for_drinking'
                         and draw.locker_id = entry.locker_id and draw.id < entry.id
-                        and not exists (
-                          select 1 from entry undo
-                          where undo.item_id = new.item_id and undo.undoes = draw.id)))))
+                        and draw.id not in (
+                          select undoes from entry
+                          where item_id = new.item_id and undoes is not null)))))
               from voyage
               where water_id = new.item_id and latest_arrival >= new.ship_date) end
         """,
