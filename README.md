@@ -11,7 +11,7 @@ Postgres 14 or later has to be installed.
 
 That serves http://127.0.0.1:8080 on a development database. Aboard, set `DATABASE_URL` to the ship's Postgres and run the program directly. `HOST` and `PORT` say where it listens, and `HOSTS` lists the names that it answers to. `GET /healthz` needs no token, and only shows that the server is up. It doesn't check the database, so it answers 200 while that's down.
 
-Stop a build from before use-by dates before you start this one. It can't start again on the upgraded database, since it would cook food of any date.
+Stop a build from before undoing before you start this one. It can't start again on the upgraded database, since it can't read an `undone` record, and would take water for drunk after its draw was undone.
 
 Here twelve people have ten days to go, with plenty of rice and too little gas:
 
@@ -51,8 +51,9 @@ Amounts are whole numbers of an item's unit, which is `g`, `ml` or `piece`. Item
 | | `POST /lockers/:id/take` | The same, and a `purpose` of `cooking`, `drinking` or `other` |
 | | `POST /lockers/:id/move` | The same, and `to_locker_id` in place of a purpose |
 | | `POST /lockers/:id/water-made` | `amount` |
-| | `POST /lockers/:id/count` | `item_id`, and the `amount` that's really there. This corrects a mistake |
+| | `POST /lockers/:id/count` | `item_id`, and the `amount` that's really there |
 | | `POST /lockers/:id/write-off` | `{}`, or a `note` |
+| | `POST /entries/:id/undo` | The same (see Undoing) |
 | Cook | `POST /meals`, `PUT /meals/:id`, `DELETE /meals/:id` | `name`, the sittings that it `suits` as a stand-in, how many a batch `serves`, and a batch's `water_ml`, `gas_g` and `foods` |
 | | `PUT /rotation` | `starts_on`, and `days`, each with the ids of a `breakfast`, a `lunch` and a `dinner` |
 | | `PUT /served` | Today's `date`, and the sitting `through` which its stores have been taken, or null |
@@ -67,6 +68,19 @@ Food may be stowed with a `use_by` date, even a past one, and is good through th
 - Otherwise a take, spoil or move goes earliest first within the locker. It makes records for each lot, or is refused whole. Moved food keeps its date.
 - A count that names no lot gets 409 `which_lot` if the locker holds any of that item with a date. To correct a date, count the wrong lot as 0, and then count the right one.
 - A take for cooking passes over food that's past its date. It gets 409 `not_enough` if the amount isn't there at all, else `past_use_by` if too little of it is good, else `set_aside` if it breaks into the reserve, which is whatever keeps longest in the whole ship.
+
+### Undoing
+An undo takes back the whole request that made a record, whoever sent it and however long ago: every lot of a take or a write-off, and both ends of a move. Any of its records may be named. For each of them, in order, it adds one of kind `undone`, with the same locker, item and `use_by`, the opposite `change`, and the original's id as `undoes`. Other kinds leave `undoes` out. The originals stay as they are, and so do the sittings that are marked as served.
+
+The reply is 201 with the new `entries`, or 404 for an unknown id, or else 409 with the first of these that applies:
+
+| Code | Why |
+|-|-|
+| `cannot_undo` | The record is itself of kind `undone` |
+| `already_undone` | Its request has been undone |
+| `overtaken` | A later request has recorded a count of one of its lots, or a write-off in one of its lockers, and that hasn't been undone |
+| `not_enough` | A lot no longer holds what would come out of it. Other lots don't make up for that |
+| `too_much` | A locker would go over its limit |
 
 ### The plan
 A meal uses only food that's good on the day it's served. A plan has these fields. Each count of days includes today.
@@ -97,6 +111,7 @@ These are proved of a plan that's given. The searches that choose the meals aren
 **Proved** of the records:
 - Given what's aboard, the reserve, the days to go and the water drawn today, what's free for cooking is exactly what's left after the reserve and the drinking water (src/supply.stet).
 - The write-off route gives the ledger nothing but write-offs, and only for the locker in its path (src/movements.stet).
+- The undo route gives the ledger nothing but records of kind `undone`, which the database then checks.
 
 **Checked each time that records are read for a plan,** since the proofs start from it: water and gas are among the items, and so is each food of each meal. No meal lists an item twice, and no two items, meals or lockers share an id. Each item's lots add up to what's aboard.
 
@@ -106,6 +121,7 @@ These are proved of a plan that's given. The searches that choose the meals aren
 - What a transaction moves out of a lot goes into lots of the same item and date (rule 15). Only food has a date.
 - A write-off leaves its locker empty, and its transaction records nothing else, there or in any other locker (rule 4).
 - Each lot is the sum of its records and is never negative, and no record is changed or deleted (rule 5). A record's kind has to fit its item and its direction.
+- A transaction that undoes a record has the opposite of each of that request's records, in the same lot and the same order, and records nothing else. No record is undone twice, and no undo is undone (rules 16 and 17).
 - Account 1 has no stored token (rule 11).
 - No new item's or locker's name looks like another's (rule 12).
 
@@ -114,12 +130,13 @@ A search over generated requests fails if a route runs into one of these and ans
 **Only tested:**
 - Reading the records for a plan or a take: the amounts, the lots' dates, the recipes, the ship's date, the days to go, the water drawn today and the sittings that are over. That each route records what it was sent, and that a take which keeps to the rules is accepted. For the stores and the voyage, the server is compared with a plain model over runs of generated requests (src/server_model.tests).
 - Which lots a request touches, and which refusal it gets. That the plan picks earliest first over the whole ship, and what's `going_off`. These are compared with a model that keeps each gram (src/lots_model.tests).
+- That an undo takes back the request that was named, and which refusal it gets. That an undone draw or count has no part in the day's drinking water. These are compared with the same two models, apart from `too_much`, which only has examples.
 - That the ship's clock changes only when an offset is given (rule 10). It's compared with that model's after each request.
 - That a new name is trimmed, and is accepted if it looks like no other.
-- That the rules hold when watches act at once, and that a retry or a crash doesn't repeat or split a write-off.
+- That the rules hold when watches act at once, and that a retry or a crash doesn't repeat or split a write-off or an undo.
 - That there's a plan at all, and that it has the most days and the fewest swaps. On small ships, with dates and without, the planner is compared with models that try everything. On large ones it may find fewer days or swap more.
 - The rest of a plan: `first_short_day`, `instead_of`, `complete_days_at_most`, the other two outlooks, and that `usual_rotation_days` has no swap. Which locker is chosen, if several would do.
 - Which resource runs out first. On small ships, the model checks that more of it makes the difference to another day. Where a search gives up, it's a best guess.
 - Who may call each route (rule 7), and that a token which has been ended starts no write (rule 9) and never signs in again (rule 11).
 
-The largest ship has 200 lockers, 300 items, 200 meals of 30 foods each, a 60-day rotation and 1,000 people. Its plan took 5 to 7 s and about 60 MB. With five dates for each food it took 4 to 10 s and up to 90 MB. One with 30 meals usually takes well under a second, or up to 2 s if every food has a dozen dates.
+The largest ship has 200 lockers, 300 items, 200 meals of 30 foods each, a 60-day rotation and 1,000 people. Its plan took 5 to 7 s and about 60 MB. With five dates for each food it took 4 to 10 s and up to 90 MB. One with 30 meals usually takes well under a second, or up to 2 s if every food has a dozen dates. Undoing a request takes about as long as making it, which was under 2 s for a write-off of 1,492 lots, and 5 to 7 s for one of 5,960.
