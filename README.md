@@ -104,18 +104,18 @@ The rules are numbered as in NOTES.md.
 - The cook is only sent to real lockers, and over all the days no lot gives more than the records place in it (rule 6).
 - The days run on from the ship's date, and no pick is from a lot that's past its date on its day (rule 13).
 - Taking all that's listed never breaks into the reserve, or the water that the crew will drink until the latest arrival (rule 1). On any date, as much of the reserve is still good as if nothing had been cooked (rule 14).
-- `complete_days` and `usual_rotation_days` are never more than the stores support: some choice of meals fills that many days, and leaves each day its drinking water (rule 3). From each day on, those meals need no more than is good on that day and isn't set aside. The outlook is `enough` just when the complete days reach the latest arrival.
+- `complete_days` and `usual_rotation_days` are never more than the stores support. Some choice of meals fills that many days with food that's still good, without using the reserve, and leaves each day its drinking water (rule 3).
+- The outlook is `enough` just when the complete days reach the latest arrival.
 
-These are proved of a plan that's given. The searches that choose the meals aren't proved. Each day that they propose is checked on every call (src/menu.stet), and that check is proved to pass just the days that keep to the rules. If a search broke one, the request would get a 500.
+That's proved of any plan that's given, but not that it's the best: one with too few days would meet all of these. The searches that choose the meals aren't proved. Each day that they propose is checked on every call (src/menu.stet), and that check is proved to pass just the days that keep to the rules. If a search broke one, the request would get a 500.
 
 **Proved** of the records:
-- Given what's aboard, the reserve, the days to go and the water drawn today, what's free for cooking is exactly what's left after the reserve and the drinking water (src/supply.stet).
-- The write-off route gives the ledger nothing but write-offs, and only for the locker in its path (src/movements.stet).
-- The undo route gives the ledger nothing but records of kind `undone`, which the database then checks.
+- Two sums are right: how much water the crew still has to drink, and how much of an item is left for cooking after that and the reserve (src/supply.stet). That a take for cooking keeps to them isn't proved, but the database checks it.
+- A write-off asks only for records of kind `written_off`, in the locker that was named. An undo asks only for records of kind `undone` (src/movements.stet). Which lots and amounts they record isn't proved, but the database checks it.
 
 **Checked each time that records are read for a plan,** since the proofs start from it: water and gas are among the items, and so is each food of each meal. No meal lists an item twice, and no two items, meals or lockers share an id. Each item's lots add up to what's aboard.
 
-**Checked by the database at every commit,** whichever route writes (src/database.stet):
+**Checked by the database at every commit,** whichever route writes (src/database.stet). It only sees the records that are made, so a request that recorded nothing would pass:
 - A take for cooking leaves the reserve and the drinking water whole. The database works those out for itself, and stamps each record with the ship's date to do so (rule 1).
 - A take for cooking is from a lot that isn't past its date, and leaves at least the reserve in lots that keep as long as that one (rules 13 and 14).
 - What a transaction moves out of a lot goes into lots of the same item and date (rule 15). Only food has a date.
@@ -128,14 +128,14 @@ These are proved of a plan that's given. The searches that choose the meals aren
 A search over generated requests fails if a route runs into one of these and answers 500.
 
 **Only tested:**
-- Reading the records for a plan or a take: the amounts, the lots' dates, the recipes, the ship's date, the days to go, the water drawn today and the sittings that are over. That each route records what it was sent, and that a take which keeps to the rules is accepted. For the stores and the voyage, the server is compared with a plain model over runs of generated requests (src/server_model.tests).
+- Reading the records for a plan or a take: the amounts, the lots' dates, the reserves, the recipes, the number aboard and their ration, the ship's date, the days to go, the water drawn today and the sittings that are over. That each route records what it was sent, and that a take which keeps to the rules is accepted. For the stores and the voyage, the server is compared with a plain model over runs of generated requests (src/server_model.tests).
 - Which lots a request touches, and which refusal it gets. That the plan picks earliest first over the whole ship, and what's `going_off`. These are compared with a model that keeps each gram (src/lots_model.tests).
 - That an undo takes back the request that was named, and which refusal it gets. That an undone draw or count has no part in the day's drinking water. These are compared with the same two models, apart from `too_much`, which only has examples.
 - That the ship's clock changes only when an offset is given (rule 10). It's compared with that model's after each request.
 - That a new name is trimmed, and is accepted if it looks like no other.
 - That the rules hold when watches act at once, and that a retry or a crash doesn't repeat or split a write-off or an undo.
 - That there's a plan at all, and that it has the most days and the fewest swaps. On small ships, with dates and without, the planner is compared with models that try everything. On large ones it may find fewer days or swap more.
-- The rest of a plan: `first_short_day`, `instead_of`, `complete_days_at_most`, the other two outlooks, and that `usual_rotation_days` has no swap. Which locker is chosen, if several would do.
+- The rest of a plan: `first_short_day`, `instead_of`, `complete_days_at_most`, the days to each arrival, the other two outlooks, and that the usual meals, with no swap, last for `usual_rotation_days`. Which locker is chosen, if several would do.
 - Which resource runs out first. On small ships, the model checks that more of it makes the difference to another day. Where a search gives up, it's a best guess.
 - Who may call each route (rule 7), and that a token which has been ended starts no write (rule 9) and never signs in again (rule 11).
 
