@@ -66,7 +66,12 @@ pub fn put_in(locker_id: Int, item_id: Int, amount: Int) {
   expect skipper().post("/lockers/{locker_id}/stow", goods(item_id, amount)).status() == 201
 }
 
-// The same, for one lot. If `use_by` is none, it's left out of the request.
+pub fn make_water(locker_id: Int, ml: Int) {
+  body = json.object().put("amount", ml).finish()
+  expect skipper().post("/lockers/{locker_id}/water-made", body).status() == 201
+}
+
+// Like `goods`, for one lot. If `use_by` is none, it's left out of the request.
 pub fn lot(item_id: Int, amount: Int, use_by: Str?) -> json.Writer {
   body = json.object().put("item_id", item_id).put("amount", amount)
   if use_by is some(name) { body.put("use_by", name) } else { body }

@@ -88,6 +88,43 @@ test "water that was recorded as drunk by mistake is set aside again once the ta
   })
 }
 
+// Ten people have just the 150 litres that they'll drink, and a watch draws some of it.
+fn draw_from_last_tank(ml: Int) -> Int {
+  tank = new_locker("Tank")
+  put_in(tank, water_id, 150_000)
+  expect scene.put_voyage(10, "2027-03-05", ml_per_person: 3_000).status() == 200
+  expect take_out(tank, water_id, ml, "drinking").status() == 201
+  tank
+}
+
+test "drinking water that's stowed back in its tank is set aside again, unlike water that's made" {
+  with_server(() => {
+    (tank, rice) = (draw_from_last_tank(30_000), new_food("Rice"))
+    put_in(tank, rice, 100_000)
+    boiled = scene.new_meal(scene.Dish { name: "Rice", water_ml: 100, foods: [(rice, 100)] })
+    _ = scene.rotate([[boiled; 3]])
+
+    put_in(tank, water_id, 27_000)
+    expect is_refused(take_out(tank, water_id, 1, "cooking"), "set_aside")
+    expect skipper().get("/plan").int_at("complete_days") == 0
+
+    scene.make_water(tank, 27_000)
+    expect_free(tank, 27_000)
+  })
+}
+
+test "water that's stowed beyond what was drawn, or in another locker, is new water" {
+  with_server(() => {
+    tank = draw_from_last_tank(3_000)
+    stowed = skipper().post("/lockers/{tank}/stow", scene.goods(water_id, 50_000))
+    expect is_refused(take_out(tank, water_id, 47_001, "cooking"), "set_aside")
+
+    expect scene.undo(stowed.int_at("entries.0.id")).status() == 201
+    put_in(new_locker("Cask"), water_id, 50_000)
+    expect_free(tank, 50_000)
+  })
+}
+
 test "no water goes to the galley while the arrival is unknown" {
   with_server(() => {
     tank = new_locker("Tank")
