@@ -406,6 +406,23 @@ test "a draw or a count that's been undone has no part in the day's drinking wat
   })
 }
 
+test "water that's stowed in a tank after a draw from it isn't taken to have been drunk" {
+  with_server(() => {
+    (tank, cask) = (new_locker("Tank"), new_locker("Cask"))
+    set_sail(people: 1, latest: "2027-03-01")
+    put_in(tank, water_id, 3_000)
+    _ = take_out(tank, water_id, 2_000, "drinking")
+    for locker in [tank, cask] { put_in(locker, water_id, 500) }
+    scene.make_water(tank, 300)
+    put_in(tank, water_id, 70)
+    expect scene.undo(newest_id()).status() == 201
+
+    // Of the 2,300 that are aboard, 500 are still to be drunk.
+    expect is_cooked(cask, water_id, 500)
+    expect_free_water(tank, 1_300)
+  })
+}
+
 test "undoing yesterday's draw leaves today's drinking water alone" {
   with_server(() => {
     tank = new_locker("Tank")

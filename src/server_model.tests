@@ -110,16 +110,25 @@ fn Model.set_arrival(edit self) {
   @expect_clock(scene.arrive_between(date_of(@today()), date_of(@latest_day)))
 }
 
-fn Model.stow(edit self, locker: Int, item: Int) {
-  amount = 1 + Sim.below(30)
-  reply = if item == water and Sim.below(2) == 0 {
-    post(locker, "water-made", json.object().put("amount", amount).finish())
-  } else {
-    post(locker, "stow", goods(item + 1, amount))
-  }
-
-  @remember(reply)
+// Water that's stowed in a tank after a draw from it may be that draw, coming back.
+fn Model.stow(edit self, locker: Int, item: Int, amount: Int) {
+  drunk = if item == water and @is_tapped_today(locker) { -amount } else { 0 }
+  @remember(post(locker, "stow", goods(item + 1, amount)), drunk)
   @held[locker][item] += amount
+}
+
+fn Model.make_water(edit self, locker: Int, ml: Int) {
+  @remember(post(locker, "water-made", json.object().put("amount", ml).finish()))
+  @held[locker][water] += ml
+}
+
+fn Model.stock_up(edit self, locker: Int, item: Int) {
+  amount = 1 + Sim.below(30)
+  if item == water and Sim.below(2) == 0 {
+    @make_water(locker, amount)
+  } else {
+    @stow(locker, item, amount)
+  }
 }
 
 // Returns whether the amount came out, as it has to if the locker holds it.
@@ -228,6 +237,7 @@ type Action =
   | move
   | count
   | correct_water
+  | top_up_water
   | write_off
   | undo
   | set_reserve
@@ -240,7 +250,7 @@ fn Model.act(edit self, action: Action) {
   (locker, item) = (Sim.below(locker_count), Sim.below(item_count))
   amount = draw_amount(@held[locker][item])
   match action {
-    :stow => @stow(locker, item)
+    :stow => @stock_up(locker, item)
     :cook => @cook(locker, item)
     :cook_water => @cook(locker, water)
     :drink => @drink(locker)
@@ -255,6 +265,7 @@ fn Model.act(edit self, action: Action) {
     }
     :count => @count(locker, item, Sim.below(30))
     :correct_water => @count(locker, water, max(@held[locker][water] + Sim.below(8) - 2, 0))
+    :top_up_water => @stow(locker, water, 1 + Sim.below(6))
     :write_off => @write_off(locker)
     :undo => @undo()
     :set_reserve => {
@@ -295,12 +306,11 @@ fn Model.expect_lockers(self) {
   }
 }
 
-// Fills the first locker, and sets a reserve that leaves just 1 ml to cook with.
+// Fills the first locker, sets a reserve that leaves just 1 ml to cook with, and cooks with that.
 fn Model.expect_free_water(edit self) {
   if @is_overdue() { return }
 
-  @remember(post(0, "stow", goods(water + 1, 50)))
-  @held[0][water] += 50
+  @make_water(0, 50)
   @reserves[water] += @free(water) - 1
   scene.keep_back(water + 1, @reserves[water])
   expect is_refused(scene.take_out(1, water + 1, 2, "cooking"), "set_aside")
@@ -371,7 +381,7 @@ fn provision() -> Model {
   model.set_voyage()
   for locker in 0..locker_count {
     _ = scene.new_locker("Locker {locker}")
-    for item in 0..item_count { model.stow(locker, item) }
+    for item in 0..item_count { model.stock_up(locker, item) }
   }
 
   model
@@ -392,8 +402,8 @@ test "each request is refused or recorded as the rules say, and the plan follows
   })
 }
 
-// Few of the runs above draw water to drink and then change the day or count the tank, so these do
-// little else.
+// Few of the runs above draw water to drink and then change the day, count the tank or stow in it,
+// so these do little else.
 test "the water that's kept from cooking is what the crew have still to drink" (_seed: u64) {
   set_time_limit(5m)
   with_server(() => {
@@ -401,8 +411,33 @@ test "the water that's kept from cooking is what the crew have still to drink" (
     for _ in 0..15 {
       model.act(sim.one_of([Action.drink, :drink, :drink_with_slip]))
       model.act(sim.one_of([Action.set_voyage, :set_voyage, :wait, :count, :correct_water]))
+      for _ in 0..Sim.below(3) { model.act(:top_up_water) }
       for _ in 0..Sim.below(3) { model.undo() }
       model.expect_free_water()
+    }
+  })
+}
+
+// The model only sets the scene here, so this would fail even if it shared the server's mistake.
+test "drawing water to drink and stowing it back never frees any for cooking" (_seed: u64) {
+  set_time_limit(5m)
+  with_server(() => {
+    var model = provision()
+    for _ in 0..10 {
+      model.act(sim.one_of([Action.drink, :drink_with_slip, :top_up_water, :set_voyage, :undo]))
+      model.expect_free_water()
+
+      tank = Sim.below(locker_count)
+      var out = min(1 + Sim.below(12), model.held[tank][water])
+      if out == 0 { continue }
+
+      _ = model.remove(tank, water, out, scene.take_out(tank + 1, water + 1, out, "drinking"), out)
+      while out > 0 and Sim.below(4) > 0 {
+        back = 1 + Sim.below(out)
+        model.stow(tank, water, back)
+        out -= back
+        expect is_refused(scene.take_out(tank + 1, water + 1, 1, "cooking"), "set_aside")
+      }
     }
   })
 }
