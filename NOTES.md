@@ -21,6 +21,7 @@
 15. Moving food never changes its date.
 16. A request is undone whole or not at all, and never twice, even if two watches try at once.
 17. Undoing changes only the lots that the request changed, each by exactly the opposite amount.
+18. Drawing water to drink and stowing it back in its tank on the same day never leaves more free for cooking than before.
 
 ## Other rules
 - The emergency reserve is an amount of any item, food and gas as well as water, that the skipper sets for the whole ship. It isn't tied to a locker, so after a flood it's made up from what's left.
@@ -30,7 +31,7 @@
 - A `use_by` of null is the same as leaving it out. Stowing with `"none"` is stowing undated. Water and gas may be named by `"none"`, but a date for them gets 400 on every route. A date is in the years 1 to 9999.
 - The crew's drinking water is everyone's daily ration up to and including the *latest* arrival date. Water that the watermaker hasn't made yet isn't counted.
 - Once the latest arrival date has passed, there's no plan, and no water may be taken for cooking, until the skipper gives new dates.
-- If a count finds extra water in a tank that was drawn from today, the extra is taken off today's draws, and is kept for drinking again. If it was really water that nobody recorded making, up to a day's ration too much is kept until midnight.
+- Water that's stowed in a tank after a draw from it today, or that a count then finds there as extra, is taken off today's draws, and is kept for drinking again. If it was really new water, up to a day's ration too much is kept until midnight.
 - Only a take *for cooking* is refused for breaking into the reserve or the drinking water. One for drinking or for any other purpose isn't, so the records can always say what really happened.
 - The resource that runs out first is the one that ends the complete days: more of it would give another day, by itself or along with other items. More of a food means more that keeps. If several would, it's water if there's none to drink, and otherwise the plan leans to what the usual rotation's meals lack. So a ship that lives on biscuit for want of gas is told "gas". If water and gas are both lacking, it's told "water", though more water alone wouldn't add a day.
 - With dozens of meals the search may give up, and `complete_days` is then a day or two short, or about 2 to 5% on the largest ship. So the outlook can be `short` when the stores would just do, and a crew that follows a plan with nothing to spare can lose a day of it. `complete_days_at_most` is higher whenever that may be so. Many dates make the search give up sooner, and it may then swap more meals than it had to. On the largest ship with dates, `complete_days_at_most` can be far too hopeful.
@@ -38,7 +39,7 @@
 - Every day has breakfast, lunch and dinner, and everyone eats the same meal. A meal may stand in at the sittings that it `suits`, and at any where the rotation has it.
 - If the water won't cover drinking until the latest arrival, only meals that need no water are planned. A day past the latest arrival needs drinking water too, and no complete day drinks the reserve.
 - Water that's recorded as taken for drinking today counts toward today's ration, and never toward tomorrow's. Its day is the one that the ship's clock showed when it was recorded, so water that's drawn before there's a voyage counts toward no ration.
-- Once a draw for drinking or a count has been undone, the day's drinking water is worked out as if it had never been made. So undoing today's draw sets that water aside again, and undoing yesterday's leaves today's ration alone.
+- Once a draw for drinking, a stow or a count has been undone, the day's drinking water is worked out as if it had never been made. So undoing today's draw sets that water aside again, and undoing yesterday's leaves today's ration alone.
 - A record's time, and so the day on which a take for cooking is judged, comes from the database's clock. The plan goes by the server's.
 - The plan has all of today's sittings until the cook marks them as served. Till then, stores that were already taken for them are counted twice, which errs on the safe side.
 - At each sitting, a usual meal keeps its earliest days and its stand-ins come later, so an early arrival spares the crew some swaps. But a stand-in comes early where its food wouldn't keep. Stand-ins take turns as far as the stores allow.

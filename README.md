@@ -69,6 +69,9 @@ Food may be stowed with a `use_by` date, even a past one, and is good through th
 - A count that names no lot gets 409 `which_lot` if the locker holds any of that item with a date. To correct a date, count the wrong lot as 0, and then count the right one.
 - A take for cooking passes over food that's past its date. It gets 409 `not_enough` if the amount isn't there at all, else `past_use_by` if too little of it is good, else `set_aside` if it breaks into the reserve, which is whatever keeps longest in the whole ship.
 
+### Putting drinking water back
+Water that's stowed in a tank after a draw for drinking from it on the same day comes off that day's draws, so it's kept for drinking again. The service can't know where stowed water came from, and goes by the tank alone. **Water that's recorded as made, or stowed in another locker, counts as new water,** and may be cooked with even if it was really left over from a draw. So stow what's left over in the tank that it came from, on the same day, and record new water as made.
+
 ### Undoing
 An undo takes back the whole request that made a record, whoever sent it and however long ago: every lot of a take or a write-off, and both ends of a move. Any of its records may be named. For each of them, in order, it adds one of kind `undone`, with the same locker, item and `use_by`, the opposite `change`, and the original's id as `undoes`. Other kinds leave `undoes` out. The originals stay as they are, and so do the sittings that are marked as served.
 
@@ -116,7 +119,7 @@ That's proved of any plan that's given, but not that it's the best: one with too
 **Checked each time that records are read for a plan,** since the proofs start from it: water and gas are among the items, and so is each food of each meal. No meal lists an item twice, and no two items, meals or lockers share an id. Each item's lots add up to what's aboard.
 
 **Checked by the database at every commit,** whichever route writes (src/database.stet). It only sees the records that are made, so a request that recorded nothing would pass:
-- A take for cooking leaves the reserve and the drinking water whole. The database works those out for itself, and stamps each record with the ship's date to do so (rule 1).
+- A take for cooking leaves the reserve and the drinking water whole. The database works those out for itself, and stamps each record with the ship's date to do so (rule 1). It doesn't take water for drunk if it was stowed back in its tank that day (rule 18).
 - A take for cooking is from a lot that isn't past its date, and leaves at least the reserve in lots that keep as long as that one (rules 13 and 14).
 - What a transaction moves out of a lot goes into lots of the same item and date (rule 15). Only food has a date.
 - A write-off leaves its locker empty, and its transaction records nothing else, there or in any other locker (rule 4).
@@ -130,7 +133,8 @@ A search over generated requests fails if a route runs into one of these and ans
 **Only tested:**
 - Reading the records for a plan or a take: the amounts, the lots' dates, the reserves, the recipes, the number aboard and their ration, the ship's date, the days to go, the water drawn today and the sittings that are over. That each route records what it was sent, and that a take which keeps to the rules is accepted. For the stores and the voyage, the server is compared with a plain model over runs of generated requests (src/server_model.tests).
 - Which lots a request touches, and which refusal it gets. That the plan picks earliest first over the whole ship, and what's `going_off`. These are compared with a model that keeps each gram (src/lots_model.tests).
-- That an undo takes back the request that was named, and which refusal it gets. That an undone draw or count has no part in the day's drinking water. These are compared with the same two models, apart from `too_much`, which only has examples.
+- That an undo takes back the request that was named, and which refusal it gets. That an undone draw, stow or count has no part in the day's drinking water. These are compared with the same two models, apart from `too_much`, which only has examples.
+- That drawing water and stowing it back frees none for cooking (rule 18), over generated draws and stows.
 - That the ship's clock changes only when an offset is given (rule 10). It's compared with that model's after each request.
 - That a new name is trimmed, and is accepted if it looks like no other.
 - That the rules hold when watches act at once, and that a retry or a crash doesn't repeat or split a write-off or an undo.

@@ -385,9 +385,7 @@ pub Migrations is db.Schema {
         """,
     ),
 
-    // This says again what src/set_aside.stet works out, and shares no code with it. It has no
-    // message, since the route refuses such a take first, and a 500 is what the tests notice. With
-    // no voyage, or one that's overdue, the drinking water is null, and that breaks the rule.
+    // cooking_spares_what_is_not_yet_drunk has taken its place.
     db_rules.on_insert(
       "cooking_spares_what_is_still_to_drink",
       "entry",
@@ -415,5 +413,37 @@ pub Migrations is db.Schema {
         """,
     ),
     db_rules.drop("cooking_spares_drink_and_reserve"),
+
+    // This says again what src/set_aside.stet works out, and shares no code with it. It has no
+    // message, since the route refuses such a take first, and a 500 is what the tests notice. With
+    // no voyage, or one that's overdue, the drinking water is null, and that breaks the rule.
+    db_rules.on_insert(
+      "cooking_spares_what_is_not_yet_drunk",
+      "entry",
+      """
+        new.kind <> 'taken_for_cooking'
+          or (select sum(amount) from stock where item_id = new.item_id)
+            - (select coalesce(sum(amount), 0) from reserve where item_id = new.item_id)
+            >= case when new.item_id <> 1 then 0 else (
+              select people * drinking_ml_per_person * (latest_arrival - new.ship_date)
+                + greatest(0, people * drinking_ml_per_person - (
+                  select greatest(0, coalesce(-sum(change), 0)) from entry
+                  where item_id = new.item_id and ship_date = new.ship_date
+                    and entry.id not in (
+                      select undoes from entry where item_id = new.item_id and undoes is not null)
+                    and (kind = 'taken_for_drinking'
+                      or kind in ('stowed', 'counted') and change > 0 and exists (
+                        select 1 from entry draw
+                        where draw.item_id = new.item_id and draw.ship_date = new.ship_date
+                          and draw.kind = 'taken_for_drinking'
+                          and draw.locker_id = entry.locker_id and draw.id < entry.id
+                          and draw.id not in (
+                            select undoes from entry
+                            where item_id = new.item_id and undoes is not null)))))
+              from voyage
+              where water_id = new.item_id and latest_arrival >= new.ship_date) end
+        """,
+    ),
+    db_rules.drop("cooking_spares_what_is_still_to_drink"),
   ]
 }

@@ -21,8 +21,7 @@ const sittings: List<Text> = ["breakfast", "lunch", "dinner"]
 
 data Record is json.Json { id: Int, locker_id: Int, item_id: Int, kind: Text, change: Int }
 
-// `drunk` is what it added to the water that the crew were given on its day.
-data Request { records: List<Record>, day: Int, drunk: Int }
+data Request { records: List<Record>, day: Int }
 
 // A day is counted from 2027-03-01, and an hour from its start in UTC.
 type Model {
@@ -44,16 +43,22 @@ fn date_of(day: Int) -> Text {
 fn Model.today(self) -> Int { (@hour + @utc_offset_hours).floor_div(24) }
 fn Model.is_overdue(self) -> Bool { @today() > @latest_day }
 
-// What the crew were given, by the day that it then was aboard.
+// What the crew were given, by the day that it then was aboard. Water that's stowed or found in a
+// tank after a draw from it may have come back, or never have been drawn.
 fn Model.drunk_on(self, day: Int) -> Int {
-  @requests.filter(request => request.day == day).sum(request => request.drunk)
-}
+  var drunk = 0, tapped = Set<Int>()
+  for record in @requests.filter(request => request.day == day).flat_map(each => each.records) {
+    if record.item_id != water + 1 { continue }
 
-fn Model.is_tapped_today(self, locker: Int) -> Bool {
-  @requests.any(request => {
-    first = request.records[0]
-    request.day == @today() and first.kind == "taken_for_drinking" and first.locker_id == locker + 1
-  })
+    if record.kind == "taken_for_drinking" {
+      drunk -= record.change
+      tapped.add(record.locker_id)
+    } else if tapped.has(record.locker_id) and record.kind is "stowed" | "counted" {
+      drunk -= max(record.change, 0)
+    }
+  }
+
+  drunk
 }
 
 fn Model.to_drink_through(self, last_day: Int) -> Int {
@@ -81,10 +86,10 @@ fn post(locker: Int, action: Str, body: Str) -> Reply {
   skipper().post("/lockers/{locker + 1}/{action}", body)
 }
 
-fn Model.remember(edit self, reply: Reply, drunk: Int = 0) {
+fn Model.remember(edit self, reply: Reply) {
   expect reply.status() == 201
   records = json.decode<List<Record>>(reply.json_at("entries"))
-  if not records.is_empty() { @requests.push(Request { records, day: @today(), drunk }) }
+  if not records.is_empty() { @requests.push(Request { records, day: @today() }) }
 }
 
 fn draw_amount(limit: Int) -> Int { max(sim.one_of([limit, limit + 1, 1 + Sim.below(6)]), 1) }
@@ -110,10 +115,8 @@ fn Model.set_arrival(edit self) {
   @expect_clock(scene.arrive_between(date_of(@today()), date_of(@latest_day)))
 }
 
-// Water that's stowed in a tank after a draw from it may be that draw, coming back.
 fn Model.stow(edit self, locker: Int, item: Int, amount: Int) {
-  drunk = if item == water and @is_tapped_today(locker) { -amount } else { 0 }
-  @remember(post(locker, "stow", goods(item + 1, amount)), drunk)
+  @remember(post(locker, "stow", goods(item + 1, amount)))
   @held[locker][item] += amount
 }
 
@@ -132,20 +135,14 @@ fn Model.stock_up(edit self, locker: Int, item: Int) {
 }
 
 // Returns whether the amount came out, as it has to if the locker holds it.
-fn Model.remove(
-  edit self,
-  locker: Int,
-  item: Int,
-  amount: Int,
-  reply: Reply,
-  drunk: Int = 0,
-) -> Bool {
+fn Model.remove(edit self, locker: Int, item: Int, amount: Int, reply: Reply) -> Bool {
   if amount > @held[locker][item] {
     expect is_refused(reply, "not_enough")
     return false
   }
 
-  @remember(reply, drunk)
+  @remember(reply)
+  expect reply.int_at("entries.0.change") == -amount
   @held[locker][item] -= amount
   true
 }
@@ -163,28 +160,25 @@ fn Model.cook(edit self, locker: Int, item: Int) {
   }
 }
 
-fn Model.drink(edit self, locker: Int) {
-  ml = 1 + Sim.below(6)
+fn Model.drink(edit self, locker: Int, ml: Int) {
   reply = scene.take_out(locker + 1, water + 1, ml, "drinking")
-  _ = @remove(locker, water, ml, reply, drunk: ml)
+  if @remove(locker, water, ml, reply) {
+    expect reply.text_at("entries.0.kind") == "taken_for_drinking"
+  }
 }
 
 // A watch leader records the whole tank as drawn, and puts that right with a count.
 fn Model.drink_with_slip(edit self, locker: Int) {
-  held = @held[locker][water]
+  held = copy @held[locker][water]
   if held == 0 { return }
 
   really_drawn = min(Sim.below(4), held)
-  @remember(scene.take_out(locker + 1, water + 1, held, "drinking"), drunk: held)
-  @remember(post(locker, "count", goods(water + 1, held - really_drawn)), really_drawn - held)
-  @held[locker][water] -= really_drawn
+  @drink(locker, held)
+  @count(locker, water, held - really_drawn)
 }
 
-// Water that's found in a tank after a draw from it may never have been drawn.
 fn Model.count(edit self, locker: Int, item: Int, found: Int) {
-  surplus = max(found - @held[locker][item], 0)
-  drunk = if item == water and @is_tapped_today(locker) { -surplus } else { 0 }
-  @remember(post(locker, "count", goods(item + 1, found)), drunk)
+  @remember(post(locker, "count", goods(item + 1, found)))
   @held[locker][item] = found
 }
 
@@ -253,7 +247,7 @@ fn Model.act(edit self, action: Action) {
     :stow => @stock_up(locker, item)
     :cook => @cook(locker, item)
     :cook_water => @cook(locker, water)
-    :drink => @drink(locker)
+    :drink => @drink(locker, 1 + Sim.below(6))
     :drink_with_slip => @drink_with_slip(locker)
     :use_up =>
       _ = @remove(locker, item, amount, scene.take_out(locker + 1, item + 1, amount, "other"))
@@ -431,7 +425,7 @@ test "drawing water to drink and stowing it back never frees any for cooking" (_
       var out = min(1 + Sim.below(12), model.held[tank][water])
       if out == 0 { continue }
 
-      _ = model.remove(tank, water, out, scene.take_out(tank + 1, water + 1, out, "drinking"), out)
+      model.drink(tank, out)
       while out > 0 and Sim.below(4) > 0 {
         back = 1 + Sim.below(out)
         model.stow(tank, water, back)

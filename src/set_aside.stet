@@ -24,8 +24,8 @@ pub fn drinking(edit tx: Tx, crossing: Voyage, now: Moment) -> Drinking {
   }
 }
 
-// A count that finds extra water in a tank may be correcting a draw from it, so the crew aren't
-// taken to have had that water. A draw or a count that's been undone is left out.
+// Water that's stowed in a tank after a draw from it, or that a count then finds there, may be part
+// of that draw, so the crew aren't taken to have had it. A record that's been undone is left out.
 fn drawn_to_drink(edit tx: Tx, day: Date) -> Size {
   row.required(tx.one<Size>("""
     select greatest(0, coalesce(-sum(change), 0))::bigint
@@ -35,7 +35,7 @@ fn drawn_to_drink(edit tx: Tx, day: Date) -> Size {
           over (partition by locker_id) as first_draw
       from {ledger.standing()} where ship_date = {day} and item_id = {units.water_id}) water
     where kind = {Kind.taken_for_drinking}
-      or (kind = {Kind.counted} and change > 0 and id > first_draw)
+      or (kind in ({Kind.stowed}, {Kind.counted}) and change > 0 and id > first_draw)
     """))
 }
 
