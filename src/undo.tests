@@ -149,6 +149,36 @@ test "a count that found no difference overtakes too, and one of another lot doe
   })
 }
 
+// A's only chicken was spoiled by mistake, and then counted with no date.
+fn expect_counted_once(spoiled: Int, counted: Int) {
+  expect is_refused(undo(spoiled), "overtaken") and held(a, chicken) == 100
+  expect undo(counted).status() == 201 and undo(spoiled).status() == 201
+  expect skipper().get("/lockers/{a}").json_at("contents.0.lots")
+    == `[{"use_by":"2027-03-02","amount":100}]`
+}
+
+test "a count with no date overtakes a dated lot too, until it's undone" {
+  names_none = each(false, true)
+  with_ship(() => {
+    put_lot(a, chicken, 100, "2027-03-02")
+    spoiled = id_in(send("spoil", a, chicken, 100))
+    counted = id_in(send("count", a, chicken, 100, if names_none { "none" } else { none }))
+    expect_counted_once(spoiled, counted)
+  })
+}
+
+test "a dated lot isn't overtaken by a count of another date, item or locker" {
+  with_ship(() => {
+    for use_by in ["2027-03-02", "2027-03-04"] { put_lot(a, chicken, 100, use_by) }
+    put_in(a, rice, 100)
+    spoiled = id_in(send("spoil", a, chicken, 100, "2027-03-02"))
+    expect send("count", a, chicken, 90, "2027-03-04").status() == 201
+    expect send("count", a, rice, 80).status() == 201
+    expect send("count", b, chicken, 0).status() == 201
+    expect undo(spoiled).status() == 201 and held(a, chicken) == 190
+  })
+}
+
 test "a later write-off overtakes whatever was recorded in its locker, if it removed anything" {
   has_chicken = each(true, false)
   with_ship(() => {
@@ -230,6 +260,20 @@ test "two watches who undo an old move at once, by its two ends, only undo it on
     expect replies.count(reply => is_refused(reply, "already_undone")) == 1
     expect held(a, rice) == 500 and contents(b) == "[]" and record_count() == 5
   })
+}
+
+test "a count with no date that an older build recorded overtakes a dated lot" {
+  inserts: List<Sql> = [
+    "insert into locker (name) values ('A')",
+    "insert into item (name, unit) values ('Rice', 'g'), ('Chicken', 'g')",
+    """
+      with stocked as (insert into stock values (1, 4, 0, '2027-03-02'), (1, 4, 100, 'infinity'))
+      insert into entry (locker_id, item_id, use_by, kind, change, account_id)
+      values (1, 4, '2027-03-02', 'stowed', 100, 1), (1, 4, '2027-03-02', 'spoiled', -100, 1),
+        (1, 4, 'infinity', 'counted', 100, 1)
+      """,
+  ]
+  scene.with_upgraded_server(steps: 37, inserts, () => expect_counted_once(spoiled: 2, counted: 3))
 }
 
 test "requests that share a time or a transaction's id are undone separately" {
