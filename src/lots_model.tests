@@ -166,8 +166,9 @@ fn Record.gram(self) -> Gram {
 }
 
 fn Record.overtakes(self, earlier: Record) -> Bool {
-  (@kind == "counted" and @gram() == earlier.gram())
-    or (@kind == "written_off" and @locker_id == earlier.locker_id)
+  is_of_its_lot = @use_by == "none" or @use_by == earlier.use_by
+  @locker_id == earlier.locker_id
+    and (@kind == "written_off" or (@kind == "counted" and is_of_its_lot))
 }
 
 fn Model.refusal_to_undo(self, at: Int) -> Text? {
@@ -364,6 +365,32 @@ test "an undo takes back just its own request, or gets the first refusal that ap
       model.act(sim.one_of([Action.stow, :stow, :cook, :spoil, :move, :move, :count, :write_off]))
       model.undo()
       model.expect_lockers()
+    }
+  })
+}
+
+// The model only sets the scene here, so this would fail even if it shared the server's mistake.
+test "no undo of an earlier request changes a locker that's been counted with no date" (
+  _seed: u64,
+) {
+  set_time_limit(5m)
+  with_server(() => {
+    var model = provision()
+    for _ in 0..8 {
+      model.act(sim.one_of([Action.stow, :cook, :spoil, :move, :count, :write_off]))
+    }
+
+    // A count can only leave out the lot once the locker has nothing dated.
+    (locker, names_none) = (1 + Sim.below(locker_count), Sim.below(2) == 0)
+    there = scene.held(locker, rice)
+    if there > 0 and not names_none { _ = model.post(locker, "spoil", body(there, none)) }
+
+    count = body(Sim.below(5), if names_none { undated } else { none }).finish()
+    expect skipper().post("/lockers/{locker}/count", count).status() == 201
+    counted = skipper().get("/lockers/{locker}").body
+    for request in reverse model.requests {
+      _ = scene.undo(request.records[0].id)
+      expect skipper().get("/lockers/{locker}").body == counted
     }
   })
 }
