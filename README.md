@@ -81,7 +81,7 @@ The reply is 201 with the new `entries`, or 404 for an unknown id, or else 409 w
 |-|-|
 | `cannot_undo` | The record is itself of kind `undone` |
 | `already_undone` | Its request has been undone |
-| `overtaken` | A later request has recorded a count of one of its lots, or a write-off in one of its lockers, and that hasn't been undone |
+| `overtaken` | A later request has recorded a count of one of its lots, or a write-off in one of its lockers, and that hasn't been undone. A count with no date, whether it names `"none"` or no lot, does so for every lot of that item in that locker |
 | `not_enough` | A lot no longer holds what would come out of it. Other lots don't make up for that |
 | `too_much` | A locker would go over its limit |
 

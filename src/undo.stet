@@ -43,13 +43,15 @@ fn request_of(edit tx: Tx, id: Int) -> List<Entry> {
 }
 
 // A count or a write-off says what's really there, so it has already put an earlier mistake right.
+// What's counted with no date may be food that the records had lost from any of the item's lots.
 fn first_to_overtake(edit tx: Tx, ids: [Int]) -> Int? {
   tx.one<Int>("""
     with own as (select id, locker_id, item_id, use_by from {access.entries()} where id = any({ids}))
     select id from {ledger.standing()}
     where id > (select max(id) from own) and locker_id in (select locker_id from own)
       and (kind = {Kind.written_off} or kind = {Kind.counted}
-        and (locker_id, item_id, use_by) in (select locker_id, item_id, use_by from own))
+        and ((locker_id, item_id, use_by) in (select locker_id, item_id, use_by from own)
+          or use_by = 'infinity' and (locker_id, item_id) in (select locker_id, item_id from own)))
     order by id limit 1
     """)
 }
