@@ -1,7 +1,7 @@
 # Notes
 
 ## Open questions for the owner
-- Writing off a locker that the records show as empty makes no record, so it overtakes nothing, and couldn't itself be undone. An earlier take or spoil can then still be undone, which puts its stores back in the flooded locker. Should such a write-off leave a record?
+None.
 
 ## Rules that must always hold
 1. Our drinking water and the emergency reserve are never spent on cooking.
@@ -48,6 +48,7 @@
 - An undo isn't refused for breaking into the reserve or the drinking water, or for putting back food that's past its date. A count overtakes earlier requests even if it found no difference.
 - One request is later than another if its records have higher ids, whatever the clock said. The oldest records, from before each had its transaction's id, are taken for one request if they have the same account, kind and time, to the microsecond.
 - A locker that's been written off can be used again, as for what's salvaged.
+- Writing off a locker that the records show as empty leaves no record, so it overtakes nothing. If an undo then puts stores back in it, it has to be written off again.
 - The latest arrival has to be today or within a year. An earliest arrival that has passed counts as today.
 - A meal can't be removed while it's in the rotation. A locker holds at most 1,000,000,000 of an item, in all its lots together.
 - Account 1 signs in by `SKIPPER_TOKEN` alone, and only changing that setting ends it. That ends no other account's token, even one that was handed out with it.

@@ -188,6 +188,8 @@ test "a later write-off overtakes whatever was recorded in its locker, if it rem
     _ = write_off(a)
     undone = undo(spoiled)
     expect if has_chicken { is_refused(undone, "overtaken") } else { undone.status() == 201 }
+    expect write_off(a).int_at("entries.size") == (if has_chicken { 0 } else { 1 })
+    expect contents(a) == "[]"
   })
 }
 
