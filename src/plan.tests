@@ -220,3 +220,27 @@ test "each day has the meals that the rotation gives its date" {
     expect ids == [boiled, boiled, dry, dry, boiled, boiled]
   })
 }
+
+// One person has just the five litres that they'll drink, so there's none to boil pasta in.
+fn provision_for_pasta(pasta_g: Int, has_stand_in: Bool) {
+  (locker, pasta, crackers) = (new_locker("A"), new_food("Pasta"), new_food("Biscuit"))
+  put_in(locker, water_id, 5_000)
+  put_in(locker, crackers, 600)
+  if pasta_g > 0 { put_in(locker, pasta, pasta_g) }
+  _ = rotate([[new_meal(Dish { name: "Pasta", water_ml: 500, foods: [(pasta, 100)] }); 3]])
+  if has_stand_in {
+    _ = new_meal(Dish { name: "Biscuit", foods: [(crackers, 100)] })
+  }
+
+  _ = scene.put_voyage(1, "2027-03-05", ml_per_person: 1_000)
+}
+
+test "what runs out first would give another day by itself, if any one item would" {
+  (pasta_g, has_stand_in, days, name) =
+    each((0, true, 2, "Biscuit"), (1_000, true, 2, "water"), (0, false, 0, "water"))
+  with_server(() => {
+    provision_for_pasta(pasta_g, has_stand_in)
+    plan = shown()
+    expect plan.int_at("complete_days") == days and plan.text_at("runs_out_first.name") == name
+  })
+}
