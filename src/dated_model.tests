@@ -195,4 +195,7 @@ test "more of what runs out first is needed for another day, if it's more that k
     not ship.is_possible_with_plenty_of(days, others)
       and ship.is_possible_with_plenty_of(days, others | (1 << named))
   })
+
+  alone = List.filled_by(item_count, item => ship.is_possible_with_plenty_of(days, 1 << item))
+  expect alone[named] or not alone.has(true)
 }

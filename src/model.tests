@@ -113,7 +113,7 @@ fn is_possible_with_plenty_of(ship: Galley, days: Int, items: Int) -> Bool {
   fewest_swaps(stocked, days) is not none
 }
 
-test "more of what runs out first is needed for another day, by itself or with other items" (
+test "more of what runs out first gives another day, and by itself if any one item would" (
   _seed: u64,
 ) {
   ship = draw_ship()
@@ -124,4 +124,7 @@ test "more of what runs out first is needed for another day, by itself or with o
     not is_possible_with_plenty_of(ship, days, others)
       and is_possible_with_plenty_of(ship, days, others | (1 << named))
   })
+
+  alone = List.filled_by(item_count, item => is_possible_with_plenty_of(ship, days, 1 << item))
+  expect alone[named] or not alone.has(true)
 }
