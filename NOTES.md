@@ -33,7 +33,7 @@ None.
 - Once the latest arrival date has passed, there's no plan, and no water may be taken for cooking, until the skipper gives new dates.
 - Water that's stowed in a tank after a draw from it today, or that a count then finds there as extra, is taken off today's draws, and is kept for drinking again. If it was really new water, up to a day's ration too much is kept until midnight.
 - Only a take *for cooking* is refused for breaking into the reserve or the drinking water. One for drinking or for any other purpose isn't, so the records can always say what really happened.
-- The resource that runs out first is the one that ends the complete days: more of it would give another day, by itself or along with other items. More of a food means more that keeps. If several would, it's water if there's none to drink, and otherwise the plan leans to what the usual rotation's meals lack. So a ship that lives on biscuit for want of gas is told "gas". If water and gas are both lacking, it's told "water", though more water alone wouldn't add a day.
+- The resource that runs out first is the one that ends the complete days. If more of some one item would give another day by itself, it's such an item. Only if none would is it one that needs others too. More of a food means more that keeps. If several would do, it's water if there's none to drink, and otherwise the plan leans to what the usual rotation's meals lack. So a ship that lives on biscuit for want of gas is told "gas". If water and gas are both lacking and no one item would help, it's told "water".
 - With dozens of meals the search may give up, and `complete_days` is then a day or two short, or about 2 to 5% on the largest ship. So the outlook can be `short` when the stores would just do, and a crew that follows a plan with nothing to spare can lose a day of it. `complete_days_at_most` is higher whenever that may be so. Many dates make the search give up sooner, and it may then swap more meals than it had to. On the largest ship with dates, `complete_days_at_most` can be far too hopeful.
 - Food and cooking water are scaled to the number aboard and rounded up. Gas is counted for each batch that's begun.
 - Every day has breakfast, lunch and dinner, and everyone eats the same meal. A meal may stand in at the sittings that it `suits`, and at any where the rotation has it.

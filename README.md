@@ -94,7 +94,7 @@ A meal uses only food that's good on the day it's served. A plan has these field
 | `complete_days_at_most` | The same, unless the search gave up before it could rule out more. With dozens of meals it's often a few days higher, and with hundreds of dates as well it can be much higher |
 | `usual_rotation_days` | How many there are with no swap |
 | `days_to_earliest_arrival`, `days_to_latest_arrival`, `outlook` | The outlook is `enough`, `enough_if_early` or `short` |
-| `runs_out_first`, `first_short_day` | What ends the complete days, and when. They're null if the stores last 366 days |
+| `runs_out_first`, `first_short_day` | What ends the complete days, and when. It's an item that would give another day by itself, if any one would. They're null if the stores last 366 days |
 | `rotation` | Each day's `meals` and the `lockers` to open for them, until the latest arrival or the last complete day. A stand-in says what it's served `instead_of` |
 | `going_off` | Each lot dated before the latest arrival that has something left after the rotation's picks, with its `locker_id`, `item_id`, `name`, `use_by` and the `amount` left. They're in order of date, locker and item |
 
@@ -140,7 +140,7 @@ A search over generated requests fails if a route runs into one of these and ans
 - That the rules hold when watches act at once, and that a retry or a crash doesn't repeat or split a write-off or an undo.
 - That there's a plan at all, and that it has the most days and the fewest swaps. On small ships, with dates and without, the planner is compared with models that try everything. On large ones it may find fewer days or swap more.
 - The rest of a plan: `first_short_day`, `instead_of`, `complete_days_at_most`, the days to each arrival, the other two outlooks, and that the usual meals, with no swap, last for `usual_rotation_days`. Which locker is chosen, if several would do.
-- Which resource runs out first. On small ships, the model checks that more of it makes the difference to another day. Where a search gives up, it's a best guess.
+- Which resource runs out first. On small ships, the models check that more of it makes the difference to another day, and does so by itself if any one item would. Where a search gives up, it's a best guess, and that can happen even if `complete_days_at_most` shows no doubt.
 - Who may call each route (rule 7), and that a token which has been ended starts no write (rule 9) and never signs in again (rule 11).
 
 The largest ship has 200 lockers, 300 items, 200 meals of 30 foods each, a 60-day rotation and 1,000 people. Its plan took 5 to 7 s and about 60 MB. With five dates for each food it took 4 to 10 s and up to 90 MB. One with 30 meals usually takes well under a second, or up to 2 s if every food has a dozen dates. Undoing a request takes about as long as making it, which was under 2 s for a write-off of 1,492 lots, and 5 to 7 s for one of 5,960.

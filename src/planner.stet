@@ -33,8 +33,9 @@ pub fn forecast(galley: Frozen<Galley>, steps: Size = search_steps) -> Forecast 
   _ = extend(edit longest)  // This much is sure, even if every search gives up.
   at_most_days = stretch(edit longest, steps)
   lengthen_by_repair(edit longest, at_most_days, steps * repairs_per_step)
-  runs_out = extend(edit longest)
-    .map(suspects => shortage.culprit(galley, longest.days + 1, suspects, steps))
+  runs_out = extend(edit longest).map(suspects => {
+    shortage.culprit(galley, longest.days + 1, with_a_usual_day(longest), suspects, steps)
+  })
 
   revised = revise(usual, longest, steps)
   Forecast { complete_days: longest.days, at_most_days, usual_days: usual.days, runs_out, revised }
@@ -96,14 +97,18 @@ fn stretch(edit longest: Menu, steps: Size) -> Days {
 fn lengthen_by_repair(edit longest: Menu, at_most: Days, steps: Size) {
   claim longest.galley == old longest.galley
 
-  (galley, usual) = (longest.galley, longest.galley.usual_meals(at_most))
+  galley = longest.galley
   var steps_left = steps
   while longest.days < at_most {
-    days = longest.days + 1
-    longer = longest.meals + usual[longest.meals.size..galley.slot_count(days)]
+    (days, longer) = (longest.days + 1, with_a_usual_day(longest))
     longest =
       menu_of(galley, repair.fitted(galley, days, longer, edit steps_left) else return, days)
   }
+}
+
+// A menu's meals, and then the next day's usual ones, whether or not the stores support those.
+fn with_a_usual_day(so_far: Menu) -> List<Size> {
+  so_far.meals + so_far.galley.usual_meals(so_far.days + 1)[so_far.meals.size..]
 }
 
 fn menu_of(galley: Frozen<Galley>, meals: [Size], days: Days) -> Menu {

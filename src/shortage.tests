@@ -40,3 +40,37 @@ test "stowing what runs out first lengthens the plan, if stowing any one item wo
   helps = List.filled_by(item_count, item => days_with_more_of(ship, item) > found.complete_days)
   expect helps[named] or not helps.has(true)
 }
+
+// There's no food at all. Each meal needs these items, and the first is the usual one.
+fn starving(foods_by_meal: [List<Size>], items: Size) -> Galley {
+  every_meal = List.filled_by(foods_by_meal.size, meal => Size(meal))
+  Galley {
+    stocks: List.filled_by(items, item => Stock {
+      aboard: if item == water { 9 } else { 0 },
+      reserve: 0,
+    }),
+    drinking: Drinking { people: 1, ml_per_person: 1, drawn_today: 0, days_to_go: 1 },
+    needs: foods_by_meal.map(
+      foods => List.filled_by(items, item => Total(foods.count(food => food == item)))
+    ),
+    usual: [[0; 3]],
+    options: [every_meal, every_meal, every_meal],
+    served_today: 0,
+  }
+}
+
+test "one item that would do is found behind any number of pairs, and the likelier of two" {
+  var meals = List.filled_by(60, meal => [2 * meal + 1, 2 * meal + 2] + List<Size>())
+  expect planner.forecast(Frozen.of(starving(meals, items: 123))).runs_out == 1
+  meals.extend([[122], [121]])
+  expect planner.forecast(Frozen.of(starving(meals, items: 123))).runs_out == 121
+  meals.push([122])
+  expect planner.forecast(Frozen.of(starving(meals, items: 123))).runs_out == 122
+}
+
+test "where searches give up, a repair can find the one item, until patience runs out" {
+  ship = starving([[1, 2], [3]], items: 4)
+  (patience_given, named) = each((100, some(Size(3))), (1, none))
+  var patience_left = patience_given
+  expect first_to_do_alone(ship, 1, [1, 1, 1], [1, 2, 3], steps: 1, edit patience_left) == named
+}
