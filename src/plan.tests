@@ -244,3 +244,40 @@ test "what runs out first would give another day by itself, if any one item woul
     expect plan.int_at("complete_days") == days and plan.text_at("runs_out_first.name") == name
   })
 }
+
+// The search for the fewest swaps gives up on this ship, so its meals come from a repair.
+test "the usual meal has the earliest days at each sitting, on a ship with no dates" {
+  set_time_limit(120s)
+  with_server(() => {
+    locker = new_locker("A")
+    put_in(locker, water_id, 100_000)
+    foods = ["Beans", "Oats", "Rice", "Nuts"].map(name => new_food(name))
+    for at, amount in [3_300, 500, 5_400, 900] { put_in(locker, foods[at], amount) }
+    for meal, amounts in [
+      [0, 0, 170, 0],
+      [0, 30, 0, 0],
+      [10, 30, 0, 0],
+      [110, 0, 0, 0],
+      [90, 0, 0, 20],
+      [80, 40, 0, 0],
+      [0, 0, 160, 0],
+      [0, 0, 0, 110],
+    ] {
+      portions = List.filled_by(4, at => (foods[at], amounts[at])).filter(each => each.1 > 0)
+      _ = new_meal(Dish { name: "Meal {meal + 1}", foods: portions })
+    }
+
+    _ = rotate([[1; 3]])
+    _ = scene.put_voyage(1, "2027-03-29", ml_per_person: 1_000)
+    _ = arrive_between("2027-03-10", "2027-03-29")
+
+    plan = shown()
+    are_swapped = List.filled_by(3, at => {
+      List.filled_by(29, day => plan.int_at("rotation.{day}.meals.{at}.meal_id") != 1)
+    })
+
+    expect plan.int_at("complete_days") == 29
+    expect are_swapped.sum(days => days.count(is_swapped => not is_swapped)) == 12
+    expect are_swapped.all(days => days.is_sorted())
+  })
+}
