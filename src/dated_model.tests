@@ -2,7 +2,9 @@
 // has dates. The model keeps the lots themselves, and calls nothing of the planner's.
 import sim { Sim }
 import ./galley { Galley }
+import ./menu { Menu }
 import ./planner
+import ./polish
 import ./servings
 import ./supply { Drinking, Stock }
 import ./units
@@ -148,20 +150,47 @@ test "the planner finds as many days, and as few swaps, as trying everything doe
   expect ship.fewest_swaps(listed.days) == swaps
 }
 
-test "a stand-in only comes before its usual meal if they couldn't change places" (_seed: u64) {
-  ship = draw_ship()
-  listed = planner.forecast(ship.tables()).revised
-  over = ship.galley.served_today
-  for slot, meal in listed.meals {
-    usual = ship.usual_meal(over + slot)
-    for later in slot..listed.meals.size by 3 {
-      is_kept = listed.meals[later] == usual and ship.usual_meal(over + later) == usual
-      if meal == usual or not is_kept { continue }
+// The later day counts even if the meal is only standing in for another there.
+fn Ship.expect_usual_meals_first(self, meals: [Size], days: Int) {
+  expect @can_cook(meals, days)
+  for slot, meal in meals {
+    usual = @usual_meal(@galley.served_today + slot)
+    for later in slot..meals.size by 3 {
+      if meal == usual or meals[later] != usual { continue }
 
-      var changed = copy listed.meals
+      var changed = copy meals
       changed.swap(slot, later)
-      expect not ship.can_cook(changed, listed.days)
+      expect not @can_cook(changed, days)
     }
+  }
+}
+
+fn Ship.without_dates(self) -> Ship {
+  Ship { ..self, lots: @lots.map(lot => Lot { ..lot, last_day: keeps }) }
+}
+
+test "a stand-in only comes before its usual meal if they couldn't change places" (_seed: u64) {
+  drawn = draw_ship()
+  for ship in [drawn, drawn.without_dates()] {
+    for found in [
+      planner.forecast(ship.tables()),
+      planner.forecast(ship.tables(), steps: sim.one_of([1, 3, 10])),
+    ] {
+      ship.expect_usual_meals_first(found.revised.meals, found.revised.days)
+    }
+  }
+}
+
+test "that's so whichever meals a search or a repair comes up with" (_seed: u64) {
+  drawn = draw_ship()
+  for ship in [drawn, drawn.without_dates()] {
+    var chosen = Menu.new(ship.tables())
+    for _ in 0..30 {
+      over = if chosen.days == 0 { Int(ship.galley.served_today) } else { 0 }
+      _ = chosen.add_day(ship.galley.options[over..].map(options => sim.one_of(options)))
+    }
+
+    ship.expect_usual_meals_first(polish.polished(chosen), chosen.days)
   }
 }
 

@@ -74,3 +74,13 @@ test "no meal is swapped that could be put back" {
     expect meal == usual or would_overspend.has(true)
   }
 }
+
+test "with no dates, no stand-in comes before a day of its usual meal" {
+  set_time_limit(120s)
+  ship = stocked_for(25, seed: u64(each(0..3)))
+  meals = planner.forecast(Frozen.of(ship), steps: 200).revised.meals
+  for slot, meal in meals {
+    usual = ship.usual_at(slot)
+    for later in slot..meals.size by 3 { expect meal == usual or meals[later] != usual }
+  }
+}
