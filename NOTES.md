@@ -22,6 +22,7 @@ None.
 16. A request is undone whole or not at all, and never twice, even if two watches try at once.
 17. Undoing changes only the lots that the request changed, each by exactly the opposite amount.
 18. Drawing water to drink and stowing it back in its tank on the same day never leaves more free for cooking than before.
+19. No stand-in comes before a day of its usual meal, at the same sitting, if the two could simply change places.
 
 ## Other rules
 - The emergency reserve is an amount of any item, food and gas as well as water, that the skipper sets for the whole ship. It isn't tied to a locker, so after a flood it's made up from what's left.

@@ -28,8 +28,7 @@ type Draft { meals: List<Size>, allowances: List<Allowance>, left: List<Int> }
 
 fn Draft.favor_usual_meals(edit self, galley: Galley) {
   @restore_usual_meals(galley)
-  has_periods = @allowances.any(allowance => allowance.first_day > 0)
-  while has_periods and @put_off_swaps(galley) { @restore_usual_meals(galley) }
+  while @put_off_swaps(galley) { @restore_usual_meals(galley) }
 }
 
 // A search that gave up may have swapped more than it had to.
@@ -46,15 +45,15 @@ fn Draft.restore_usual_meals(edit self, galley: Galley) {
   }
 }
 
-// The search doesn't mind which period a swap is in, but one should only come early if it has to.
-// Returns whether any was moved.
+// A search doesn't mind which period a swap is in, and a repair leaves them anywhere, but one
+// should only come early if it has to. Returns whether any was moved.
 fn Draft.put_off_swaps(edit self, galley: Galley) -> Bool {
   var has_changed = false
   for slot in 0..@meals.size {
     (stand_in, usual) = (copy @meals[slot], galley.usual_at(slot))
     if stand_in == usual { continue }
 
-    later = @next_kept(galley, slot) else continue
+    later = @next_serving(usual, slot) else continue
     @serve(galley, slot, usual)  // This may overspend, until the later one is swapped.
     options = [stand_in] + galley.options[galley.sitting_of(slot)]
     if options.first_where(meal => @can_serve(galley, later, meal)) is some(meal) {
@@ -68,11 +67,11 @@ fn Draft.put_off_swaps(edit self, galley: Galley) -> Bool {
   has_changed
 }
 
-// The next slot at this sitting that has the same usual meal, and serves it.
-fn Draft.next_kept(self, galley: Galley, slot: Size) -> Size? {
-  usual = galley.usual_at(slot)
+// The next slot at the same sitting that serves a meal. A stand-in that wouldn't keep until then
+// wouldn't keep until a later one either.
+fn Draft.next_serving(self, meal: Size, slot: Size) -> Size? {
   for later in slot + sittings_a_day..@meals.size by sittings_a_day {
-    if @meals[later] == usual and galley.usual_at(later) == usual { return later }
+    if @meals[later] == meal { return later }
   }
 
   none

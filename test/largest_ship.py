@@ -139,6 +139,12 @@ def check_plan(meals, held, reserves, share_found):
     assert len(plan["rotation"]) == plan["complete_days"] > plan["usual_rotation_days"]
     assert share_found * plan["complete_days_at_most"] <= plan["complete_days"] <= plan["complete_days_at_most"]
 
+    if all(use_by == UNDATED for _, _, use_by in held):
+        for at in range(len(SITTINGS)):
+            served = [day["meals"][at] for day in plan["rotation"]]
+            for day, meal in enumerate(served):
+                assert all(later["name"] != meal["instead_of"] for later in served[day:])
+
     left, lots_of = collections.Counter(held), collections.defaultdict(list)
     for lot in held:
         lots_of[lot[1]].append(lot)
