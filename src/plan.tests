@@ -281,3 +281,36 @@ test "the usual meal has the earliest days at each sitting, on a ship with no da
     expect are_swapped.all(days => days.is_sorted())
   })
 }
+
+data Line is Json { name: Text, amount: Int }
+data Opened is Json { name: Text, items: List<Line> }
+
+// Each of today's picks, as in "B 300 Rice".
+fn picks_today() -> List<Text> {
+  lockers = json.decode<List<Opened>>(shown().json_at("rotation.0.lockers"))
+  lockers.flat_map(locker => locker.items.map(line => "{locker.name} {line.amount} {line.name}"))
+}
+
+test "a locker isn't opened for food that's in an open one, unless its own goes off sooner" {
+  (is_rice_first, is_dated) = (each(true, false), each(false, true))
+  with_server(() => {
+    (a, b, c) = (new_locker("A"), new_locker("B"), new_locker("C"))
+    ids = (if is_rice_first { ["Rice", "Beans"] } else { ["Beans", "Rice"] }).map(
+      name => new_food(name)
+    )
+    (grain, beans) = if is_rice_first { (ids[0], ids[1]) } else { (ids[1], ids[0]) }
+    scene.put_lot(a, grain, 1_000, if is_dated { "2027-03-02" } else { "none" })
+    for (item, amount) in [(grain, 5_000), (beans, 200), (water_id, 100_000)] {
+      put_in(b, item, amount)
+    }
+
+    put_in(c, beans, 200)
+    _ = rotate([
+      [new_meal(Dish { name: "Rice and beans", foods: [(grain, 100), (beans, 100)] }); 3],
+    ])
+    _ = scene.put_voyage(1, "2027-03-01", ml_per_person: 1_000)
+
+    rice_pick: Text = if is_dated { "A 300 Rice" } else { "B 300 Rice" }
+    expect picks_today().sorted() == [rice_pick, "B 200 Beans", "C 100 Beans"].sorted()
+  })
+}
