@@ -1,3 +1,5 @@
+import sim { Sim }
+
 const today = Date { year: 2027, month: 3, day: 1 }
 
 // `held[item][locker]` is an undated lot.
@@ -71,4 +73,45 @@ test "between lots of one date, an open locker comes first, and then the one wit
   // The second item is in both lockers, but its date leaves no choice.
   shelves = Shelves { held: [ties, [dated(0, 1, 5), dated(1, 2, 5)]] }
   expect picks_for(edit shelves, [3, 3]) == [(0, 0, 3), (0, 1, 3)]
+}
+
+// Each of four items may be in each of five lockers, with up to three dates.
+fn draw_shelves() -> Shelves {
+  dates = [none, today.plus_days(1), today.plus_days(9)].first_items(1 + Sim.below(3))
+  Shelves {
+    held: List.filled_by(4, item_id => {
+      var held = List<Lot>()
+      for locker_id in 0..5 {
+        for use_by in dates {
+          if Sim.below(2) == 0 {
+            held.push(Lot { locker_id, item_id, use_by, amount: 1 + Sim.below(12) })
+          }
+        }
+      }
+
+      held
+    }),
+  }
+}
+
+test "each locker gives something that what's left in the day's others couldn't" (_seed: u64) {
+  var shelves = draw_shelves()
+  for day in 0..4 {
+    date = units.days_after(today, day)
+    needs = shelves.held.map(held => {
+      Size(min(Sim.below(15), held.filter(lot => lot.is_good_on(date)).sum(lot => lot.amount)))
+    })
+
+    picks = shelves.pick_day(needs, date)
+    opened = Set.of(picks.map(pick => pick.locker_id))
+    for locker_id in opened {
+      expect picks.filter(pick => pick.locker_id == locker_id).any(pick => {
+        elsewhere = shelves.held[pick.item].filter(lot => {
+          lot.use_by == pick.use_by and lot.locker_id != locker_id and opened.has(lot.locker_id)
+        })
+
+        pick.amount > elsewhere.sum(lot => lot.amount)
+      })
+    }
+  }
 }

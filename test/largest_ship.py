@@ -159,6 +159,12 @@ def check_plan(meals, held, reserves, share_found):
         for _, item, use_by in picks:
             assert use_by >= day["date"]
             assert not any(day["date"] <= lot[2] < use_by and left[lot] for lot in lots_of[item])
+        opened = {locker for locker, _, _ in picks}
+        for locker in day["lockers"]:
+            others = opened - {locker["locker_id"]}
+            assert any(item["amount"] > sum(left[lot] for lot in lots_of[item["item_id"]]
+                                            if lot[0] in others and lot[2] == item.get("use_by", UNDATED))
+                       for item in locker["items"])
         assert taken == sum((needs(meals[meal["meal_id"]]) for meal in day["meals"]), collections.Counter())
 
     assert min(left.values()) >= 0
