@@ -23,6 +23,7 @@ None.
 17. Undoing changes only the lots that the request changed, each by exactly the opposite amount.
 18. Drawing water to drink and stowing it back in its tank on the same day never leaves more free for cooking than before.
 19. No stand-in comes before a day of its usual meal, at the same sitting, if the two could simply change places.
+20. The cook is never sent to a locker if all that's picked from it could come, with the same dates, from what's left in that day's other lockers.
 
 ## Other rules
 - The emergency reserve is an amount of any item, food and gas as well as water, that the skipper sets for the whole ship. It isn't tied to a locker, so after a flood it's made up from what's left.
@@ -44,7 +45,7 @@ None.
 - A record's time, and so the day on which a take for cooking is judged, comes from the database's clock. The plan goes by the server's.
 - The plan has all of today's sittings until the cook marks them as served. Till then, stores that were already taken for them are counted twice, which errs on the safe side.
 - At each sitting, a usual meal keeps its earliest days and its stand-ins come later, so an early arrival spares the crew some swaps. But a stand-in comes early where its food wouldn't keep. Stand-ins take turns as far as the stores allow.
-- Each day's food is picked earliest first over the whole ship, from what's good that day. Among lots of one date, an item is picked from a locker that's open that day anyway, and otherwise from the one that has least of the item, counting all its lots. The lockers to open are for the meals, and not for drinking water.
+- Each day's food is picked earliest first over the whole ship, from what's good that day. Among lots of one date, an item is picked from a locker that's open that day anyway, and otherwise from the one that has least of the item, counting all its lots. But a locker isn't opened just to finish a remnant, if a fuller one has to be opened too and has enough of that date. So the remnant waits, and may be what goes off. The lockers to open are for the meals, and not for drinking water.
 - Nothing can be taken, spoiled or moved beyond what the records place in a locker, or in the lot that's named. Count the locker first if there's more in it.
 - An undo isn't refused for breaking into the reserve or the drinking water, or for putting back food that's past its date. A count overtakes earlier requests even if it found no difference.
 - One request is later than another if its records have higher ids, whatever the clock said. The oldest records, from before each had its transaction's id, are taken for one request if they have the same account, kind and time, to the microsecond.

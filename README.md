@@ -140,6 +140,7 @@ A search over generated requests fails if a route runs into one of these and ans
 - That the rules hold when watches act at once, and that a retry or a crash doesn't repeat or split a write-off or an undo.
 - That there's a plan at all, and that it has the most days and the fewest swaps. On small ships, with dates and without, the planner is compared with models that try everything. On large ones it may find fewer days or swap more.
 - That a stand-in only comes before its usual meal if they couldn't change places (rule 19), on generated ships with dates and without, and when the search gives up.
+- That no locker is opened for what the day's other lockers could give (rule 20), on generated shelves and the largest ship. Some other choice of lockers may still be fewer.
 - The rest of a plan: `first_short_day`, `instead_of`, `complete_days_at_most`, the days to each arrival, the other two outlooks, and that the usual meals, with no swap, last for `usual_rotation_days`. Which locker is chosen, if several would do.
 - Which resource runs out first. On small ships, the models check that more of it makes the difference to another day, and does so by itself if any one item would. Where a search gives up, it's a best guess, and that can happen even if `complete_days_at_most` shows no doubt.
 - Who may call each route (rule 7), and that a token which has been ended starts no write (rule 9) and never signs in again (rule 11).

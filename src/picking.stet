@@ -75,7 +75,7 @@ pub fn Shelves.pick_day(edit self, needs: [Size], today: Date) -> List<Pick> {
   // others.
   wanted.sort_by_int(item => earliest_good(@held[item], today).size)
 
-  var picks = List<Pick>(), opened = Set<Int>()
+  var picks = List<Pick>(), opened = @fewer_lockers(wanted, needs, today) else Set<Int>()
 
   // Each item that's needed comes up once, and is then picked in full.
   prove every item, need in needs {
@@ -97,6 +97,51 @@ pub fn Shelves.pick_day(edit self, needs: [Size], today: Date) -> List<Pick> {
   }
 
   picks.sorted_by(pick => (pick.locker_id, pick.item, last_day(pick.use_by)))
+}
+
+// Picking one item at a time may open a locker for what a later one could have given. This picks
+// from a copy to find out, and if so, returns just the lockers that the day can't do without.
+fn Shelves.fewer_lockers(self, wanted: [Int], needs: [Size], today: Date) -> Set<Int>? {
+  var opened = Set<Int>(), trial = List<Pick>()
+  for item in wanted {
+    var held = copy @held[item]
+    trial.extend(draw(edit held, item, needs[item], today, edit opened))
+  }
+
+  needed = @needed_of(opened.keys(), trial)
+  if needed.size < opened.size { needed } else { none }
+}
+
+// Leaves out each locker if the rest still hold as much of each item and date as was picked. The
+// last that was opened is tried first, since the earlier ones were preferred.
+fn Shelves.needed_of(self, opened: [Int], picks: [Pick]) -> Set<Int> {
+  var spare = Map<(Size, Date?), Int>()
+  for pick in picks {
+    spare.get_or_insert((pick.item, pick.use_by), 0) -= pick.amount
+  }
+
+  var offers = Map.of(opened, locker_id => (locker_id, List<Pick>()))
+  for (item, use_by) in spare.keys() {
+    for lot in @held[item] {
+      if lot.use_by != use_by { continue }
+
+      edit offered = offers.get(lot.locker_id) else continue
+      offered.push(Pick { locker_id: lot.locker_id, item, use_by, amount: lot.amount })
+      spare[(item, use_by)] += lot.amount
+    }
+  }
+
+  var needed = Set<Int>()
+  for locker_id in reverse opened {
+    offered = offers[locker_id]
+    if offered.any(lot => lot.amount > spare[(lot.item, lot.use_by)]) {
+      needed.add(locker_id)
+    } else {
+      for lot in offered { spare[(lot.item, lot.use_by)] -= lot.amount }
+    }
+  }
+
+  needed
 }
 
 // Takes one item's need off its lots.

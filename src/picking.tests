@@ -17,11 +17,17 @@ fn picks_for(edit shelves: Shelves, needs: [Size]) -> List<(Int, Int, Int)> {
   shelves.pick_day(needs, today).map(pick => (pick.locker_id, Int(pick.item), Int(pick.amount)))
 }
 
-test "the emptiest locker is finished first, and isn't opened again" {
-  var shelves = undated([[50, 0, 7]])
+test "the emptiest locker goes first, but isn't opened for a remnant until that's needed" {
+  var shelves = undated([[11, 0, 7]])
   expect picks_for(edit shelves, [5]) == [(2, 0, 5)]
-  expect picks_for(edit shelves, [5]) == [(0, 0, 3), (2, 0, 2)]
   expect picks_for(edit shelves, [5]) == [(0, 0, 5)]
+  expect picks_for(edit shelves, [7]) == [(0, 0, 5), (2, 0, 2)]
+  expect picks_for(edit shelves, [1]) == [(0, 0, 1)]
+}
+
+test "if either of two lockers could stay shut, the emptier is still finished" {
+  var shelves = undated([[5, 4, 7]])
+  expect picks_for(edit shelves, [10]) == [(1, 0, 4), (2, 0, 6)]
 }
 
 test "a locker that has to be opened for one item gives the others too" {

@@ -134,8 +134,8 @@ test "the cook is sent to the lockers that hold each day's food, water and gas" 
     expect plan.int_at("rotation.0.lockers.size") == 3
     expect plan.text_at("rotation.0.lockers.2.name") == "Forepeak"
     expect plan.text_at("rotation.1.lockers.2.name") == "Dry store"
-    expect plan.int_at("rotation.1.lockers.2.items.0.amount") == 2_000
-    expect plan.int_at("rotation.1.lockers.3.items.0.amount") == 1_000
+    expect plan.int_at("rotation.1.lockers.2.items.0.amount") == 3_000
+    expect plan.int_at("rotation.1.lockers.size") == 3
 
     _ = skipper().post("/lockers/{forepeak}/write-off", `{}`)
     expect not shown().contains("Forepeak")
