@@ -143,7 +143,7 @@ def check_plan(meals, held, reserves, share_found):
         for at in range(len(SITTINGS)):
             served = [day["meals"][at] for day in plan["rotation"]]
             for day, meal in enumerate(served):
-                assert all(later["name"] != meal["instead_of"] for later in served[day:])
+                assert all(later["name"] != meal.get("instead_of") for later in served[day:])
 
     left, lots_of = collections.Counter(held), collections.defaultdict(list)
     for lot in held:
