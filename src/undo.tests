@@ -316,6 +316,18 @@ test "a count that's made during an undo has the last word" {
   })
 }
 
+test "two watches who put a spoiling right at once, by an undo and a count, only do it once" {
+  with_ship(() => {
+    put_lot(a, chicken, 100, "2027-03-02")
+    spoiled = id_in(send("spoil", a, chicken, 100))
+    (undone, counted) =
+      simulate(only: [], () => tasks.all(() => undo(spoiled), () => send("count", a, chicken, 100)))
+
+    expect is_refused(undone, "overtaken") != is_refused(counted, "which_lot")
+    expect held(a, chicken) == 100
+  })
+}
+
 test "an undo during a write-off leaves nothing in the flooded locker" {
   with_ship(() => {
     for item in [rice, chicken] { put_in(a, item, 100) }
