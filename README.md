@@ -102,11 +102,11 @@ A meal uses only food that's good on the day it's served. A plan has these field
 The rules are numbered as in NOTES.md.
 
 **Proved** of every plan, from the records as they were read to the value that's sent as JSON (`plan_for` in src/plan.stet):
-- The rotation has every day until the latest arrival or the last complete day. Each sitting that's still to come has one meal, which may be served at that sitting (rules 3 and 8).
+- The rotation has every day until the latest arrival or the last complete day. Each sitting that's still to come has one meal, which may be served at that sitting (rules 2 and 3).
 - What the cook is told to take on a day is exactly what that day's meals need, of water, of gas and of each food. Food and water are scaled to everyone aboard and rounded up, and gas is one batch's for each batch that's begun (rule 2).
 - The cook is only sent to real lockers, and over all the days no lot gives more than the records place in it (rule 6).
-- The days run on from the ship's date, and no pick is from a lot that's past its date on its day (rule 13).
-- Taking all that's listed never breaks into the reserve, or the water that the crew will drink until the latest arrival (rule 1). On any date, as much of the reserve is still good as if nothing had been cooked (rule 14).
+- The days run on from the ship's date, and no pick is from a lot that's past its date on its day (rule 11).
+- Taking all that's listed never breaks into the reserve, or the water that the crew will drink until the latest arrival. On any date, as much of the reserve is still good as if nothing had been cooked (rule 1).
 - `complete_days` and `usual_rotation_days` are never more than the stores support. Some choice of meals fills that many days with food that's still good, without using the reserve, and leaves each day its drinking water (rule 3).
 - The outlook is `enough` just when the complete days reach the latest arrival.
 
@@ -119,14 +119,14 @@ That's proved of any plan that's given, but not that it's the best: one with too
 **Checked each time that records are read for a plan,** since the proofs start from it: water and gas are among the items, and so is each food of each meal. No meal lists an item twice, and no two items, meals or lockers share an id. Each item's lots add up to what's aboard.
 
 **Checked by the database at every commit,** whichever route writes (src/database.stet). It only sees the records that are made, so a request that recorded nothing would pass:
-- A take for cooking leaves the reserve and the drinking water whole. The database works those out for itself, and stamps each record with the ship's date to do so (rule 1). It doesn't take water for drunk if it was stowed back in its tank that day (rule 18).
-- A take for cooking is from a lot that isn't past its date, and leaves at least the reserve in lots that keep as long as that one (rules 13 and 14).
-- What a transaction moves out of a lot goes into lots of the same item and date (rule 15). Only food has a date.
+- A take for cooking leaves the reserve and the drinking water whole. The database works those out for itself, and stamps each record with the ship's date to do so. It doesn't take water for drunk if it was stowed back in its tank that day (rule 1).
+- A take for cooking is from a lot that isn't past its date, and leaves at least the reserve in lots that keep as long as that one (rules 1 and 11).
+- What a transaction moves out of a lot goes into lots of the same item and date (rule 12). Only food has a date.
 - A write-off leaves its locker empty, and its transaction records nothing else, there or in any other locker (rule 4).
 - Each lot is the sum of its records and is never negative, and no record is changed or deleted (rule 5). A record's kind has to fit its item and its direction.
-- A transaction that undoes a record has the opposite of each of that request's records, in the same lot and the same order, and records nothing else. No record is undone twice, and no undo is undone (rules 16 and 17).
-- Account 1 has no stored token (rule 11).
-- No new item's or locker's name looks like another's (rule 12).
+- A transaction that undoes a record has the opposite of each of that request's records, in the same lot and the same order, and records nothing else. No record is undone twice, and no undo is undone (rule 13).
+- Account 1 has no stored token (rule 8).
+- No new item's or locker's name looks like another's (rule 10).
 
 A search over generated requests fails if a route runs into one of these and answers 500.
 
@@ -134,15 +134,15 @@ A search over generated requests fails if a route runs into one of these and ans
 - Reading the records for a plan or a take: the amounts, the lots' dates, the reserves, the recipes, the number aboard and their ration, the ship's date, the days to go, the water drawn today and the sittings that are over. That each route records what it was sent, and that a take which keeps to the rules is accepted. For the stores and the voyage, the server is compared with a plain model over runs of generated requests (src/server_model.tests).
 - Which lots a request touches, and which refusal it gets. That the plan picks earliest first over the whole ship, and what's `going_off`. These are compared with a model that keeps each gram (src/lots_model.tests).
 - That an undo takes back the request that was named, and which refusal it gets. That an undone draw, stow or count has no part in the day's drinking water. These are compared with the same two models, apart from `too_much`, which only has examples.
-- That drawing water and stowing it back frees none for cooking (rule 18), over generated draws and stows.
-- That the ship's clock changes only when an offset is given (rule 10). It's compared with that model's after each request.
+- That drawing water and stowing it back frees none for cooking (rule 1), over generated draws and stows.
+- That the ship's clock changes only when an offset is given (rule 9). It's compared with that model's after each request.
 - That a new name is trimmed, and is accepted if it looks like no other.
 - That the rules hold when watches act at once, and that a retry or a crash doesn't repeat or split a write-off or an undo.
 - That there's a plan at all, and that it has the most days and the fewest swaps. On small ships, with dates and without, the planner is compared with models that try everything. On large ones it may find fewer days or swap more.
-- That a stand-in only comes before its usual meal if they couldn't change places (rule 19), on generated ships with dates and without, and when the search gives up.
-- That no locker is opened for what the day's other lockers could give (rule 20), on generated shelves and the largest ship. Some other choice of lockers may still be fewer.
+- That a stand-in only comes before its usual meal if they couldn't change places (rule 14), on generated ships with dates and without, and when the search gives up.
+- That no locker is opened for what the day's other lockers could give (rule 15), on generated shelves and the largest ship. Some other choice of lockers may still be fewer.
 - The rest of a plan: `first_short_day`, `instead_of`, `complete_days_at_most`, the days to each arrival, the other two outlooks, and that the usual meals, with no swap, last for `usual_rotation_days`. Which locker is chosen, if several would do.
 - Which resource runs out first. On small ships, the models check that more of it makes the difference to another day, and does so by itself if any one item would. Where a search gives up, it's a best guess, and that can happen even if `complete_days_at_most` shows no doubt.
-- Who may call each route (rule 7), and that a token which has been ended starts no write (rule 9) and never signs in again (rule 11).
+- Who may call each route (rule 7), and that a token which has been ended starts no write and never signs in again (rule 8).
 
 The largest ship has 200 lockers, 300 items, 200 meals of 30 foods each, a 60-day rotation and 1,000 people. Its plan took 5 to 7 s and about 60 MB. With five dates for each food it took 4 to 10 s and up to 90 MB. One with 30 meals usually takes well under a second, or up to 2 s if every food has a dozen dates. Undoing a request takes about as long as making it, which was under 2 s for a write-off of 1,492 lots, and 5 to 7 s for one of 5,960.
