@@ -184,7 +184,7 @@ test "records from before the rules on cooking and write-offs are kept, and can 
       """,
   ]
   test_db.run(main.main, Migrations.steps[..15], inserts: inserts, () => {
-    expect scene.skipper().post("/lockers/2/write-off", `{}`).int_at("entries.0.change") == -10
+    expect scene.write_off(2).int_at("entries.0.change") == -10
     expect not is_cooked(1, water_id, 1_001) and is_cooked(1, water_id, 1_000)
   })
 }
@@ -260,7 +260,7 @@ fn lot_movement(locker_id: Int, use_by: Str, kind: Str, change: Int) -> List<sql
 test "each lot is the sum of its own records, and only food has a date" {
   with_server(() => {
     (bilge, rice) = (new_locker("Bilge"), new_food("Rice"))
-    for use_by in ["2027-03-02", "none"] { scene.put_lot(bilge, rice, 10, use_by) }
+    for use_by in ["2027-03-02", "none"] { put_in(bilge, rice, 10, use_by) }
     dated = lot_movement(bilge, "2027-03-02", "spoiled", -1)
     undated = lot_movement(bilge, "infinity", "spoiled", -1)
     expect not is_saved([dated[0], undated[1]]) and is_saved(dated) and is_saved(undated)
@@ -276,7 +276,7 @@ test "a move can't change a date" {
   with_server(() => {
     (bilge, galley, rice) = (new_locker("Bilge"), new_locker("Galley"), new_food("Rice"))
     for locker in [bilge, galley] {
-      for use_by in ["2027-03-02", "2027-03-03", "none"] { scene.put_lot(locker, rice, 10, use_by) }
+      for use_by in ["2027-03-02", "2027-03-03", "none"] { put_in(locker, rice, 10, use_by) }
     }
 
     out = lot_movement(bilge, "2027-03-02", "moved", -4)
@@ -293,7 +293,7 @@ fn is_lot_cooked(locker_id: Int, use_by: Str, amount: Int) -> Bool {
 test "a take for cooking can't have food that's past its date by the ship's clock" {
   with_server(() => {
     (bilge, rice) = (new_locker("Bilge"), new_food("Rice"))
-    for use_by in ["2027-02-28", "2027-03-01"] { scene.put_lot(bilge, rice, 10, use_by) }
+    for use_by in ["2027-02-28", "2027-03-01"] { put_in(bilge, rice, 10, use_by) }
     expect not is_lot_cooked(bilge, "2027-02-28", 1) and is_lot_cooked(bilge, "2027-03-01", 1)
 
     set_sail(people: 1, latest: "2027-03-05", utc_offset_hours: -12)
@@ -308,8 +308,8 @@ test "a take for cooking can't have food that's past its date by the ship's cloc
 test "a take for cooking can't leave a reserve that goes off sooner" {
   with_server(() => {
     (bilge, galley, rice) = (new_locker("Bilge"), new_locker("Galley"), new_food("Rice"))
-    for use_by in ["2027-03-02", "2027-03-03", "none"] { scene.put_lot(bilge, rice, 10, use_by) }
-    scene.put_lot(galley, rice, 10, "2027-03-03")
+    for use_by in ["2027-03-02", "2027-03-03", "none"] { put_in(bilge, rice, 10, use_by) }
+    put_in(galley, rice, 10, "2027-03-03")
     keep_back(rice, 23)
     expect not is_lot_cooked(bilge, "infinity", 1) and not is_lot_cooked(galley, "2027-03-03", 8)
     expect is_lot_cooked(galley, "2027-03-03", 7) and not is_lot_cooked(bilge, "2027-03-03", 1)
@@ -350,7 +350,7 @@ test "a record is only undone once, in its own lot and by the opposite amount" {
       put_in(locker, item, 10)
     }
 
-    scene.put_lot(bilge, rice, 10, "2027-03-02")
+    put_in(bilge, rice, 10, "2027-03-02")
     expect not is_saved(undoing(1, bilge, -9)) and not is_saved(undoing(1, bilge, 10))
     expect not is_saved(undoing(1, galley, -10))
     expect not is_saved(undoing(1, bilge, -10, item_id: beans))
@@ -413,7 +413,7 @@ test "water that's stowed in a tank after a draw from it isn't taken to have bee
     put_in(tank, water_id, 3_000)
     _ = take_out(tank, water_id, 2_000, "drinking")
     for locker in [tank, cask] { put_in(locker, water_id, 500) }
-    scene.make_water(tank, 300)
+    expect scene.make_water(tank, 300).status() == 201
     put_in(tank, water_id, 70)
     expect scene.undo(newest_id()).status() == 201
 

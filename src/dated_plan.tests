@@ -3,7 +3,7 @@ import json
 import keys { KeyChecks }
 import sql
 import server/scenarios { Reply, move_clock }
-import ./scene { Dish, new_food, new_locker, new_meal, put_lot, rotate, skipper, with_server }
+import ./scene { Dish, new_food, new_locker, new_meal, put_in, rotate, skipper, with_server }
 import ./units
 
 with scenarios, Keys, KeyChecks = scene.fake_keys()
@@ -20,8 +20,8 @@ const biscuit_meal = 2
 fn provision(biscuit_g: Int = 10_000) {
   for name in ["A", "B", "Tank"] { _ = new_locker(name) }
   for name in ["Chicken", "Biscuit"] { _ = new_food(name) }
-  put_lot(tank, units.water_id, 900_000, none)
-  put_lot(b, biscuit, biscuit_g, none)
+  put_in(tank, units.water_id, 900_000)
+  put_in(b, biscuit, biscuit_g)
   set_menu()
 }
 
@@ -54,7 +54,7 @@ fn counts(plan: Reply) -> Text {
 test "a meal is only planned while its food is good, and the days are counted by that" {
   with_server(() => {
     provision(biscuit_g: 1_300)
-    put_lot(a, chicken, 500, "2027-03-02")
+    put_in(a, chicken, 500, "2027-03-02")
     plan = shown()
     expect dinners(plan) == "Stew Stew Biscuit Biscuit Biscuit" and counts(plan) == "5 2 enough"
     expect_going_off(plan, a, "2027-03-02", 300)
@@ -67,7 +67,7 @@ test "a meal is only planned while its food is good, and the days are counted by
 test "the same chicken lasts the crossing if it's undated" {
   with_server(() => {
     provision(biscuit_g: 1_300)
-    put_lot(a, chicken, 500, none)
+    put_in(a, chicken, 500)
     expect counts(shown()) == "6 5 enough" and not shown().contains("use_by")
   })
 }
@@ -76,7 +76,7 @@ test "a stand-in comes early where its food wouldn't keep" {
   with_server(() => {
     provision(biscuit_g: 1_300)
     _ = rotate([[biscuit_meal; 3]])
-    put_lot(a, chicken, 200, "2027-03-02")
+    put_in(a, chicken, 200, "2027-03-02")
     plan = shown()
     expect dinners(plan) == "Stew Stew Biscuit Biscuit Biscuit" and counts(plan) == "5 4 enough"
     expect plan.text_at("rotation.0.meals.2.instead_of") == "Biscuit"
@@ -87,9 +87,9 @@ test "a stand-in comes early where its food wouldn't keep" {
 test "food is picked earliest first over the whole ship, from what's good that day" {
   with_server(() => {
     provision()
-    put_lot(a, chicken, 200, "2027-03-02")
-    put_lot(a, chicken, 100, none)
-    for use_by in ["2027-02-28", "2027-03-03"] { put_lot(b, chicken, 100, use_by) }
+    put_in(a, chicken, 200, "2027-03-02")
+    put_in(a, chicken, 100)
+    for use_by in ["2027-02-28", "2027-03-03"] { put_in(b, chicken, 100, use_by) }
     plan = shown()
     expect dinners(plan) == "Stew Stew Stew Stew Biscuit"
     expect_going_off(plan, b, "2027-02-28", 100)
@@ -109,8 +109,8 @@ test "food is picked earliest first over the whole ship, from what's good that d
 test "the plan leaves what keeps longest as the reserve" {
   with_server(() => {
     provision()
-    put_lot(a, chicken, 300, "2027-03-02")
-    put_lot(a, chicken, 200, none)
+    put_in(a, chicken, 300, "2027-03-02")
+    put_in(a, chicken, 200)
     scene.keep_back(chicken, 200)
     plan = shown()
     expect dinners(plan) == "Stew Stew Biscuit Biscuit Biscuit"
@@ -122,7 +122,7 @@ test "the plan goes by the ship's date" {
   with_server(() => {
     provision()
     move_clock(4h)  // 13:00 UTC
-    put_lot(a, chicken, 500, "2027-03-01")
+    put_in(a, chicken, 500, "2027-03-01")
     expect dinners(shown()) == "Stew Biscuit Biscuit Biscuit Biscuit"
     scene.set_sail(people: 1, latest: "2027-03-05", utc_offset_hours: 12)
     expect dinners(shown()) == "Biscuit Biscuit Biscuit Biscuit"
@@ -139,8 +139,8 @@ test "what's going off is in order of date, locker and item, up to the day befor
       ("2027-03-04", a, pears),
       ("2027-03-04", b, eggs),
     ]
-    for (use_by, locker, item) in reverse in_order { put_lot(locker, item, 6, use_by) }
-    put_lot(a, eggs, 6, "2027-03-05")
+    for (use_by, locker, item) in reverse in_order { put_in(locker, item, 6, use_by) }
+    put_in(a, eggs, 6, "2027-03-05")
     scene.keep_back(eggs, 99)
     _ = scene.arrive_between("2027-03-02", "2027-03-05")
 

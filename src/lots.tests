@@ -1,9 +1,11 @@
 // Today is 2027-03-01.
-import json
 import keys { KeyChecks }
 import tasks
 import server/scenarios { Reply, move_clock }
-import ./scene { held, is_refused, lot, new_food, new_locker, put_lot, skipper, with_server }
+import ./scene {
+  changes, held, is_refused, lots_shown, move_to, new_food, new_locker, put_in, send, skipper,
+  take_out, with_server, write_off,
+}
 
 with scenarios, Keys, KeyChecks = scene.fake_keys()
 
@@ -16,47 +18,26 @@ const biscuit = 4
 fn fit_out() {
   for name in ["A", "B"] { _ = new_locker(name) }
   for name in ["Chicken", "Biscuit"] { _ = new_food(name) }
-  put_lot(b, biscuit, 10_000, none)
+  put_in(b, biscuit, 10_000)
 }
 
-fn send(action: Str, locker: Int, amount: Int, use_by: Str?, item: Int = chicken) -> Reply {
-  var body = lot(item, amount, use_by)
-  if action == "take" { body = body.put("purpose", "other") }
-  if action == "move" {
-    body = body.put("to_locker_id", if locker == a { b } else { a })
+// Tries the same goods on any of the routes that take them. A move goes from A to B.
+fn send_by_any_route(action: Str, item: Int, amount: Int, use_by: Str? = none) -> Reply {
+  match action {
+    "take" => take_out(a, item, amount, "other", use_by)
+    "move" => move_to(a, item, amount, b, use_by)
+    else => send(action, a, item, amount, use_by)
   }
-
-  skipper().post("/lockers/{locker}/{action}", body.finish())
-}
-
-fn cook(locker: Int, amount: Int, use_by: Str? = none) -> Reply {
-  body = lot(chicken, amount, use_by).put("purpose", "cooking")
-  skipper().post("/lockers/{locker}/take", body.finish())
-}
-
-// Those of the locker's first item.
-fn lots_shown(locker: Int) -> Text {
-  skipper().get("/lockers/{locker}").json_at("contents.0.lots")
-}
-
-data Change is json.Json { use_by: Text?, change: Int }
-
-// Each record that a request made, as in "-100 2027-03-02", or "-100" if it's undated.
-fn changes(reply: Reply) -> List<Text> {
-  expect reply.status() == 201
-  json.decode<List<Change>>(reply.json_at("entries")).map(each => {
-    if each.use_by is some(date) { "{each.change} {date}" } else { "{each.change}" }
-  })
 }
 
 test "a locker shows an item's total and its lots, earliest first and without the empty ones" {
   with_server(() => {
     fit_out()
     for use_by in ["9999-12-31", "2027-03-02", "none", "0001-01-01", "2027-03-02", "2027-03-09"] {
-      put_lot(a, chicken, 100, use_by)
+      put_in(a, chicken, 100, use_by)
     }
 
-    expect changes(send("count", a, 0, "2027-03-09")) == ["-100 2027-03-09"]
+    expect changes(send("count", a, chicken, 0, "2027-03-09")) == ["counted A -100 2027-03-09"]
     expect held(a, chicken) == 500
     expect lots_shown(a)
       == `[{"use_by":"0001-01-01","amount":100},{"use_by":"2027-03-02","amount":200},`
@@ -72,12 +53,12 @@ test "only food has a date, and it has to be a real one" {
     fit_out()
     for action in ["stow", "count", "take", "stow", "spoil", "stow", "move"] {
       for item in [units.water_id, units.gas_id] {
-        expect send(action, a, 1, "2027-03-02", item).status() == 400
-        expect send(action, a, 1, "none", item).status() == 201
+        expect send_by_any_route(action, item, 1, "2027-03-02").status() == 400
+        expect send_by_any_route(action, item, 1, "none").status() == 201
       }
 
       for use_by in ["2027-02-30", "0000-01-01", "infinity", "None", ""] {
-        expect send(action, a, 1, use_by).status() == 400
+        expect send_by_any_route(action, chicken, 1, use_by).status() == 400
       }
     }
   })
@@ -86,22 +67,22 @@ test "only food has a date, and it has to be a real one" {
 test "a locker's limit is on an item's lots together" {
   with_server(() => {
     fit_out()
-    put_lot(a, chicken, units.max_amount - 1, "2027-03-02")
-    expect is_refused(send("stow", a, 2, none), "too_much")
-    expect is_refused(send("count", a, 2, "2027-03-03"), "too_much")
-    expect changes(send("stow", a, 1, "2027-03-03")) == ["1 2027-03-03"]
+    put_in(a, chicken, units.max_amount - 1, "2027-03-02")
+    expect is_refused(send("stow", a, chicken, 2), "too_much")
+    expect is_refused(send("count", a, chicken, 2, "2027-03-03"), "too_much")
+    expect changes(send("stow", a, chicken, 1, "2027-03-03")) == ["stowed A 1 2027-03-03"]
   })
 }
 
 test "a count has to name its lot just while the locker holds some of the item with a date" {
   with_server(() => {
     fit_out()
-    put_lot(a, chicken, 100, "2027-03-02")
-    expect is_refused(send("count", a, 60, none), "which_lot")
-    expect changes(send("count", b, 60, none)) == ["60"]
-    expect changes(send("count", a, 5, "none")) == ["5"]
-    expect changes(send("count", a, 0, "2027-03-02")) == ["-100 2027-03-02"]
-    expect changes(send("count", a, 60, none)) == ["55"]
+    put_in(a, chicken, 100, "2027-03-02")
+    expect is_refused(send("count", a, chicken, 60), "which_lot")
+    expect changes(send("count", b, chicken, 60)) == ["counted B 60"]
+    expect changes(send("count", a, chicken, 5, "none")) == ["counted A 5"]
+    expect changes(send("count", a, chicken, 0, "2027-03-02")) == ["counted A -100 2027-03-02"]
+    expect changes(send("count", a, chicken, 60)) == ["counted A 55"]
   })
 }
 
@@ -109,26 +90,28 @@ test "a write-off removes every lot in its locker" {
   with_server(() => {
     fit_out()
     for locker in [a, b] {
-      for use_by in ["2027-03-04", "2027-02-01"] { put_lot(locker, chicken, 70, use_by) }
+      for use_by in ["2027-03-04", "2027-02-01"] { put_in(locker, chicken, 70, use_by) }
     }
 
-    expect changes(skipper().post("/lockers/{b}/write-off", `{}`))
-      == ["-70 2027-02-01", "-70 2027-03-04", "-10000"]
+    expect changes(write_off(b))
+      == ["written_off B -70 2027-02-01", "written_off B -70 2027-03-04", "written_off B -10000"]
     expect held(b, chicken) == 0 and held(a, chicken) == 140
   })
 }
 
 test "a take or a spoil goes earliest first, even past the date, unless it names its lot" {
-  action = each("take", "spoil")
+  (action, kind) = each(("take", "taken_for_other"), ("spoil", "spoiled"))
   with_server(() => {
     fit_out()
-    for use_by in ["none", "2027-03-02", "2027-02-28"] { put_lot(a, chicken, 100, use_by) }
-    expect is_refused(send(action, a, 301, none), "not_enough")
-    expect is_refused(send(action, a, 101, "none"), "not_enough")
-    expect is_refused(send(action, a, 1, "2027-03-03"), "not_enough")
-    expect changes(send(action, a, 10, "none")) == ["-10"]
-    expect changes(send(action, a, 20, "2027-03-02")) == ["-20 2027-03-02"]
-    expect changes(send(action, a, 200, none)) == ["-100 2027-02-28", "-80 2027-03-02", "-20"]
+    for use_by in ["none", "2027-03-02", "2027-02-28"] { put_in(a, chicken, 100, use_by) }
+    expect is_refused(send_by_any_route(action, chicken, 301), "not_enough")
+    expect is_refused(send_by_any_route(action, chicken, 101, "none"), "not_enough")
+    expect is_refused(send_by_any_route(action, chicken, 1, "2027-03-03"), "not_enough")
+    expect changes(send_by_any_route(action, chicken, 10, "none")) == ["{kind} A -10"]
+    expect changes(send_by_any_route(action, chicken, 20, "2027-03-02"))
+      == ["{kind} A -20 2027-03-02"]
+    expect changes(send_by_any_route(action, chicken, 200))
+      == ["{kind} A -100 2027-02-28", "{kind} A -80 2027-03-02", "{kind} A -20"]
     expect lots_shown(a) == `[{"amount":70}]`
   })
 }
@@ -136,18 +119,22 @@ test "a take or a spoil goes earliest first, even past the date, unless it names
 test "moved food keeps its date, and is counted and written off by its lots" {
   with_server(() => {
     fit_out()
-    for use_by in ["2027-03-02", "2027-03-04"] { put_lot(a, chicken, 100, use_by) }
-    put_lot(b, chicken, 20, "2027-03-04")
-    expect changes(send("move", a, 150, none))
-      == ["-100 2027-03-02", "100 2027-03-02", "-50 2027-03-04", "50 2027-03-04"]
+    for use_by in ["2027-03-02", "2027-03-04"] { put_in(a, chicken, 100, use_by) }
+    put_in(b, chicken, 20, "2027-03-04")
+    expect changes(move_to(a, chicken, 150, b)) == [
+      "moved A -100 2027-03-02",
+      "moved B 100 2027-03-02",
+      "moved A -50 2027-03-04",
+      "moved B 50 2027-03-04",
+    ]
     expect lots_shown(a) == `[{"use_by":"2027-03-04","amount":50}]` and held(b, chicken) == 170
     expect lots_shown(b)
       == `[{"use_by":"2027-03-02","amount":100},{"use_by":"2027-03-04","amount":70}]`
 
-    expect is_refused(send("count", b, 60, none), "which_lot")
-    expect changes(send("count", b, 60, "2027-03-04")) == ["-10 2027-03-04"]
-    expect changes(skipper().post("/lockers/{b}/write-off", `{}`))
-      == ["-100 2027-03-02", "-60 2027-03-04", "-10000"]
+    expect is_refused(send("count", b, chicken, 60), "which_lot")
+    expect changes(send("count", b, chicken, 60, "2027-03-04")) == ["counted B -10 2027-03-04"]
+    expect changes(write_off(b))
+      == ["written_off B -100 2027-03-02", "written_off B -60 2027-03-04", "written_off B -10000"]
     expect lots_shown(a) == `[{"use_by":"2027-03-04","amount":50}]`
   })
 }
@@ -155,9 +142,9 @@ test "moved food keeps its date, and is counted and written off by its lots" {
 test "a move of several lots is refused whole if the last won't fit" {
   with_server(() => {
     fit_out()
-    for use_by in ["2027-03-02", "2027-03-04"] { put_lot(a, chicken, 100, use_by) }
-    put_lot(b, chicken, units.max_amount - 150, none)
-    expect is_refused(send("move", a, 151, none), "too_much") and held(a, chicken) == 200
+    for use_by in ["2027-03-02", "2027-03-04"] { put_in(a, chicken, 100, use_by) }
+    put_in(b, chicken, units.max_amount - 150)
+    expect is_refused(move_to(a, chicken, 151, b), "too_much") and held(a, chicken) == 200
     expect skipper().get("/entries").int_at("items.size") == 4
   })
 }
@@ -165,12 +152,14 @@ test "a move of several lots is refused whole if the last won't fit" {
 test "a take for cooking passes over food that's past its date" {
   with_server(() => {
     fit_out()
-    for use_by in ["2027-02-28", "2027-03-01", "none"] { put_lot(a, chicken, 100, use_by) }
-    expect is_refused(cook(a, 1, "2027-02-28"), "past_use_by")
-    expect is_refused(cook(a, 101, "2027-02-28"), "not_enough")
-    expect is_refused(cook(a, 301), "not_enough") and is_refused(cook(a, 201), "past_use_by")
-    expect changes(cook(a, 150)) == ["-100 2027-03-01", "-50"]
-    expect changes(send("spoil", a, 100, none)) == ["-100 2027-02-28"]
+    for use_by in ["2027-02-28", "2027-03-01", "none"] { put_in(a, chicken, 100, use_by) }
+    expect is_refused(take_out(a, chicken, 1, "cooking", "2027-02-28"), "past_use_by")
+    expect is_refused(take_out(a, chicken, 101, "cooking", "2027-02-28"), "not_enough")
+    expect is_refused(take_out(a, chicken, 301, "cooking"), "not_enough")
+      and is_refused(take_out(a, chicken, 201, "cooking"), "past_use_by")
+    expect changes(take_out(a, chicken, 150, "cooking"))
+      == ["taken_for_cooking A -100 2027-03-01", "taken_for_cooking A -50"]
+    expect changes(send("spoil", a, chicken, 100)) == ["spoiled A -100 2027-02-28"]
     expect lots_shown(a) == `[{"amount":50}]`
   })
 }
@@ -180,11 +169,11 @@ test "food goes off at midnight by the ship's clock, and stays aboard" {
     fit_out()
     move_clock(4h)  // 13:00 UTC
     scene.set_sail(people: 1, latest: "2027-03-05")
-    put_lot(a, chicken, 500, "2027-03-01")
-    expect cook(a, 100).status() == 201
+    put_in(a, chicken, 500, "2027-03-01")
+    expect take_out(a, chicken, 100, "cooking").status() == 201
 
     scene.set_sail(people: 1, latest: "2027-03-05", utc_offset_hours: 12)
-    expect is_refused(cook(a, 100), "past_use_by")
+    expect is_refused(take_out(a, chicken, 100, "cooking"), "past_use_by")
     expect skipper().get("/items").int_at("items.2.aboard") == 400
   })
 }
@@ -192,22 +181,27 @@ test "food goes off at midnight by the ship's clock, and stays aboard" {
 test "the reserve is what keeps longest, even if plenty with an earlier date is aboard" {
   with_server(() => {
     fit_out()
-    put_lot(a, chicken, 300, "2027-03-02")
-    put_lot(a, chicken, 200, none)
+    put_in(a, chicken, 300, "2027-03-02")
+    put_in(a, chicken, 200)
     scene.keep_back(chicken, 200)
-    expect is_refused(cook(a, 1, "none"), "set_aside") and is_refused(cook(a, 301), "set_aside")
-    expect cook(a, 301).contains("Only 300 may be used")
-    expect changes(cook(a, 300)) == ["-300 2027-03-02"] and lots_shown(a) == `[{"amount":200}]`
+    expect is_refused(take_out(a, chicken, 1, "cooking", "none"), "set_aside")
+      and is_refused(take_out(a, chicken, 301, "cooking"), "set_aside")
+    expect take_out(a, chicken, 301, "cooking").contains("Only 300 may be used")
+    expect changes(take_out(a, chicken, 300, "cooking")) == ["taken_for_cooking A -300 2027-03-02"]
+      and lots_shown(a) == `[{"amount":200}]`
   })
 }
 
 test "two watches at two lockers can't leave a reserve that goes off sooner between them" {
   with_server(() => {
     fit_out()
-    put_lot(a, chicken, 100, "2027-03-02")
-    for locker in [a, b] { put_lot(locker, chicken, 10, "2027-03-09") }
+    put_in(a, chicken, 100, "2027-03-02")
+    for locker in [a, b] { put_in(locker, chicken, 10, "2027-03-09") }
     scene.keep_back(chicken, 10)
-    replies = simulate(only: [], () => tasks.map_index(2, at => cook([a, b][at], 6, "2027-03-09")))
+    replies = simulate(
+      only: [],
+      () => tasks.map_index(2, at => take_out([a, b][at], chicken, 6, "cooking", "2027-03-09")),
+    )
     expect replies.count(reply => is_refused(reply, "set_aside")) == 1
     expect held(a, chicken) + held(b, chicken) == 114
   })
@@ -228,9 +222,9 @@ test "what was aboard before there were dates is one undated lot, which a count 
     expect records.int_at("items.size") == 1 and records.int_at("items.0.change") == 500
     expect not records.contains("use_by") and lots_shown(a) == `[{"amount":500}]`
 
-    expect changes(send("count", a, 400, none)) == ["-100"]
-    expect changes(send("count", a, 0, "none")) == ["-400"]
-    expect changes(send("count", a, 400, "2027-03-02")) == ["400 2027-03-02"]
+    expect changes(send("count", a, chicken, 400)) == ["counted A -100"]
+    expect changes(send("count", a, chicken, 0, "none")) == ["counted A -400"]
+    expect changes(send("count", a, chicken, 400, "2027-03-02")) == ["counted A 400 2027-03-02"]
     expect lots_shown(a) == `[{"use_by":"2027-03-02","amount":400}]`
   })
 }
@@ -239,7 +233,7 @@ test "two watches who stow different dates at once can't overfill a locker" {
   with_server(() => {
     fit_out()
     replies = simulate(only: [], () => {
-      tasks.map_index(2, at => send("stow", a, units.max_amount, "2027-03-0{at + 1}"))
+      tasks.map_index(2, at => send("stow", a, chicken, units.max_amount, "2027-03-0{at + 1}"))
     })
 
     expect replies.count(reply => is_refused(reply, "too_much")) == 1

@@ -86,11 +86,7 @@ fn losses(grams: [Gram]) -> List<Line> {
 }
 
 fn body(amount: Int, named: Int?) -> json.Writer {
-  if named is some(day) {
-    scene.lot(rice, amount, name_of(day))
-  } else {
-    scene.lot(rice, amount, none)
-  }
+  scene.goods(rice, amount, named.map(day => name_of(day)))
 }
 
 fn Model.remember(edit self, reply: Reply) {

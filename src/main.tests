@@ -21,9 +21,9 @@ fn set_up_crew(name: Str) -> Customer {
 
   for item in [rice, gas_id] { put_in(bilge, item, 9) }
   _ = leader.post("/lockers/{bilge}/water-made", `{"amount":6009}`)
-  _ = leader.post("/lockers/{bilge}/spoil", goods(rice, 1))
-  _ = leader.post("/lockers/{bilge}/count", goods(rice, 9))
-  for use_by in ["2027-02-28", "2027-03-02"] { scene.put_lot(bilge, rice, 3, use_by) }
+  _ = leader.post("/lockers/{bilge}/spoil", goods(rice, 1).finish())
+  _ = leader.post("/lockers/{bilge}/count", goods(rice, 9).finish())
+  for use_by in ["2027-02-28", "2027-03-02"] { put_in(bilge, rice, 3, use_by) }
   for item in [water_id, rice] { _ = scene.take_out(bilge, item, 1, "cooking") }
   _ = scene.move_to(bilge, rice, 1, galley)
   _ = leader.post("/lockers/{galley}/write-off", `{}`)

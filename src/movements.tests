@@ -2,7 +2,7 @@ import keys { KeyChecks }
 import tasks
 import server/scenarios
 import ./scene {
-  goods, held, is_refused, move_to, new_food, new_locker, put_in, sign_on, skipper, take_out,
+  goods, held, is_refused, move_to, new_food, new_locker, put_in, send, sign_on, skipper, take_out,
   with_server,
 }
 import ./units { water_id }
@@ -12,8 +12,8 @@ with scenarios, Keys, KeyChecks = scene.fake_keys()
 test "what's stowed adds up, and each record says who made it" {
   with_server(() => {
     (ann, locker, rice) = (sign_on("ann", "watch_leader"), new_locker("Bilge"), new_food("Rice"))
-    expect ann.post("/lockers/{locker}/stow", goods(rice, 5_000)).status() == 201
-    expect skipper().post("/lockers/{locker}/stow", goods(rice, 700)).status() == 201
+    expect ann.post("/lockers/{locker}/stow", goods(rice, 5_000).finish()).status() == 201
+    expect send("stow", locker, rice, 700).status() == 201
     expect held(locker, rice) == 5_700
 
     listed = ann.get("/entries?locker_id={locker}&item_id={rice}")
@@ -27,14 +27,14 @@ test "what's stowed adds up, and each record says who made it" {
 test "stowing needs a real locker, a real item and an amount that fits" {
   with_server(() => {
     (locker, rice) = (new_locker("Bilge"), new_food("Rice"))
-    expect skipper().post("/lockers/99/stow", goods(rice, 1)).status() == 404
-    expect skipper().post("/lockers/{locker}/stow", goods(99, 1)).status() == 404
+    expect send("stow", 99, rice, 1).status() == 404
+    expect send("stow", locker, 99, 1).status() == 404
     for amount in [0, -1, units.max_amount + 1] {
-      expect skipper().post("/lockers/{locker}/stow", goods(rice, amount)).status() == 400
+      expect send("stow", locker, rice, amount).status() == 400
     }
 
     put_in(locker, rice, units.max_amount)
-    expect is_refused(skipper().post("/lockers/{locker}/stow", goods(rice, 1)), "too_much")
+    expect is_refused(send("stow", locker, rice, 1), "too_much")
     expect held(locker, rice) == units.max_amount
   })
 }
@@ -43,8 +43,11 @@ test "a retry isn't counted twice, even if a reply is lost" {
   with_server(() => {
     (locker, rice) = (new_locker("Bilge"), new_food("Rice"))
     retrying = skipper().with_header("idempotency-key", "k")
-    _ = simulate(only: [:lost_reply], () => retrying.post("/lockers/{locker}/stow", goods(rice, 5)))
-    expect retrying.post("/lockers/{locker}/stow", goods(rice, 5)).status() == 201
+    _ = simulate(
+      only: [:lost_reply],
+      () => retrying.post("/lockers/{locker}/stow", goods(rice, 5).finish()),
+    )
+    expect retrying.post("/lockers/{locker}/stow", goods(rice, 5).finish()).status() == 201
     expect held(locker, rice) == 5
   })
 }
@@ -67,9 +70,9 @@ test "nothing comes out of a locker that the records don't place in it" {
   with_server(() => {
     (net, bilge, apples) = (new_locker("Fruit net"), new_locker("Bilge"), new_food("Apples"))
     put_in(net, apples, 10)
-    expect is_refused(skipper().post("/lockers/{net}/spoil", goods(apples, 11)), "not_enough")
+    expect is_refused(send("spoil", net, apples, 11), "not_enough")
     expect is_refused(take_out(bilge, apples, 1, "other"), "not_enough")
-    expect skipper().post("/lockers/{net}/spoil", goods(apples, 4)).status() == 201
+    expect send("spoil", net, apples, 4).status() == 201
     expect take_out(net, apples, 6, "other").status() == 201
     expect skipper().get("/lockers/{net}").int_at("contents.size") == 0
   })
@@ -105,9 +108,9 @@ test "a count puts a mistake right, and keeps it on record" {
   with_server(() => {
     tank = new_locker("Port tank")
     put_in(tank, water_id, 600_000)
-    counted = skipper().post("/lockers/{tank}/count", goods(water_id, 60_000))
+    counted = send("count", tank, water_id, 60_000)
     expect counted.int_at("entries.0.change") == -540_000 and held(tank, water_id) == 60_000
-    expect skipper().post("/lockers/{tank}/count", goods(water_id, 0)).status() == 201
+    expect send("count", tank, water_id, 0).status() == 201
     expect held(tank, water_id) == 0 and skipper().get("/entries").int_at("items.size") == 3
   })
 }
@@ -128,8 +131,8 @@ test "writing off a locker removes what the records place in it, and nothing els
     expect skipper().get("/lockers/{bilge}").int_at("contents.size") == 0
     expect held(galley, beans) == 25 and held(galley, flour) == 100
 
-    expect skipper().post("/lockers/{bilge}/write-off", `{}`).int_at("entries.size") == 0
-    expect skipper().post("/lockers/99/write-off", `{}`).status() == 404
+    expect scene.write_off(bilge).int_at("entries.size") == 0
+    expect scene.write_off(99).status() == 404
   })
 }
 
@@ -139,10 +142,7 @@ test "what's rescued during a write-off is either saved or lost, and never both"
     put_in(bilge, rice, 100)
     (lost, rescue) = simulate(
       only: [],
-      () => tasks.all(
-        () => skipper().post("/lockers/{bilge}/write-off", `{}`),
-        () => move_to(bilge, rice, 40, galley),
-      ),
+      () => tasks.all(() => scene.write_off(bilge), () => move_to(bilge, rice, 40, galley)),
     )
 
     saved = if rescue.status() == 201 { 40 } else { 0 }
@@ -156,9 +156,7 @@ test "two lockers can be written off at the same moment" {
   with_server(() => {
     (all, rice) = (["Bilge", "Forepeak", "Galley"].map(name => new_locker(name)), new_food("Rice"))
     for at, locker in all { put_in(locker, rice, 10 + at) }
-    losses = simulate(only: [], () => {
-      tasks.map_index(2, at => skipper().post("/lockers/{all[at]}/write-off", `{}`))
-    })
+    losses = simulate(only: [], () => { tasks.map_index(2, at => scene.write_off(all[at])) })
 
     expect losses.map(lost => lost.int_at("entries.0.change")) == [-10, -11]
     expect all.map(locker => held(locker, rice)) == [0, 0, 12]

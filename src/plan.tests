@@ -91,7 +91,7 @@ test "a long delay leaves no water to cook with, until more is made" {
 test "a flooded locker and an extra hand each shorten the plan" {
   with_server(() => {
     provision()
-    _ = skipper().post("/lockers/{forepeak}/write-off", `{}`)
+    _ = scene.write_off(forepeak)
     expect shown().int_at("complete_days") == 6
     set_sail(people: 11, latest: "2027-03-05")
     expect shown().int_at("complete_days") == 5
@@ -103,7 +103,7 @@ test "a meal only stands in at a sitting that it suits" {
     provision()
     only_lunch = Dish { name: "Dry biscuit", suits: ["lunch"], foods: [(biscuit, 150)] }
     _ = skipper().put("/meals/2", only_lunch.body())
-    _ = skipper().post("/lockers/{gas_locker}/write-off", `{}`)
+    _ = scene.write_off(gas_locker)
     expect shown().int_at("complete_days") == 0 and shown().text_at("runs_out_first.name") == "gas"
   })
 }
@@ -137,7 +137,7 @@ test "the cook is sent to the lockers that hold each day's food, water and gas" 
     expect plan.int_at("rotation.1.lockers.2.items.0.amount") == 3_000
     expect plan.int_at("rotation.1.lockers.size") == 3
 
-    _ = skipper().post("/lockers/{forepeak}/write-off", `{}`)
+    _ = scene.write_off(forepeak)
     expect not shown().contains("Forepeak")
   })
 }
@@ -158,7 +158,7 @@ test "a crew that follows a tight plan makes landfall with just the reserve" {
   with_server(() => {
     provision()
     _ = arrive_between("2027-03-08", "2027-03-08")
-    _ = skipper().post("/lockers/{tank}/count", scene.goods(water_id, 50_000 + 160_000 + 36_000))
+    _ = scene.send("count", tank, water_id, 50_000 + 160_000 + 36_000)
     for day in 0..8 {
       expect scene.take_out(tank, water_id, 20_000, "drinking").status() == 201
       plan = shown()
@@ -299,7 +299,7 @@ test "a locker isn't opened for food that's in an open one, unless its own goes 
       name => new_food(name)
     )
     (grain, beans) = if is_rice_first { (ids[0], ids[1]) } else { (ids[1], ids[0]) }
-    scene.put_lot(a, grain, 1_000, if is_dated { "2027-03-02" } else { "none" })
+    put_in(a, grain, 1_000, if is_dated { "2027-03-02" } else { "none" })
     for (item, amount) in [(grain, 5_000), (beans, 200), (water_id, 100_000)] {
       put_in(b, item, amount)
     }

@@ -58,41 +58,68 @@ pub fn new_food(name: Str) -> Int {
   skipper().post("/items", json.object().put("name", name).put("unit", "g").finish()).int_at("id")
 }
 
-pub fn goods(item_id: Int, amount: Int) -> Text {
-  json.object().put("item_id", item_id).put("amount", amount).finish()
-}
-
-pub fn put_in(locker_id: Int, item_id: Int, amount: Int) {
-  expect skipper().post("/lockers/{locker_id}/stow", goods(item_id, amount)).status() == 201
-}
-
-pub fn make_water(locker_id: Int, ml: Int) {
-  body = json.object().put("amount", ml).finish()
-  expect skipper().post("/lockers/{locker_id}/water-made", body).status() == 201
-}
-
-// Like `goods`, for one lot. If `use_by` is none, it's left out of the request.
-pub fn lot(item_id: Int, amount: Int, use_by: Str?) -> json.Writer {
+// The body of a request about some of an item. If `use_by` is none, it names no lot.
+pub fn goods(item_id: Int, amount: Int, use_by: Str? = none) -> json.Writer {
   body = json.object().put("item_id", item_id).put("amount", amount)
   if use_by is some(name) { body.put("use_by", name) } else { body }
 }
 
-pub fn put_lot(locker_id: Int, item_id: Int, amount: Int, use_by: Str?) {
-  body = lot(item_id, amount, use_by).finish()
-  expect skipper().post("/lockers/{locker_id}/stow", body).status() == 201
+// The action is one that needs only the goods: "stow", "spoil" or "count".
+pub fn send(action: Str, locker_id: Int, item_id: Int, amount: Int, use_by: Str? = none) -> Reply {
+  skipper().post("/lockers/{locker_id}/{action}", goods(item_id, amount, use_by).finish())
 }
 
-pub fn take_out(locker_id: Int, item_id: Int, amount: Int, purpose: Str) -> Reply {
-  body = json.object().put("item_id", item_id).put("amount", amount).put("purpose", purpose)
+pub fn put_in(locker_id: Int, item_id: Int, amount: Int, use_by: Str? = none) {
+  expect send("stow", locker_id, item_id, amount, use_by).status() == 201
+}
+
+pub fn make_water(locker_id: Int, ml: Int) -> Reply {
+  skipper().post("/lockers/{locker_id}/water-made", json.object().put("amount", ml).finish())
+}
+
+pub fn take_out(
+  locker_id: Int,
+  item_id: Int,
+  amount: Int,
+  purpose: Str,
+  use_by: Str? = none,
+) -> Reply {
+  body = goods(item_id, amount, use_by).put("purpose", purpose)
   skipper().post("/lockers/{locker_id}/take", body.finish())
 }
 
-pub fn move_to(locker_id: Int, item_id: Int, amount: Int, to_locker_id: Int) -> Reply {
-  body = json.object().put("item_id", item_id).put("amount", amount)
-  skipper().post("/lockers/{locker_id}/move", body.put("to_locker_id", to_locker_id).finish())
+pub fn move_to(
+  locker_id: Int,
+  item_id: Int,
+  amount: Int,
+  to_locker_id: Int,
+  use_by: Str? = none,
+) -> Reply {
+  body = goods(item_id, amount, use_by).put("to_locker_id", to_locker_id)
+  skipper().post("/lockers/{locker_id}/move", body.finish())
 }
 
+pub fn write_off(locker_id: Int) -> Reply { skipper().post("/lockers/{locker_id}/write-off", `{}`) }
+
 pub fn undo(id: Int) -> Reply { skipper().post("/entries/{id}/undo", `{}`) }
+
+data Change is json.Json { kind: Text, locker_id: Int, change: Int, use_by: Text? }
+
+// Each record that a request made, with its locker's name, as in "spoiled A -100 2027-03-02". An
+// undated one ends with its amount.
+pub fn changes(reply: Reply) -> List<Text> {
+  expect reply.status() == 201
+  json.decode<List<Change>>(reply.json_at("entries")).map(each => {
+    locker = skipper().get("/lockers/{each.locker_id}").text_at("name")
+    line = "{each.kind} {locker} {each.change}"
+    if each.use_by is some(date) { "{line} {date}" } else { line }
+  })
+}
+
+// The lots of the item at this position among a locker's contents, as JSON.
+pub fn lots_shown(locker_id: Int, position: Int = 0) -> Text {
+  skipper().get("/lockers/{locker_id}").json_at("contents.{position}.lots")
+}
 
 pub fn held(locker_id: Int, item_id: Int) -> Int {
   locker = skipper().get("/lockers/{locker_id}")

@@ -6,7 +6,7 @@ import keys { KeyChecks }
 import sim { Sim }
 import time
 import server/scenarios { Reply, move_clock }
-import ./scene { Dish, goods, is_refused, skipper, with_server }
+import ./scene { Dish, is_refused, send, skipper, with_server }
 
 with scenarios, Keys, KeyChecks = scene.fake_keys()
 
@@ -82,10 +82,6 @@ fn Model.free(self, item: Int) -> Int {
 
 // ## Requests
 
-fn post(locker: Int, action: Str, body: Str) -> Reply {
-  skipper().post("/lockers/{locker + 1}/{action}", body)
-}
-
 fn Model.remember(edit self, reply: Reply) {
   expect reply.status() == 201
   records = json.decode<List<Record>>(reply.json_at("entries"))
@@ -116,12 +112,12 @@ fn Model.set_arrival(edit self) {
 }
 
 fn Model.stow(edit self, locker: Int, item: Int, amount: Int) {
-  @remember(post(locker, "stow", goods(item + 1, amount)))
+  @remember(send("stow", locker + 1, item + 1, amount))
   @held[locker][item] += amount
 }
 
 fn Model.make_water(edit self, locker: Int, ml: Int) {
-  @remember(post(locker, "water-made", json.object().put("amount", ml).finish()))
+  @remember(scene.make_water(locker + 1, ml))
   @held[locker][water] += ml
 }
 
@@ -178,12 +174,12 @@ fn Model.drink_with_slip(edit self, locker: Int) {
 }
 
 fn Model.count(edit self, locker: Int, item: Int, found: Int) {
-  @remember(post(locker, "count", goods(item + 1, found)))
+  @remember(send("count", locker + 1, item + 1, found))
   @held[locker][item] = found
 }
 
 fn Model.write_off(edit self, locker: Int) {
-  reply = post(locker, "write-off", `{}`)
+  reply = scene.write_off(locker + 1)
   var lost = [0; item_count]
   for at in 0..reply.int_at("entries.size") {
     expect reply.int_at("entries.{at}.locker_id") == locker + 1
@@ -251,7 +247,7 @@ fn Model.act(edit self, action: Action) {
     :drink_with_slip => @drink_with_slip(locker)
     :use_up =>
       _ = @remove(locker, item, amount, scene.take_out(locker + 1, item + 1, amount, "other"))
-    :spoil => _ = @remove(locker, item, amount, post(locker, "spoil", goods(item + 1, amount)))
+    :spoil => _ = @remove(locker, item, amount, send("spoil", locker + 1, item + 1, amount))
     :move => {
       to = (locker + 1 + Sim.below(locker_count - 1)) % locker_count
       reply = scene.move_to(locker + 1, item + 1, amount, to + 1)

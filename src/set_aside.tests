@@ -83,7 +83,7 @@ test "water that was recorded as drunk by mistake is set aside again once the ta
   with_server(() => {
     tank = fill_tank()
     _ = take_out(tank, water_id, 20_000, "drinking")  // It was really 2,000.
-    _ = skipper().post("/lockers/{tank}/count", scene.goods(water_id, 148_000))
+    _ = scene.send("count", tank, water_id, 148_000)
     expect_free(tank, 20_000)
   })
 }
@@ -108,7 +108,7 @@ test "drinking water that's stowed back in its tank is set aside again, unlike w
     expect is_refused(take_out(tank, water_id, 1, "cooking"), "set_aside")
     expect skipper().get("/plan").int_at("complete_days") == 0
 
-    scene.make_water(tank, 27_000)
+    expect scene.make_water(tank, 27_000).status() == 201
     expect_free(tank, 27_000)
   })
 }
@@ -116,7 +116,7 @@ test "drinking water that's stowed back in its tank is set aside again, unlike w
 test "water that's stowed beyond what was drawn, or in another locker, is new water" {
   with_server(() => {
     tank = draw_from_last_tank(3_000)
-    stowed = skipper().post("/lockers/{tank}/stow", scene.goods(water_id, 50_000))
+    stowed = scene.send("stow", tank, water_id, 50_000)
     expect is_refused(take_out(tank, water_id, 47_001, "cooking"), "set_aside")
 
     expect scene.undo(stowed.int_at("entries.0.id")).status() == 201

@@ -1,11 +1,11 @@
 // Today is 2027-03-01.
-import json
 import keys { KeyChecks }
 import sql
 import tasks
 import server/scenarios { Reply }
 import ./scene {
-  held, is_refused, lot, move_to, put_in, put_lot, sign_on, skipper, take_out, undo, with_server,
+  changes, held, is_refused, lots_shown, move_to, put_in, send, sign_on, skipper, take_out, undo,
+  with_server, write_off,
 }
 import ./units
 
@@ -25,26 +25,9 @@ fn with_ship(steps: fn()) {
   })
 }
 
-fn send(action: Str, locker: Int, item: Int, amount: Int, use_by: Str? = none) -> Reply {
-  skipper().post("/lockers/{locker}/{action}", lot(item, amount, use_by).finish())
-}
-
-fn write_off(locker: Int) -> Reply { skipper().post("/lockers/{locker}/write-off", `{}`) }
-
 fn id_in(reply: Reply, at: Int = 0) -> Int { reply.int_at("entries.{at}.id") }
 fn record_count() -> Int { skipper().get("/entries").int_at("items.size") }
 fn contents(locker: Int) -> Text { skipper().get("/lockers/{locker}").json_at("contents") }
-
-data Undone is json.Json { locker_id: Int, use_by: Text = "undated", kind: Text, change: Int }
-
-// Each record that an undo made, as in "A -100 2027-03-02".
-fn changes(reply: Reply) -> List<Text> {
-  expect reply.status() == 201
-  json.decode<List<Undone>>(reply.json_at("entries")).map(each => {
-    expect each.kind == "undone"
-    "{if each.locker_id == a { "A" } else { "B" }} {each.change} {each.use_by}"
-  })
-}
 
 test "a watch leader takes back an extra zero, once, and the first records stay" {
   with_ship(() => {
@@ -55,7 +38,7 @@ test "a watch leader takes back an extra zero, once, and the first records stay"
     expect cook.post("/entries/{slip}/undo", `{}`).status() == 403
 
     undone = ann.post("/entries/{slip}/undo", `{"note":"extra zero"}`)
-    expect changes(undone) == ["A -5000 undated"] and held(a, rice) == 500
+    expect changes(undone) == ["undone A -5000"] and held(a, rice) == 500
     expect undone.text_at("entries.0.note") == "extra zero"
     expect undone.int_at("entries.0.account_id") == 2 and undone.int_at("entries.0.undoes") == slip
 
@@ -73,7 +56,7 @@ test "a watch leader takes back an extra zero, once, and the first records stay"
 }
 
 fn move_two_lots() -> Reply {
-  for use_by in ["2027-03-02", "2027-03-04"] { put_lot(a, chicken, 100, use_by) }
+  for use_by in ["2027-03-02", "2027-03-04"] { put_in(a, chicken, 100, use_by) }
   move_to(a, chicken, 150, b)
 }
 
@@ -81,13 +64,17 @@ test "any record of a move undoes both ends of every lot, in order" {
   with_ship(() => {
     moved = move_two_lots()
     undone = undo(id_in(moved, 2))
-    expect changes(undone)
-      == ["A 100 2027-03-02", "B -100 2027-03-02", "A 50 2027-03-04", "B -50 2027-03-04"]
+    expect changes(undone) == [
+      "undone A 100 2027-03-02",
+      "undone B -100 2027-03-02",
+      "undone A 50 2027-03-04",
+      "undone B -50 2027-03-04",
+    ]
     for at in 0..4 {
       expect undone.int_at("entries.{at}.undoes") == id_in(moved, at)
     }
 
-    expect skipper().get("/lockers/{a}").json_at("contents.0.lots")
+    expect lots_shown(a)
       == `[{"use_by":"2027-03-02","amount":100},{"use_by":"2027-03-04","amount":100}]`
     expect contents(b) == "[]" and is_refused(undo(id_in(moved)), "already_undone")
   })
@@ -101,7 +88,7 @@ test "other lots don't make up for one that's short" {
     expect is_refused(undo(moved), "not_enough") and record_count() == 8
 
     expect undo(spoiled).status() == 201 and undo(moved).status() == 201
-    expect skipper().get("/lockers/{b}").json_at("contents.0.lots") == `[{"amount":500}]`
+    expect lots_shown(b) == `[{"amount":500}]`
   })
 }
 
@@ -109,19 +96,18 @@ test "undoing a write-off puts back every lot with its date" {
   at = each(0..3)
   with_ship(() => {
     for (amount, use_by) in [(100, "2027-02-28"), (200, "none")] {
-      put_lot(a, chicken, amount, use_by)
+      put_in(a, chicken, amount, use_by)
     }
 
     put_in(a, rice, 1_000)
     lost = write_off(a)
     put_in(a, rice, 300)
-    expect changes(undo(id_in(lost, at))) == ["A 1000 undated", "A 100 2027-02-28", "A 200 undated"]
+    expect changes(undo(id_in(lost, at)))
+      == ["undone A 1000", "undone A 100 2027-02-28", "undone A 200"]
     expect held(a, rice) == 1_300
-    expect skipper().get("/lockers/{a}").json_at("contents.1.lots")
-      == `[{"use_by":"2027-02-28","amount":100},{"amount":200}]`
+    expect lots_shown(a, position: 1) == `[{"use_by":"2027-02-28","amount":100},{"amount":200}]`
 
-    cooking = lot(chicken, 1, "2027-02-28").put("purpose", "cooking").finish()
-    expect is_refused(skipper().post("/lockers/{a}/take", cooking), "past_use_by")
+    expect is_refused(take_out(a, chicken, 1, "cooking", "2027-02-28"), "past_use_by")
   })
 }
 
@@ -131,8 +117,8 @@ test "a later count overtakes a take, until it's undone itself" {
     taken = id_in(take_out(a, rice, 400, "cooking"))
     counted = id_in(send("count", a, rice, 950))
     expect is_refused(undo(taken), "overtaken")
-    expect changes(undo(counted)) == ["A -350 undated"]
-    expect changes(undo(taken)) == ["A 400 undated"] and held(a, rice) == 1_000
+    expect changes(undo(counted)) == ["undone A -350"]
+    expect changes(undo(taken)) == ["undone A 400"] and held(a, rice) == 1_000
   })
 }
 
@@ -145,7 +131,7 @@ test "a count that found no difference overtakes too, and one of another lot doe
     _ = write_off(b)
     counted = id_in(send("count", a, rice, 100, "none"))
     expect is_refused(undo(stowed), "overtaken")
-    expect changes(undo(counted)) == ["A 0 undated"] and changes(undo(stowed)) == ["A -100 undated"]
+    expect changes(undo(counted)) == ["undone A 0"] and changes(undo(stowed)) == ["undone A -100"]
   })
 }
 
@@ -153,14 +139,13 @@ test "a count that found no difference overtakes too, and one of another lot doe
 fn expect_counted_once(spoiled: Int, counted: Int) {
   expect is_refused(undo(spoiled), "overtaken") and held(a, chicken) == 100
   expect undo(counted).status() == 201 and undo(spoiled).status() == 201
-  expect skipper().get("/lockers/{a}").json_at("contents.0.lots")
-    == `[{"use_by":"2027-03-02","amount":100}]`
+  expect lots_shown(a) == `[{"use_by":"2027-03-02","amount":100}]`
 }
 
 test "a count with no date overtakes a dated lot too, until it's undone" {
   names_none = each(false, true)
   with_ship(() => {
-    put_lot(a, chicken, 100, "2027-03-02")
+    put_in(a, chicken, 100, "2027-03-02")
     spoiled = id_in(send("spoil", a, chicken, 100))
     counted = id_in(send("count", a, chicken, 100, if names_none { "none" } else { none }))
     expect_counted_once(spoiled, counted)
@@ -169,7 +154,7 @@ test "a count with no date overtakes a dated lot too, until it's undone" {
 
 test "a dated lot isn't overtaken by a count of another date, item or locker" {
   with_ship(() => {
-    for use_by in ["2027-03-02", "2027-03-04"] { put_lot(a, chicken, 100, use_by) }
+    for use_by in ["2027-03-02", "2027-03-04"] { put_in(a, chicken, 100, use_by) }
     put_in(a, rice, 100)
     spoiled = id_in(send("spoil", a, chicken, 100, "2027-03-02"))
     expect send("count", a, chicken, 90, "2027-03-04").status() == 201
@@ -298,7 +283,7 @@ test "requests that share a time or a transaction's id are undone separately" {
       """,
   ]
   scene.with_upgraded_server(steps: 33, inserts, () => {
-    for id in 1..=7 { expect changes(undo(id)) == ["A -{id} undated"] }
+    for id in 1..=7 { expect changes(undo(id)) == ["undone A -{id}"] }
   })
 }
 
@@ -318,7 +303,7 @@ test "a count that's made during an undo has the last word" {
 
 test "two watches who put a spoiling right at once, by an undo and a count, only do it once" {
   with_ship(() => {
-    put_lot(a, chicken, 100, "2027-03-02")
+    put_in(a, chicken, 100, "2027-03-02")
     spoiled = id_in(send("spoil", a, chicken, 100))
     (undone, counted) =
       simulate(only: [], () => tasks.all(() => undo(spoiled), () => send("count", a, chicken, 100)))
