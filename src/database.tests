@@ -19,58 +19,58 @@ fn is_saved(statements: [sql.Statement]) -> Bool {
   true
 }
 
-fn add_entry(kind: Str, change: Int) -> sql.Statement {
-  """
-    insert into entry (locker_id, item_id, kind, change, account_id)
-    values (1, 3, {kind}, {change}, 1)
+// Two statements: one adds a record, and the other changes its lot to match.
+fn movement(
+  locker_id: Int,
+  item_id: Int,
+  kind: Str,
+  change: Int,
+  use_by: Str = "infinity",
+  undoes: Int? = none,
+) -> List<sql.Statement> {
+  [
     """
+      insert into entry (locker_id, item_id, use_by, kind, change, account_id, undoes)
+      values ({locker_id}, {item_id}, {use_by}::text::date, {kind}, {change}, 1, {undoes})
+      """,
+    """
+      update stock set amount = amount + {change}
+      where locker_id = {locker_id} and item_id = {item_id} and use_by = {use_by}::text::date
+      """,
+  ]
+}
+
+fn is_cooked(locker_id: Int, item_id: Int, amount: Int, use_by: Str = "infinity") -> Bool {
+  is_saved(movement(locker_id, item_id, "taken_for_cooking", -amount, use_by))
 }
 
 fn set_stock(amount: Int) -> sql.Statement { "update stock set amount = {amount}" }
 
 test "stock is always the sum of its records, which can't be altered" {
   with_server(() => {
-    put_in(new_locker("Bilge"), new_food("Rice"), 10)
-    expect not is_saved([set_stock(11)])
-    expect not is_saved([add_entry("stowed", 1)])
-    expect not is_saved([add_entry("spoiled", -11), set_stock(-1)])
+    (bilge, rice) = (new_locker("Bilge"), new_food("Rice"))
+    put_in(bilge, rice, 10)
+    stow = movement(bilge, rice, "stowed", 1)
+    expect not is_saved(stow[..1]) and not is_saved(stow[1..])
+    expect not is_saved(movement(bilge, rice, "spoiled", -11))
     expect not is_saved(["update entry set change = 11", set_stock(11)])
     expect not is_saved(["delete from entry", set_stock(0)])
-    expect is_saved([add_entry("stowed", 1), set_stock(11)])
-    expect held(1, 3) == 11
+    expect is_saved(stow)
+    expect held(bilge, rice) == 11
   })
 }
 
 test "a write-off can't leave anything in its locker" {
   with_server(() => {
-    locker = new_locker("Bilge")
-    put_in(locker, new_food("Rice"), 10)
-    expect not is_saved([add_entry("written_off", -9), set_stock(1)])
-    expect is_saved([add_entry("written_off", -10), set_stock(0)])
+    (bilge, rice) = (new_locker("Bilge"), new_food("Rice"))
+    put_in(bilge, rice, 10)
+    expect not is_saved(movement(bilge, rice, "written_off", -9))
+    expect is_saved(movement(bilge, rice, "written_off", -10))
 
-    put_in(locker, 3, 10)
-    put_in(locker, new_food("Beans"), 5)
-    only_rice: sql.Statement = "update stock set amount = 0 where item_id = 3"
-    expect not is_saved([add_entry("written_off", -10), only_rice])
+    put_in(bilge, rice, 10)
+    put_in(bilge, new_food("Beans"), 5)
+    expect not is_saved(movement(bilge, rice, "written_off", -10))
   })
-}
-
-// Adds a record, and changes the stock to match.
-fn movement(locker_id: Int, item_id: Int, kind: Str, change: Int) -> List<sql.Statement> {
-  [
-    """
-      insert into entry (locker_id, item_id, kind, change, account_id)
-      values ({locker_id}, {item_id}, {kind}, {change}, 1)
-      """,
-    """
-      update stock set amount = amount + {change}
-      where locker_id = {locker_id} and item_id = {item_id}
-      """,
-  ]
-}
-
-fn is_cooked(locker_id: Int, item_id: Int, amount: Int) -> Bool {
-  is_saved(movement(locker_id, item_id, "taken_for_cooking", -amount))
 }
 
 test "a take for cooking can't break into the reserve, which is counted over all lockers" {
@@ -243,26 +243,12 @@ test "lockers and foods whose names look alike are kept, and no more can join th
   })
 }
 
-// Like `movement`, for one of the lots of item 3.
-fn lot_movement(locker_id: Int, use_by: Str, kind: Str, change: Int) -> List<sql.Statement> {
-  [
-    """
-      insert into entry (locker_id, item_id, use_by, kind, change, account_id)
-      values ({locker_id}, 3, {use_by}::text::date, {kind}, {change}, 1)
-      """,
-    """
-      update stock set amount = amount + {change}
-      where locker_id = {locker_id} and item_id = 3 and use_by = {use_by}::text::date
-      """,
-  ]
-}
-
 test "each lot is the sum of its own records, and only food has a date" {
   with_server(() => {
     (bilge, rice) = (new_locker("Bilge"), new_food("Rice"))
     for use_by in ["2027-03-02", "none"] { put_in(bilge, rice, 10, use_by) }
-    dated = lot_movement(bilge, "2027-03-02", "spoiled", -1)
-    undated = lot_movement(bilge, "infinity", "spoiled", -1)
+    dated = movement(bilge, rice, "spoiled", -1, "2027-03-02")
+    undated = movement(bilge, rice, "spoiled", -1)
     expect not is_saved([dated[0], undated[1]]) and is_saved(dated) and is_saved(undated)
     expect not is_saved(["update stock set use_by = '2027-03-09' where use_by = '2027-03-02'"])
 
@@ -279,29 +265,25 @@ test "a move can't change a date" {
       for use_by in ["2027-03-02", "2027-03-03", "none"] { put_in(locker, rice, 10, use_by) }
     }
 
-    out = lot_movement(bilge, "2027-03-02", "moved", -4)
+    out = movement(bilge, rice, "moved", -4, "2027-03-02")
     for use_by in ["2027-03-03", "infinity", "2027-03-02"] {
-      expect is_saved(out + lot_movement(galley, use_by, "moved", 4)) == (use_by == "2027-03-02")
+      expect is_saved(out + movement(galley, rice, "moved", 4, use_by)) == (use_by == "2027-03-02")
     }
   })
-}
-
-fn is_lot_cooked(locker_id: Int, use_by: Str, amount: Int) -> Bool {
-  is_saved(lot_movement(locker_id, use_by, "taken_for_cooking", -amount))
 }
 
 test "a take for cooking can't have food that's past its date by the ship's clock" {
   with_server(() => {
     (bilge, rice) = (new_locker("Bilge"), new_food("Rice"))
     for use_by in ["2027-02-28", "2027-03-01"] { put_in(bilge, rice, 10, use_by) }
-    expect not is_lot_cooked(bilge, "2027-02-28", 1) and is_lot_cooked(bilge, "2027-03-01", 1)
+    expect not is_cooked(bilge, rice, 1, "2027-02-28") and is_cooked(bilge, rice, 1, "2027-03-01")
 
     set_sail(people: 1, latest: "2027-03-05", utc_offset_hours: -12)
-    expect is_lot_cooked(bilge, "2027-02-28", 1)
+    expect is_cooked(bilge, rice, 1, "2027-02-28")
     move_clock(4h)
     set_sail(people: 1, latest: "2027-03-05", utc_offset_hours: 12)
-    expect not is_lot_cooked(bilge, "2027-03-01", 1)
-    expect is_saved(lot_movement(bilge, "2027-03-01", "taken_for_other", -1))
+    expect not is_cooked(bilge, rice, 1, "2027-03-01")
+    expect is_saved(movement(bilge, rice, "taken_for_other", -1, "2027-03-01"))
   })
 }
 
@@ -311,31 +293,10 @@ test "a take for cooking can't leave a reserve that goes off sooner" {
     for use_by in ["2027-03-02", "2027-03-03", "none"] { put_in(bilge, rice, 10, use_by) }
     put_in(galley, rice, 10, "2027-03-03")
     keep_back(rice, 23)
-    expect not is_lot_cooked(bilge, "infinity", 1) and not is_lot_cooked(galley, "2027-03-03", 8)
-    expect is_lot_cooked(galley, "2027-03-03", 7) and not is_lot_cooked(bilge, "2027-03-03", 1)
-    expect is_lot_cooked(bilge, "2027-03-02", 10)
+    expect not is_cooked(bilge, rice, 1) and not is_cooked(galley, rice, 8, "2027-03-03")
+    expect is_cooked(galley, rice, 7, "2027-03-03") and not is_cooked(bilge, rice, 1, "2027-03-03")
+    expect is_cooked(bilge, rice, 10, "2027-03-02")
   })
-}
-
-// Adds a record that undoes another, and changes the lot to match.
-fn undoing(
-  id: Int?,
-  locker_id: Int,
-  change: Int,
-  item_id: Int = 3,
-  use_by: Str = "infinity",
-  kind: Str = "undone",
-) -> List<sql.Statement> {
-  [
-    """
-      insert into entry (locker_id, item_id, use_by, kind, change, account_id, undoes)
-      values ({locker_id}, {item_id}, {use_by}::text::date, {kind}, {change}, 1, {id})
-      """,
-    """
-      update stock set amount = amount + {change}
-      where locker_id = {locker_id} and item_id = {item_id} and use_by = {use_by}::text::date
-      """,
-  ]
 }
 
 fn newest_id() -> Int {
@@ -351,14 +312,16 @@ test "a record is only undone once, in its own lot and by the opposite amount" {
     }
 
     put_in(bilge, rice, 10, "2027-03-02")
-    expect not is_saved(undoing(1, bilge, -9)) and not is_saved(undoing(1, bilge, 10))
-    expect not is_saved(undoing(1, galley, -10))
-    expect not is_saved(undoing(1, bilge, -10, item_id: beans))
-    expect not is_saved(undoing(1, bilge, -10, use_by: "2027-03-02"))
-    expect not is_saved(undoing(none, bilge, -10))
-    expect not is_saved(undoing(1, bilge, -10, kind: "spoiled"))
-    expect is_saved(undoing(1, bilge, -10)) and not is_saved(undoing(1, bilge, -10))
-    expect not is_saved(undoing(newest_id(), bilge, 10))
+    expect not is_saved(movement(bilge, rice, "undone", -9, undoes: 1))
+      and not is_saved(movement(bilge, rice, "undone", 10, undoes: 1))
+    expect not is_saved(movement(galley, rice, "undone", -10, undoes: 1))
+    expect not is_saved(movement(bilge, beans, "undone", -10, undoes: 1))
+    expect not is_saved(movement(bilge, rice, "undone", -10, "2027-03-02", undoes: 1))
+    expect not is_saved(movement(bilge, rice, "undone", -10, undoes: none))
+    expect not is_saved(movement(bilge, rice, "spoiled", -10, undoes: 1))
+    expect is_saved(movement(bilge, rice, "undone", -10, undoes: 1))
+      and not is_saved(movement(bilge, rice, "undone", -10, undoes: 1))
+    expect not is_saved(movement(bilge, rice, "undone", 10, undoes: newest_id()))
   })
 }
 
@@ -367,9 +330,15 @@ test "a request is only undone whole, in order and by itself" {
     (bilge, galley, rice) = (new_locker("Bilge"), new_locker("Galley"), new_food("Rice"))
     for locker in [bilge, galley] { put_in(locker, rice, 10) }
     _ = scene.move_to(bilge, rice, 4, galley)
-    (back, out) = (undoing(3, bilge, 4), undoing(4, galley, -4))
+    (back, out) = (
+      movement(bilge, rice, "undone", 4, undoes: 3),
+      movement(galley, rice, "undone", -4, undoes: 4),
+    )
     expect not is_saved(back) and not is_saved(out) and not is_saved(out + back)
-    for other in [movement(bilge, rice, "stowed", 1), undoing(1, bilge, -10)] {
+    for other in [
+      movement(bilge, rice, "stowed", 1),
+      movement(bilge, rice, "undone", -10, undoes: 1),
+    ] {
       expect not is_saved(back + out + other) and not is_saved(other + back + out)
     }
 
@@ -391,7 +360,7 @@ test "a draw or a count that's been undone has no part in the day's drinking wat
     put_in(cask, water_id, 1_500)
     set_sail(people: 1, latest: "2027-03-01")
     _ = take_out(tank, water_id, 1_500, "drinking")
-    expect is_saved(undoing(newest_id(), tank, 1_500, item_id: water_id))
+    expect is_saved(movement(tank, water_id, "undone", 1_500, undoes: newest_id()))
     expect_free_water(tank, 3_500)
 
     // Nothing was drawn from the tank, so what's found in it can't be part of the cask's draw.
@@ -400,7 +369,7 @@ test "a draw or a count that's been undone has no part in the day's drinking wat
     expect_free_water(cask, 300)
 
     expect is_saved(movement(cask, water_id, "counted", 400))
-    expect is_saved(undoing(newest_id(), cask, -400, item_id: water_id))
+    expect is_saved(movement(cask, water_id, "undone", -400, undoes: newest_id()))
     put_in(tank, water_id, 50)
     expect_free_water(tank, 50)
   })
@@ -431,7 +400,7 @@ test "undoing yesterday's draw leaves today's drinking water alone" {
     id = take_out(tank, water_id, 1_500, "drinking").int_at("entries.0.id")
     move_clock(24h)
     _ = take_out(tank, water_id, 1_800, "drinking")
-    expect is_saved(undoing(id, tank, 1_500, item_id: water_id))
+    expect is_saved(movement(tank, water_id, "undone", 1_500, undoes: id))
     expect_free_water(tank, 3_000)
   })
 }
