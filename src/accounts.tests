@@ -51,7 +51,7 @@ test "a token that was once handed out for account 1 stops working, and others g
     "update account set token_hash = sha256('the first skipper''s old token')",
     "insert into account (name, role, token_hash) values ('cookie', 'cook', sha256('the cook''s old token'))",
   ]
-  scene.with_upgraded_server(steps: 23, inserts, () => {
+  scene.with_upgraded_server(:before_name_and_token_rules, inserts, () => {
     expect with_token("cookie", "the cook's old token").get("/accounts").status() == 200
     expect with_token("thief", "the first skipper's old token").get("/accounts").status() == 401
     expect skipper().get("/accounts").status() == 200

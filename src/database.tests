@@ -3,7 +3,6 @@ import keys { KeyChecks }
 import sql
 import server/scenarios { move_clock }
 import server/test_db
-import ./main
 import ./scene { held, keep_back, new_food, new_locker, put_in, set_sail, take_out, with_server }
 import ./units { water_id }
 
@@ -183,7 +182,7 @@ test "records from before the rules on cooking and write-offs are kept, and can 
       select locker_id, item_id, 'water_made', amount, 1 from stocked
       """,
   ]
-  test_db.run(main.main, Migrations.steps[..15], inserts: inserts, () => {
+  scene.with_upgraded_server(:before_transaction_ids, inserts, () => {
     expect scene.write_off(2).int_at("entries.0.change") == -10
     expect not is_cooked(1, water_id, 1_001) and is_cooked(1, water_id, 1_000)
   })
@@ -224,7 +223,7 @@ test "lockers and foods whose names look alike are kept, and no more can join th
       select locker_id, item_id, 'stowed', amount, 1 from stocked
       """,
   ]
-  scene.with_upgraded_server(steps: 23, inserts, () => {
+  scene.with_upgraded_server(:before_name_and_token_rules, inserts, () => {
     skipper = scene.skipper()
     expect skipper.get("/entries").int_at("items.size") == 12
     for (locker, name) in [(1, "Tank"), (2, "tank")] {

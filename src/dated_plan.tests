@@ -165,7 +165,7 @@ test "a database from before there were dates has the plan that it had, and noth
       select locker_id, item_id, 'stowed', amount, 1 from stocked
       """,
   ]
-  scene.with_upgraded_server(steps: 27, inserts, () => {
+  scene.with_upgraded_server(:before_use_by_dates, inserts, () => {
     set_menu()
     plan = shown()
     expect dinners(plan) == "Stew Stew Stew Stew Stew" and counts(plan) == "35 5 enough"

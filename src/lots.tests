@@ -217,7 +217,7 @@ test "what was aboard before there were dates is one undated lot, which a count 
       select locker_id, item_id, 'stowed', amount, 1 from stocked
       """,
   ]
-  scene.with_upgraded_server(steps: 27, inserts, () => {
+  scene.with_upgraded_server(:before_use_by_dates, inserts, () => {
     records = skipper().get("/entries")
     expect records.int_at("items.size") == 1 and records.int_at("items.0.change") == 500
     expect not records.contains("use_by") and lots_shown(a) == `[{"amount":500}]`

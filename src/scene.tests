@@ -19,10 +19,18 @@ pub fn fake_keys() -> FakeKeys {
 
 pub fn with_server(scene: fn()) { test_db.run(main.main, database.Migrations.steps, scene) }
 
-// The server starts on a database that has had just the first `steps` migrations, and has these
-// rows.
-pub fn with_upgraded_server(steps: Size, inserts: [Sql], scene: fn()) {
-  test_db.run(main.main, database.Migrations.steps[..steps], inserts: inserts, scene)
+// The database as an earlier build left it, by what it lacks and how many migrations it has had.
+pub table OldDatabase         | steps: Size {
+  before_transaction_ids      | 15
+  before_name_and_token_rules | 23
+  before_use_by_dates         | 27
+  before_undoing              | 33
+  before_water_put_back       | 37
+}
+
+// The server starts on an old database that has these rows, and upgrades it.
+pub fn with_upgraded_server(from: OldDatabase, inserts: [Sql], scene: fn()) {
+  test_db.run(main.main, database.Migrations.steps[..from.steps], inserts: inserts, scene)
 }
 
 pub fn with_token(name: Str, token: Str) -> TestClient {

@@ -235,9 +235,8 @@ const old_ship: List<Sql> = [
 ]
 
 test "two watches who undo an old move at once, by its two ends, only undo it once" {
-  // The first of these is from before records had their transaction's id.
-  steps = each(15, 33)
-  scene.with_upgraded_server(steps, old_ship, () => {
+  from = each(scene.OldDatabase.before_transaction_ids, :before_undoing)
+  scene.with_upgraded_server(from, old_ship, () => {
     leaders = ["ann", "bob"].map(name => sign_on(name, "watch_leader"))
     replies = simulate(only: [], () => {
       tasks.map_index(2, at => leaders[at].post("/entries/{at + 2}/undo", `{}`))
@@ -260,7 +259,11 @@ test "a count with no date that an older build recorded overtakes a dated lot" {
         (1, 4, 'infinity', 'counted', 100, 1)
       """,
   ]
-  scene.with_upgraded_server(steps: 37, inserts, () => expect_counted_once(spoiled: 2, counted: 3))
+  scene.with_upgraded_server(
+    :before_water_put_back,
+    inserts,
+    () => expect_counted_once(spoiled: 2, counted: 3),
+  )
 }
 
 test "requests that share a time or a transaction's id are undone separately" {
@@ -282,7 +285,7 @@ test "requests that share a time or a transaction's id are undone separately" {
         (7, 1, '2019-01-01 00:00:00.000000Z', '8')) old (change, account_id, time, transaction)
       """,
   ]
-  scene.with_upgraded_server(steps: 33, inserts, () => {
+  scene.with_upgraded_server(:before_undoing, inserts, () => {
     for id in 1..=7 { expect changes(undo(id)) == ["undone A -{id}"] }
   })
 }
