@@ -149,6 +149,21 @@ test "someone who's being signed off can't hand themselves a new token" {
   })
 }
 
+test "a watch leader who's being signed off can't finish an undo" {
+  with_server(() => {
+    (locker, rice) = (scene.new_locker("A"), scene.new_food("rice"))
+    stowed = scene.send("stow", locker, rice, 10).int_at("entries.0.id")
+    ann = sign_on("ann", "watch_leader").with_slow_body(2s)
+    reply = overtake(
+      () => ann.post("/entries/{stowed}/undo", `{}`),
+      () => skipper().delete("/accounts/2/token"),
+    )
+    expect reply.status() == 401 and reply.text_at("code") == "token_ended"
+    expect scene.held(locker, rice) == 10
+  })
+}
+
+// Every route that writes. A new one has to be added here by hand.
 const writes: List<Text> = [
   "POST /accounts",
   "POST /accounts/2/token",
@@ -165,6 +180,7 @@ const writes: List<Text> = [
   "POST /lockers/1/move",
   "POST /lockers/1/count",
   "POST /lockers/1/write-off",
+  "POST /entries/1/undo",
   "POST /meals",
   "PUT /meals/1",
   "DELETE /meals/1",

@@ -240,3 +240,17 @@ test "two watches who stow different dates at once can't overfill a locker" {
     expect held(a, chicken) == units.max_amount
   })
 }
+
+test "a `use_by` of null names no lot" {
+  with_server(() => {
+    (locker, rice) = (new_locker("A"), new_food("rice"))
+    put_in(locker, rice, 100, "2027-03-02")
+    fifty = `{"item_id":3,"amount":50,"use_by":null}`
+    stowed = skipper().post("/lockers/{locker}/stow", fifty)
+    expect changes(stowed) == ["stowed A 50"] and not stowed.contains("use_by")
+    expect is_refused(skipper().post("/lockers/{locker}/count", fifty), "which_lot")
+
+    spoiled = skipper().post("/lockers/{locker}/spoil", `{"item_id":3,"amount":120,"use_by":null}`)
+    expect changes(spoiled) == ["spoiled A -100 2027-03-02", "spoiled A -20"]
+  })
+}

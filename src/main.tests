@@ -1,8 +1,8 @@
-// Tests that cover every route, including any that's added later.
+// Tests of the whole server. The generated ones cover every route, including any added later.
 import keys { KeyChecks }
 import server/access_test { Customer }
 import server/request_search
-import server/scenarios
+import server/scenarios { anonymous }
 import server/test_db
 import ./scene { Dish, goods, held, new_food, new_locker, put_in, sign_on, skipper, with_server }
 import ./units { gas_id, water_id }
@@ -76,5 +76,12 @@ test "a write-off is whole or isn't made, whatever fails" {
 
     expect retrying.post("/lockers/{bilge}/write-off", `{}`).int_at("entries.size") == 2
     expect held(bilge, water_id) == 0 and skipper().get("/entries").int_at("items.size") == 4
+  })
+}
+
+test "the health check needs no token, and the plan does" {
+  with_server(() => {
+    expect anonymous().get("/healthz").status() == 200
+    expect anonymous().get("/plan").status() == 401
   })
 }

@@ -1,6 +1,6 @@
 import keys { KeyChecks }
 import tasks
-import server/scenarios
+import server/scenarios { Reply }
 import ./scene {
   goods, held, is_refused, move_to, new_food, new_locker, put_in, send, sign_on, skipper, take_out,
   with_server,
@@ -160,5 +160,35 @@ test "two lockers can be written off at the same moment" {
 
     expect losses.map(lost => lost.int_at("entries.0.change")) == [-10, -11]
     expect all.map(locker => held(locker, rice)) == [0, 0, 12]
+  })
+}
+
+fn changes_on(page: Reply) -> List<Int> {
+  List.filled_by(page.int_at("items.size"), at => page.int_at("items.{at}.change"))
+}
+
+test "the records come newest first, and each page's `next` leads to the following one" {
+  with_server(() => {
+    (locker, rice) = (new_locker("A"), new_food("rice"))
+    for amount in 1..=5 { put_in(locker, rice, amount) }
+
+    first = skipper().get("/entries?limit=2")
+    second = skipper().get("/entries?limit=2&after={first.text_at("next")}")
+    last = skipper().get("/entries?limit=2&after={second.text_at("next")}")
+    expect changes_on(first) == [5, 4] and changes_on(second) == [3, 2] and changes_on(last) == [1]
+    expect not last.body.contains(`"next"`)
+    expect skipper().get("/entries?limit=0").status() == 400
+  })
+}
+
+test "a note has up to 500 characters, however many bytes they take" {
+  with_server(() => {
+    (locker, rice) = (new_locker("A"), new_food("rice"))
+    for (length, status) in [(500, 201), (501, 400)] {
+      body = goods(rice, 10).put("note", "é".repeat(length))
+      expect skipper().post("/lockers/{locker}/stow", body.finish()).status() == status
+    }
+
+    expect held(locker, rice) == 10
   })
 }

@@ -314,3 +314,51 @@ test "a locker isn't opened for food that's in an open one, unless its own goes 
     expect picks_today().sorted() == [rice_pick, "B 200 Beans", "C 100 Beans"].sorted()
   })
 }
+
+// One person, who's already past the earliest arrival, has a year's water and eats 3 of rice a day.
+fn provision_for_a_year(rice_g: Int) {
+  (locker, grain) = (new_locker("A"), new_food("rice"))
+  put_in(locker, water_id, 366_000)
+  put_in(locker, grain, rice_g)
+  _ = rotate([[new_meal(Dish { name: "Rice cakes", foods: [(grain, 1)] }); 3]])
+  _ = scene.put_voyage(1, "2027-03-03", ml_per_person: 1_000)
+  _ = arrive_between("2027-02-26", "2027-03-03")
+}
+
+test "stores that last 366 days have a null shortage, and usual meals have no `instead_of`" {
+  with_server(() => {
+    provision_for_a_year(rice_g: 1_098)
+    plan = shown()
+    expect plan.int_at("complete_days") == 366 and plan.int_at("usual_rotation_days") == 366
+    expect plan.json_at("runs_out_first") == "null" and plan.json_at("first_short_day") == "null"
+    expect plan.int_at("days_to_earliest_arrival") == 1
+    expect plan.int_at("days_to_latest_arrival") == 3 and plan.text_at("outlook") == "enough"
+    expect plan.int_at("rotation.size") == 3 and not plan.contains("instead_of")
+  })
+}
+
+test "stores that are one gram short of 366 days run out on the last" {
+  with_server(() => {
+    provision_for_a_year(rice_g: 1_097)
+    plan = shown()
+    expect plan.int_at("complete_days") == 365 and plan.text_at("runs_out_first.name") == "rice"
+    expect plan.text_at("first_short_day") == "2028-02-29"
+  })
+}
+
+test "one person more than a batch serves takes a share of its food and water, and all of its gas" {
+  with_server(() => {
+    (locker, grain) = (new_locker("A"), new_food("rice"))
+    for (item, amount) in [(water_id, 100_000), (gas_id, 1_200), (grain, 100_000)] {
+      put_in(locker, item, amount)
+    }
+
+    boiled = Dish { name: "Rice", serves: 12, water_ml: 1_000, gas_g: 100, foods: [(grain, 500)] }
+    _ = rotate([[new_meal(boiled); 3]])
+    _ = scene.put_voyage(13, "2027-03-02", ml_per_person: 1_000)
+
+    plan = shown()
+    expect plan.int_at("complete_days") == 2 and plan.text_at("runs_out_first.name") == "gas"
+    expect picks_today() == ["A 3252 water", "A 600 gas", "A 1626 rice"]
+  })
+}

@@ -171,10 +171,11 @@ pub fn keep_back(item_id: Int, amount: Int) {
   expect skipper().put("/items/{item_id}/reserve", body).status() == 200
 }
 
-// A meal for one person. `foods` has each item's id and amount.
+// One batch of a meal. `foods` has each item's id and amount.
 pub data Dish {
   name: Text,
   suits: List<Text> = ["breakfast", "lunch", "dinner"],
+  serves: Int = 1,
   water_ml: Int = 0,
   gas_g: Int = 0,
   foods: List<(Int, Int)>,
@@ -188,7 +189,7 @@ pub fn Dish.body(self) -> Text {
   json.object()
     .put("name", @name)
     .put("suits", @suits)
-    .put("serves", 1)
+    .put("serves", @serves)
     .put("water_ml", @water_ml)
     .put("gas_g", @gas_g)
     .put("foods", foods)
