@@ -51,8 +51,7 @@ pub data Entry is Json, Row {
 }
 
 pub const entry_columns: Sql = """
-  id, locker_id, item_id, nullif(use_by, 'infinity') as use_by, kind, change, note, account_id,
-  recorded_at, undoes
+  id, locker_id, item_id, {lots.use_by_column}, kind, change, note, account_id, recorded_at, undoes
   """
 
 // The records that haven't been undone.
@@ -73,13 +72,13 @@ pub fn record(edit tx: Tx, leader: WatchLeader, movement: Movement) -> Entry {
 
   tx.execute("""
     insert into {access.stock_to_change(leader)} (locker_id, item_id, use_by, amount)
-    values ({locker_id}, {item_id}, coalesce({use_by}::date, 'infinity'), {amount})
+    values ({locker_id}, {item_id}, {lots.stored_date(use_by)}, {amount})
     on conflict (locker_id, item_id, use_by) do update set amount = excluded.amount
     """)
   row.required(tx.execute_one<Entry>("""
     insert into {access.entries_to_change(leader)}
       (locker_id, item_id, use_by, kind, change, note, account_id, undoes)
-    values ({locker_id}, {item_id}, coalesce({use_by}::date, 'infinity'), {kind}, {change}, {note},
+    values ({locker_id}, {item_id}, {lots.stored_date(use_by)}, {kind}, {change}, {note},
       {leader.account_id}, {undoes})
     returning {entry_columns}
     """))

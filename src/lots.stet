@@ -46,12 +46,16 @@ pub LotName is FromText {
   }
 }
 
-// Those that aren't empty. The database keeps an undated lot under 'infinity'.
+// The database keeps "undated" as 'infinity', so that it can be part of a key and sorts last. Only
+// the migrations and these three pieces of SQL know that.
+pub const use_by_column: Sql = "nullif(use_by, 'infinity') as use_by"
+pub const is_undated: Sql = "use_by = 'infinity'"
+
+pub fn stored_date(use_by: Date?) -> sql.Fragment<Date> { "coalesce({use_by}::date, 'infinity')" }
+
+// The lots that aren't empty.
 fn stocked() -> sql.Rows<Lot> {
-  """
-    select locker_id, item_id, nullif(use_by, 'infinity') as use_by, amount
-    from {access.stock()} where amount > 0
-    """
+  "select locker_id, item_id, {use_by_column}, amount from {access.stock()} where amount > 0"
 }
 
 // In order of locker.

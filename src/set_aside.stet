@@ -6,6 +6,7 @@ import server/db { Tx }
 import server/row
 import ./access
 import ./ledger { Kind }
+import ./lots
 import ./supply { Drinking, Stock }
 import ./units { Amount, Total }
 import ./voyage { Voyage }
@@ -45,7 +46,7 @@ pub fn free_for_cooking(edit tx: Tx, item_id: Int, use_by: Date?) -> Total {
   stock = Stock {
     aboard: row.required(tx.one<Total>("""
       select coalesce(sum(amount), 0)::bigint from {access.stock()}
-      where item_id = {item_id} and use_by >= coalesce({use_by}::date, 'infinity')
+      where item_id = {item_id} and use_by >= {lots.stored_date(use_by)}
       """)),
     reserve: tx.one<Amount>("select amount from {access.reserves()} where item_id = {item_id}")
       else 0,

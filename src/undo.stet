@@ -3,6 +3,7 @@ import error
 import server/db { Tx }
 import ./access
 import ./ledger { Entry, Kind }
+import ./lots
 
 // Every record of the request that made this one, in order. Fails with 404 if there's no such
 // record, and with 409 if they can't be undone. A locker's limit is left to the ledger.
@@ -51,7 +52,7 @@ fn first_to_overtake(edit tx: Tx, ids: [Int]) -> Int? {
     where id > (select max(id) from own) and locker_id in (select locker_id from own)
       and (kind = {Kind.written_off} or kind = {Kind.counted}
         and ((locker_id, item_id, use_by) in (select locker_id, item_id, use_by from own)
-          or use_by = 'infinity' and (locker_id, item_id) in (select locker_id, item_id from own)))
+          or {lots.is_undated} and (locker_id, item_id) in (select locker_id, item_id from own)))
     order by id limit 1
     """)
 }
