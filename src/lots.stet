@@ -46,6 +46,13 @@ pub LotName is FromText {
   }
 }
 
+// Water and gas keep for ever.
+pub fn check_date(item_id: Int, named: LotName?) {
+  if named?.use_by is not none and (item_id == units.water_id or item_id == units.gas_id) {
+    fail error.bad_request("Only food has a use-by date.")
+  }
+}
+
 // The database keeps "undated" as 'infinity', so that it can be part of a key and sorts last. Only
 // the migrations and these three pieces of SQL know that.
 pub const use_by_column: Sql = "nullif(use_by, 'infinity') as use_by"
@@ -86,16 +93,4 @@ pub fn of_item(edit tx: Tx, locker_id: Int, item_id: Int) -> List<Lot> {
 // What one of an item's lots holds. A lot that isn't listed is empty.
 pub fn amount_dated(held: [Lot], use_by: Date?) -> Amount {
   held.first_where(lot => lot.use_by == use_by)?.amount else 0
-}
-
-// The part of each lot that makes up an amount, if each is emptied before the next is begun.
-pub fn first_of(held: [Lot], amount: Amount) -> List<Lot> {
-  var parts = List<Lot>(), missing = amount
-  for lot in held {
-    part = min(lot.amount, missing)
-    if part > 0 { parts.push(Lot { ..lot, amount: part }) }
-    missing -= part
-  }
-
-  parts
 }

@@ -9,10 +9,9 @@ import server/verbs { Verbs }
 import ./access { Crew, WatchLeader }
 import ./ledger { Entry, Kind, Movement }
 import ./lots { Lot, LotName }
-import ./set_aside
+import ./source
 import ./undo
 import ./units { Amount, Note, PositiveAmount }
-import ./voyage
 
 pub fn add_routes(edit router: http.Router<access.Bearer>) {
   router.change("POST /lockers/:id/stow", stow)
@@ -32,13 +31,8 @@ fn record_all(edit tx: Tx, leader: WatchLeader, movements: [Movement]) -> Create
   Created(Recorded { entries: movements.map(each => ledger.record(edit tx, leader, each)) })
 }
 
-// Water and gas keep for ever.
-fn check_date(item_id: Int, named: LotName?) {
-  if named?.use_by is not none and (item_id == units.water_id or item_id == units.gas_id) {
-    fail error.bad_request("Only food has a use-by date.")
-  }
-}
-
+// Each route's body lists all of its own fields. Sharing some by a format.Flat would change the
+// order in which they're read, and so which of two bad fields a 400 names.
 data Goods is Json {
   item_id: Int,
   amount: PositiveAmount,
@@ -47,64 +41,13 @@ data Goods is Json {
 }
 
 fn Goods.into(self, locker_id: Int, kind: Kind) -> Movement {
-  check_date(@item_id, @use_by)
-  Movement {
-    locker_id,
-    item_id: @item_id,
-    use_by: @use_by?.use_by,
-    kind,
-    change: @amount,
-    note: @note,
-  }
+  Goods { item_id, amount, use_by, note } = self
+  lots.check_date(item_id, use_by)
+  Movement { locker_id, item_id, use_by: use_by?.use_by, kind, change: amount, note }
 }
 
-// The lot that the goods name, or else all of the locker's, earliest first. Fails with 409 if those
-// don't hold the amount.
-fn Goods.lots_in(self, edit tx: Tx, locker_id: Int) -> List<Lot> {
-  check_date(@item_id, @use_by)
-  var held = lots.of_item(edit tx, locker_id, @item_id)
-  if @use_by is some(named) { held.retain(lot => lot.use_by == named.use_by) }
-
-  total = held.sum(lot => lot.amount)
-  if total < @amount {
-    place: Literal = if @use_by is none { "locker" } else { "lot" }
-    fail error.conflict("The records place only {total} in that {place}.", code: "not_enough")
-  }
-
-  held
-}
-
-// What to take from each lot.
-fn Goods.parts_in(self, edit tx: Tx, locker_id: Int) -> List<Lot> {
-  lots.first_of(@lots_in(edit tx, locker_id), @amount)
-}
-
-// The same for cooking, which passes over what's past its date, and stops at what's set aside.
-fn Goods.parts_to_cook(self, edit tx: Tx, locker_id: Int) -> List<Lot> {
-  today = voyage.date_of_records(edit tx)
-  good = @lots_in(edit tx, locker_id).filter(lot => lot.is_good_on(today))
-  total = good.sum(lot => lot.amount)
-  if total < @amount {
-    fail error.conflict("Only {total} is good. The rest is past its date.", code: "past_use_by")
-  }
-
-  parts = lots.first_of(good, @amount)
-  for at, part in parts {
-    free = set_aside.free_for_cooking(edit tx, @item_id, part.use_by)
-    if part.amount > free {
-      most = parts[..at].sum(earlier => earlier.amount) + free
-      fail error.conflict(
-        "Only {most} may be used for cooking. The rest is set aside.",
-        code: "set_aside",
-      )
-    }
-  }
-
-  parts
-}
-
-fn removal(part: Lot, kind: Kind, note: Note?) -> Movement {
-  Lot { locker_id, item_id, use_by, amount } = part
+fn removal(locker_id: Int, part: Lot, kind: Kind, note: Note?) -> Movement {
+  Lot { item_id, use_by, amount, .. } = part
   Movement { locker_id, item_id, use_by, kind, change: -amount, note }
 }
 
@@ -139,25 +82,20 @@ fn take_stores(leader: WatchLeader, edit tx: Tx, id: Int, taking: Taking) -> Cre
     fail error.bad_request("Only water is taken for drinking.")
   }
 
-  taken = Goods {
-    item_id: taking.item_id,
-    amount: taking.amount,
-    use_by: taking.use_by,
-    note: taking.note,
-  }
-
+  from = source.find(edit tx, id, taking.item_id, taking.use_by)
   parts = if taking.purpose is :cooking {
-    taken.parts_to_cook(edit tx, id)
+    from.parts_to_cook(edit tx, taking.amount)
   } else {
-    taken.parts_in(edit tx, id)
+    from.parts(taking.amount)
   }
 
-  record_all(edit tx, leader, parts.map(part => removal(part, taking.purpose.kind, taking.note)))
+  movements = parts.map(part => removal(id, part, taking.purpose.kind, taking.note))
+  record_all(edit tx, leader, movements)
 }
 
 fn spoil(leader: WatchLeader, edit tx: Tx, id: Int, goods: Goods) -> Created<Recorded> {
-  parts = goods.parts_in(edit tx, id)
-  record_all(edit tx, leader, parts.map(part => removal(part, :spoiled, goods.note)))
+  parts = source.find(edit tx, id, goods.item_id, goods.use_by).parts(goods.amount)
+  record_all(edit tx, leader, parts.map(part => removal(id, part, :spoiled, goods.note)))
 }
 
 data Move is Json {
@@ -171,10 +109,9 @@ data Move is Json {
 fn move_stores(leader: WatchLeader, edit tx: Tx, id: Int, move: Move) -> Created<Recorded> {
   if move.to_locker_id == id { fail error.bad_request("Those are the same locker.") }
 
-  moved = Goods { item_id: move.item_id, amount: move.amount, use_by: move.use_by, note: move.note }
   var movements = List<Movement>()
-  for part in moved.parts_in(edit tx, id) {
-    out = removal(part, :moved, move.note)
+  for part in source.find(edit tx, id, move.item_id, move.use_by).parts(move.amount) {
+    out = removal(id, part, :moved, move.note)
     movements.extend([out, Movement { ..out, locker_id: move.to_locker_id, change: part.amount }])
   }
 
@@ -186,7 +123,7 @@ data Count is Json { item_id: Int, amount: Amount, use_by: LotName? = none, note
 // Records the difference between what was found in a lot and what the records said, even if that's
 // nothing.
 fn count_stores(leader: WatchLeader, edit tx: Tx, id: Int, count: Count) -> Created<Recorded> {
-  check_date(count.item_id, count.use_by)
+  lots.check_date(count.item_id, count.use_by)
   held = lots.of_item(edit tx, id, count.item_id)
   if count.use_by is none and held.any(lot => lot.use_by is not none) {
     fail error.conflict("Some of that is dated, so say which lot it is.", code: "which_lot")
@@ -215,15 +152,7 @@ fn write_off(leader: WatchLeader, edit tx: Tx, id: Int, reason: Reason) -> Creat
     movement.locker_id == id and movement.kind is :written_off
   }
 
-  losses = lots.in_locker(edit tx, id).map(held => Movement {
-    locker_id: id,
-    item_id: held.item_id,
-    use_by: held.use_by,
-    kind: :written_off,
-    change: -held.amount,
-    note: reason.note,
-  })
-
+  losses = lots.in_locker(edit tx, id).map(lot => removal(id, lot, :written_off, reason.note))
   record_all(edit tx, leader, losses)
 }
 
