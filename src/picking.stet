@@ -69,13 +69,48 @@ pub fn Shelves.pick_day(edit self, needs: [Size], today: Date) -> List<Pick> {
       and went_earliest_first(@held[item], today, before)
   }
 
+  untouched = copy self
+  var picks = @draw_each_item(needs, today, open_anyway: Set())
+
+  // An item may have opened a locker for what one that was opened later could have given. If so,
+  // the day is picked again, with just the lockers that it needs taken as open. The rest stay shut,
+  // since the same amount of each date is drawn again, the open lockers hold that much, and
+  // `next_lot` empties those before it opens another.
+  opened = Set.of(picks.map(pick => pick.locker_id)).keys()
+  needed = untouched.lockers_needed(opened, picks)
+  if needed.size < opened.size {
+    @held = untouched.held
+    picks = @draw_each_item(needs, today, open_anyway: needed)
+  }
+
+  picks.sorted_by(pick => (pick.locker_id, pick.item, last_day(pick.use_by)))
+}
+
+// Takes the needs off the shelves one item at a time, and returns the picks in that order.
+fn Shelves.draw_each_item(
+  edit self,
+  needs: [Size],
+  today: Date,
+  take open_anyway: Set<Int>,
+) -> List<Pick> {
+  require needs.size == @held.size
+  claim every item, need in needs { picked(result, item) == need }
+  claim every pick in result {
+    pick.item < needs.size and pick.amount > 0 and keeps_until(pick.use_by, today)
+  }
+
+  claim @held.size == needs.size and every item, before in old @held {
+    is_left_by(@held[item], result, item, before)
+      and went_earliest_first(@held[item], today, before)
+  }
+
   var wanted = List.filled_by(needs.size, item => item).filter(item => needs[item] > 0)
 
   // An item whose next lot is only in one locker leaves no choice, and that locker may then do for
   // others.
   wanted.sort_by_int(item => earliest_good(@held[item], today).size)
 
-  var picks = List<Pick>(), opened = @fewer_lockers(wanted, needs, today) else Set<Int>()
+  var picks = List<Pick>(), opened = open_anyway
 
   // Each item that's needed comes up once, and is then picked in full.
   prove every item, need in needs {
@@ -96,48 +131,41 @@ pub fn Shelves.pick_day(edit self, needs: [Size], today: Date) -> List<Pick> {
     picks.extend(draw(edit @held[item], item, needs[item], today, edit opened))
   }
 
-  picks.sorted_by(pick => (pick.locker_id, pick.item, last_day(pick.use_by)))
+  picks
 }
 
-// Picking one item at a time may open a locker for what a later one could have given. This picks
-// from a copy to find out, and if so, returns just the lockers that the day can't do without.
-fn Shelves.fewer_lockers(self, wanted: [Int], needs: [Size], today: Date) -> Set<Int>? {
-  var opened = Set<Int>(), trial = List<Pick>()
-  for item in wanted {
-    var held = copy @held[item]
-    trial.extend(draw(edit held, item, needs[item], today, edit opened))
-  }
+// Lots of one item and date can stand in for each other, whichever lockers they're in.
+data Batch { item: Size, use_by: Date? }
 
-  needed = @needed_of(opened.keys(), trial)
-  if needed.size < opened.size { needed } else { none }
-}
+// How much of a batch one locker could give.
+data Offer { batch: Batch, amount: Amount }
 
-// Leaves out each locker if the rest still hold as much of each item and date as was picked. The
-// last that was opened is tried first, since the earlier ones were preferred.
-fn Shelves.needed_of(self, opened: [Int], picks: [Pick]) -> Set<Int> {
-  var spare = Map<(Size, Date?), Int>()
+// Leaves out each locker if the rest still hold as much of each batch as was picked. The last that
+// was opened is tried first, since the earlier ones were preferred.
+fn Shelves.lockers_needed(self, opened: [Int], picks: [Pick]) -> Set<Int> {
+  var spare = Map<Batch, Int>()  // what the open lockers hold, less what was picked
   for pick in picks {
-    spare.get_or_insert((pick.item, pick.use_by), 0) -= pick.amount
+    spare.get_or_insert(Batch { item: pick.item, use_by: pick.use_by }, 0) -= pick.amount
   }
 
-  var offers = Map.of(opened, locker_id => (locker_id, List<Pick>()))
-  for (item, use_by) in spare.keys() {
-    for lot in @held[item] {
-      if lot.use_by != use_by { continue }
+  var offers_by_locker = Map.of(opened, locker_id => (locker_id, List<Offer>()))
+  for batch in spare.keys() {
+    for lot in @held[batch.item] {
+      if lot.use_by != batch.use_by { continue }
 
-      edit offered = offers.get(lot.locker_id) else continue
-      offered.push(Pick { locker_id: lot.locker_id, item, use_by, amount: lot.amount })
-      spare[(item, use_by)] += lot.amount
+      edit offers = offers_by_locker.get(lot.locker_id) else continue
+      offers.push(Offer { batch, amount: lot.amount })
+      spare[batch] += lot.amount
     }
   }
 
   var needed = Set<Int>()
   for locker_id in reverse opened {
-    offered = offers[locker_id]
-    if offered.any(lot => lot.amount > spare[(lot.item, lot.use_by)]) {
+    offers = offers_by_locker[locker_id]
+    if offers.any(offer => offer.amount > spare[offer.batch]) {
       needed.add(locker_id)
     } else {
-      for lot in offered { spare[(lot.item, lot.use_by)] -= lot.amount }
+      for offer in offers { spare[offer.batch] -= offer.amount }
     }
   }
 
