@@ -4,7 +4,7 @@ import ./menu { Menu }
 import ./polish
 import ./repair
 import ./servings
-import ./shortage
+import ./shortage { Lack }
 import ./units { Days, max_days }
 
 // How long one search may go on. It's counted in steps, so the same records give the same plan.
@@ -30,13 +30,12 @@ pub fn forecast(galley: Frozen<Galley>, steps: Size = search_steps) -> Forecast 
   usual = supported_part(galley, galley.usual_meals(max_days), max_days)
 
   var longest = copy usual
-  _ = extend(edit longest)  // This much is sure, even if every search gives up.
+  extend(edit longest)  // This much is sure, even if every search gives up.
   at_most_days = stretch(edit longest, steps)
   lengthen_by_repair(edit longest, at_most_days, steps * repairs_per_step)
-  runs_out = extend(edit longest).map(suspects => {
-    shortage.culprit(galley, longest.days + 1, with_a_usual_day(longest), suspects, steps)
-  })
+  extend(edit longest)
 
+  runs_out = what_ends(longest, steps)
   revised = revise(usual, longest, steps)
   Forecast { complete_days: longest.days, at_most_days, usual_days: usual.days, runs_out, revised }
 }
@@ -117,20 +116,23 @@ fn menu_of(galley: Frozen<Galley>, meals: [Size], days: Days) -> Menu {
   whole
 }
 
-// Adds days for as long as each sitting has some meal left. If that comes to a stop, it returns the
-// items, with those that are likeliest to be why first.
-fn extend(edit longest: Menu) -> List<Size>? {
+// Adds days for as long as each sitting has some meal left.
+fn extend(edit longest: Menu) {
   while longest.days < max_days {
-    match next_day(longest) {
-      :meals(meals) => if not longest.add_day(meals) { panic("next_day keeps to the allowances") }
-      :short_of(suspects) => return suspects
-    }
+    :meals(meals) = next_day(longest) else return
+    if not longest.add_day(meals) { panic("next_day keeps to the allowances") }
   }
-
-  none
 }
 
-type NextDay = meals(List<Size>) | short_of(List<Size>)
+// The item that runs out first, or none if the menu fills the year.
+fn what_ends(longest: Menu, steps: Size) -> Size? {
+  if longest.days == max_days { return none }
+
+  :short(lack) = next_day(longest) else panic("the menu was extended as far as it would go")
+  shortage.culprit(longest.galley, longest.days + 1, with_a_usual_day(longest), lack, steps)
+}
+
+type NextDay = meals(List<Size>) | short(Lack)
 
 fn next_day(so_far: Menu) -> NextDay {
   (galley, days) = (so_far.galley, so_far.days + 1)
@@ -138,16 +140,14 @@ fn next_day(so_far: Menu) -> NextDay {
     so_far.used.size,
     item => galley.allowance(item, days) - so_far.used_by_next_day(item),
   )
-  if not galley.can_drink_for(days) or left[water] < 0 {
-    return :short_of(shortage.water_first(galley))
-  }
+  if not galley.can_drink_for(days) or left[water] < 0 { return :short(:water) }
 
   var meals = List<Size>()
   for slot in so_far.meals.size..galley.slot_count(days) {
     sitting = galley.sitting_of(slot)
     meal = ([galley.usual_at(slot)] + galley.options[sitting]).first_where(
       each => fits(galley.needs[each], left)
-    ) else return :short_of(shortage.suspects_at(galley, sitting, left))
+    ) else return :short(:any_meal(sitting, left))
 
     for item, need in galley.needs[meal] { left[item] -= need }
     meals.push(meal)

@@ -14,89 +14,96 @@ const full_tanks = Stock { aboard: 1_000 * units.max_amount, reserve: 0 }
 // this, which takes two searches on the largest ship, and dozens on one with 30 meals.
 const patience = 100_000
 
-// Every item, for a sitting at which no meal is left. The first is the one that the usual rotation
-// lacks most often there, since the stand-ins were only eaten for want of it. A tie goes to the one
-// that more meals lack, and then to water and gas.
-pub fn suspects_at(galley: Galley, sitting: Size, left: [Int]) -> List<Size> {
-  water_first(galley).sorted_by(
-    item => (
-      -galley.usual.count(day => galley.needs[day[sitting]][item] > left[item]),
-      -galley.options[sitting].count(meal => galley.needs[meal][item] > left[item]),
-    )
-  )
-}
+// Why a menu can't have another day. `left` has what remains of each item at that sitting.
+pub type Lack = water | any_meal(sitting: Size, left: List<Int>)
 
-pub fn water_first(galley: Galley) -> List<Size> {
-  List.filled_by(galley.stocks.size, item => Size(item))
-}
-
-// The item that keeps the stores from supporting so many days. It's the first suspect that would
-// make them up by itself, if there is one. `near_miss` has a meal for each of their slots.
+// The item that keeps the stores from supporting so many days. `near_miss` has a meal for each of
+// their slots.
 pub fn culprit(
-  galley: Galley,
+  galley: Frozen<Galley>,
   days: Days,
-  near_miss: [Size],
-  suspects: [Size],
+  take near_miss: List<Size>,
+  lack: Lack,
   steps: Size,
 ) -> Size {
-  run = earliest_run(galley, days, suspects, steps) else return suspects[0]
-  if run.size == 1 { return run[0] }
+  suspects = likeliest_first(galley, lack)
+  var inquiry = Inquiry { galley, days, near_miss, steps }
 
-  var patience_left: Int = patience
-  first_to_do_alone(galley, days, near_miss, suspects, steps, edit patience_left) else run[0]
+  // A few searches narrow the suspects down, and mostly leave just one. Only if they leave several
+  // is it worth going through them all for one that would do alone.
+  run = inquiry.earliest_run(suspects) else return suspects[0]
+  if run.size == 1 { run[0] } else { inquiry.first_to_do_alone(suspects) else run[0] }
+}
+
+// Every item. If a sitting has no meal left, the first is the one that the usual rotation lacks
+// most often there, since the stand-ins were only eaten for want of it. A tie goes to the one that
+// more meals lack, and then to water and gas, which are the first items.
+fn likeliest_first(galley: Galley, lack: Lack) -> List<Size> {
+  items = List.filled_by(galley.stocks.size, item => Size(item))
+  match lack {
+    :water => items
+    :any_meal(sitting, left) => items.sorted_by(
+      item => (
+        -galley.usual.count(day => galley.needs[day[sitting]][item] > left[item]),
+        -galley.options[sitting].count(meal => galley.needs[meal][item] > left[item]),
+      )
+    )
+  }
+}
+
+// Asks which items would make up so many days.
+type Inquiry {
+  galley: Frozen<Galley>,
+  days: Days,
+  near_miss: List<Size>,
+  steps: Size,
+  patience_left: Int = patience,
+}
+
+// A search that gives up leaves the question open. `quick` takes that for a no, and `thorough` goes
+// on to try a repair, for as long as there's patience.
+type Effort = quick | thorough
+
+// Whether the stores would support the days if these items never ran short.
+fn Inquiry.would_do(edit self, plentiful: [Size], effort: Effort) -> Bool {
+  if effort is :thorough and @patience_left <= 0 { return false }
+
+  stocked = with_plenty_of(@galley, plentiful)
+  match servings.any_for(stocked, @days, @steps) {
+    :found(_) => true
+    :impossible => false
+    :gave_up if effort is :quick => false
+    :gave_up => {
+      @patience_left -= stocked.needs.size * stocked.stocks.size
+      var repairs_left = copy @steps
+      repair.fitted(stocked, @days, copy @near_miss, edit repairs_left) is not none
+    }
+  }
 }
 
 // It may take several items together to make the days up, as with water and gas. This is the
 // earliest run of suspects that would do, from the first of them that it can't do without. It's
 // none if every search gave up.
-fn earliest_run(galley: Galley, days: Days, suspects: [Size], steps: Size) -> [Size]? {
-  if would_do(galley, days, suspects[..1], steps) { return suspects[..1] }
+fn Inquiry.earliest_run(edit self, suspects: [Size]) -> List<Size>? {
+  if @would_do(suspects[..1], :quick) { return copy suspects[..1] }
 
   positions = List.filled_by(suspects.size, at => at)
-  last = positions.partition_point(at => not would_do(galley, days, suspects[..=at], steps))
+  last = positions.partition_point(at => not @would_do(suspects[..=at], :quick))
   if last == suspects.size { return none }
 
-  first = positions[..last].partition_point(at => {
-    would_do(galley, days, suspects[at + 1..=last], steps)
-  })
-
-  suspects[first..=last]
+  first = positions[..last].partition_point(at => @would_do(suspects[at + 1..=last], :quick))
+  copy suspects[first..=last]
 }
 
 // If some suspects wouldn't do together, none of them would alone, so one search can clear many.
-fn first_to_do_alone(
-  galley: Galley,
-  days: Days,
-  near_miss: [Size],
-  suspects: [Size],
-  steps: Size,
-  edit patience_left: Int,
-) -> Size? {
-  if patience_left <= 0 { return none }
-
-  stocked = with_plenty_of(galley, suspects)
-  match servings.any_for(stocked, days, steps) {
-    :found(_) => {}
-    :impossible => return none
-    :gave_up => {
-      patience_left -= galley.needs.size * galley.stocks.size
-      var repairs_left = copy steps
-      if repair.fitted(stocked, days, copy near_miss, edit repairs_left) is none { return none }
-    }
-  }
-
+fn Inquiry.first_to_do_alone(edit self, suspects: [Size]) -> Size? {
+  if not @would_do(suspects, :thorough) { return none }
   if suspects.size == 1 { return suspects[0] }
 
   half = suspects.size / 2
 
   // allow(may-not-terminate): each call has half as many suspects, and there's always at least one.
-  first_to_do_alone(galley, days, near_miss, suspects[..half], steps, edit patience_left)
-    else first_to_do_alone(galley, days, near_miss, suspects[half..], steps, edit patience_left)
-}
-
-// Whether a search finds so many days if these items never run short.
-fn would_do(galley: Galley, days: Days, plentiful: [Size], steps: Size) -> Bool {
-  servings.any_for(with_plenty_of(galley, plentiful), days, steps) is :found(_)
+  @first_to_do_alone(suspects[..half]) else @first_to_do_alone(suspects[half..])
 }
 
 fn with_plenty_of(galley: Galley, items: [Size]) -> Galley {

@@ -69,8 +69,8 @@ test "one item that would do is found behind any number of pairs, and the likeli
 }
 
 test "where searches give up, a repair can find the one item, until patience runs out" {
-  ship = starving([[1, 2], [3]], items: 4)
-  (patience_given, named) = each((100, some(Size(3))), (1, none))
-  var patience_left = patience_given
-  expect first_to_do_alone(ship, 1, [1, 1, 1], [1, 2, 3], steps: 1, edit patience_left) == named
+  galley = Frozen.of(starving([[1, 2], [3]], items: 4))
+  (patience_left, named) = each((100, some(Size(3))), (1, none))
+  var inquiry = Inquiry { galley, days: 1, near_miss: [1, 1, 1], steps: 1, patience_left }
+  expect inquiry.first_to_do_alone([1, 2, 3]) == named
 }
