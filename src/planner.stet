@@ -1,5 +1,6 @@
 // Chooses the meals. Nothing here has to be trusted, since a Menu refuses a day that breaks a rule.
 import ./galley { Galley, water }
+import ./layout
 import ./menu { Menu }
 import ./polish
 import ./repair
@@ -51,7 +52,7 @@ fn revise(usual: Menu, longest: Menu, steps: Size) -> Menu {
 
   var repairs_left: Size = steps * repairs_per_step
   meals = match servings.fewest_swaps_for(galley, days, steps) {
-    :found(found) => found.lay_out(galley, days)
+    :found(found) => layout.meals_for(found, galley, days)
     :impossible | :gave_up =>
       repair.fitted(galley, days, galley.usual_meals(days), edit repairs_left) else longest.meals
   }
@@ -81,7 +82,10 @@ fn stretch(edit longest: Menu, steps: Size) -> Days {
   while not_ruled_out < at_most {
     days = (not_ruled_out + at_most + 1) / 2
     search = servings.any_for(galley, days, steps)
-    if search is :found(found) { longest = menu_of(galley, found.lay_out(galley, days), days) }
+    if search is :found(found) {
+      longest = menu_of(galley, layout.meals_for(found, galley, days), days)
+    }
+
     is_ruled_out = search is :impossible
       or (search is :gave_up
         and galley.has_dates()

@@ -3,14 +3,15 @@
 //
 // The days on which food has just gone off split the crossing into periods. Serving a meal sooner
 // never needs more of the stores, so each serving is only given the end of a period to come before.
+// layout.stet gives it a day.
 import ./galley { Allowance, Galley, sittings_a_day }
 import ./units { Days }
 import ./whole_numbers { Limit, Variable }
 
 // `ends` has the day after each period.
-pub type Servings { ends: List<Days>, chosen: List<Chosen> }
+pub data Servings { ends: List<Days>, chosen: List<Chosen> }
 
-data Chosen { choice: Choice, times: Size }
+pub data Chosen { choice: Choice, times: Size }
 
 pub type Search = found(Servings) | impossible | gave_up
 
@@ -52,7 +53,7 @@ fn undated_from(galley: Galley, day: Days) -> Galley {
 
 // The servings of one meal at one sitting before the day `until`, of which there may be up to
 // `most`. Those that aren't swaps are in the period that ends there.
-data Choice { sitting: Size, meal: Size, until: Days, most: Size, is_swap: Bool }
+pub data Choice { sitting: Size, meal: Size, until: Days, most: Size, is_swap: Bool }
 
 // What one serving takes of an allowance, if it comes as late as it may.
 fn Choice.need(self, galley: Galley, allowance: Allowance) -> Size {
@@ -67,10 +68,11 @@ fn ends_of(allowances: [Allowance], days: Days) -> List<Days> {
   ends
 }
 
-fn end_after(ends: [Days], day: Size) -> Days { ends[ends.partition_point(end => end <= day)] }
+// The end of the period that a day is in.
+pub fn end_after(ends: [Days], day: Size) -> Days { ends[ends.partition_point(end => end <= day)] }
 
 // A stand-in only has to go by the dates of its own foods.
-fn stand_ins(galley: Galley, days: Days, allowances: [Allowance]) -> List<Choice> {
+fn stand_in_choices(galley: Galley, days: Days, allowances: [Allowance]) -> List<Choice> {
   ends_by_meal =
     galley.needs.map(needs => ends_of(allowances.filter(each => needs[each.item] > 0), days))
   var choices = List<Choice>()
@@ -85,7 +87,7 @@ fn stand_ins(galley: Galley, days: Days, allowances: [Allowance]) -> List<Choice
   choices
 }
 
-fn usual_meals(galley: Galley, days: Days, ends: [Days]) -> List<Choice> {
+fn usual_choices(galley: Galley, days: Days, ends: [Days]) -> List<Choice> {
   var times = Map<(Size, Size, Days), Int>()
   for slot in 0..galley.slot_count(days) {
     until = end_after(ends, galley.day_of(slot))
@@ -119,15 +121,9 @@ fn solve(galley: Galley, days: Days, goal: Goal, steps: Size) -> Search {
 
   allowances = galley.allowances(days)
   ends = ends_of(allowances, days)
-  usual = if goal is :fewest_swaps { usual_meals(galley, days, ends) } else { [] }
-  offered = usual + stand_ins(galley, days, allowances)
-  cells = if ends.size == 1 {
-    0
-  } else {
-    offered.size * (allowances.size + sittings_a_day * ends.size)
-  }
-
-  if cells > most_cells { return :gave_up }
+  usual = if goal is :fewest_swaps { usual_choices(galley, days, ends) } else { [] }
+  offered = usual + stand_in_choices(galley, days, allowances)
+  its_steps = steps_for_table(offered.size, allowances.size, ends.size, steps) else return :gave_up
 
   choices = offered.filter(choice => most_servings(galley, choice, allowances) > 0)
   variables = choices.map(choice => Variable {
@@ -140,12 +136,21 @@ fn solve(galley: Galley, days: Days, goal: Goal, steps: Size) -> Search {
     + each_period_within(galley, ends, choices)
     + each_item_within(galley, allowances, choices)
 
-  its_steps = steps * usual_cells / max(cells, usual_cells)
   answer = whole_numbers.search(variables, limits, goal.least_saving(), its_steps)
   values = answer.values else return if answer.is_final { :impossible } else { :gave_up }
 
   chosen = List.filled_by(choices.size, at => Chosen { choice: choices[at], times: values[at] })
   :found(Servings { ends, chosen: chosen.filter(each => each.times > 0) })
+}
+
+// How many steps a search with so large a table gets, or none if it isn't worth building. With one
+// period, as on a ship with no dates, the limits on meals and items keep the table small enough,
+// and cutting its steps would only lose a large ship some days.
+fn steps_for_table(choice_count: Size, allowance_count: Size, periods: Size, steps: Size) -> Size? {
+  if periods == 1 { return steps }
+
+  cells = choice_count * (allowance_count + sittings_a_day * periods)
+  if cells > most_cells { none } else { steps * usual_cells / max(cells, usual_cells) }
 }
 
 // How many of the slots one choice could fill, if it had the stores to itself.
@@ -238,63 +243,4 @@ fn each_item_within(galley: Galley, allowances: [Allowance], choices: [Choice]) 
 
 fn counting(choices: [Choice], is_counted: fn(Choice) -> Bool) -> List<Size> {
   choices.map(choice => Size(if is_counted(choice) { 1 } else { 0 }))
-}
-
-// Gives each slot a meal. The usual meals keep their earliest slots in each period, so that a ship
-// which arrives early has gone without as little as it can. The stand-ins take turns in the rest.
-pub fn Servings.lay_out(self, galley: Galley, days: Days) -> List<Size> {
-  var unplaced = copy @chosen, kept = List<Size?>()
-  for slot in 0..galley.slot_count(days) {
-    (sitting, usual) = (galley.sitting_of(slot), galley.usual_at(slot))
-    until = end_after(@ends, galley.day_of(slot))
-    found = unplaced.find_where(each => {
-      each.choice.sitting == sitting and each.choice.meal == usual and each.choice.until == until
-    })
-
-    kept.push(found.map(at => place(edit unplaced, at)))
-  }
-
-  var meals = List<Size>(), last_served = List.filled(galley.needs.size, -1)
-  for slot, usual in kept {
-    meal = usual else {
-      sitting = galley.sitting_of(slot)
-      full_until = first_full_end(galley, slot, kept, unplaced)
-      at = unplaced.find_min_by(each => {
-        may_come = each.choice.sitting == sitting and each.choice.until <= full_until
-        (not may_come, last_served[each.choice.meal])
-      }) else panic("each sitting has as many servings as slots")
-
-      place(edit unplaced, at)
-    }
-
-    last_served[meal] = slot
-    meals.push(meal)
-  }
-
-  meals
-}
-
-// Takes one serving off the list, and returns its meal.
-fn place(edit unplaced: List<Chosen>, at: Size) -> Size {
-  meal = copy unplaced[at].choice.meal
-  unplaced[at].times -= 1
-  if unplaced[at].times == 0 { _ = unplaced.remove(at) }
-  meal
-}
-
-// The first day before which stand-ins have to fill every free slot of a sitting, from this one on.
-// One that can wait any longer mustn't take this slot.
-fn first_full_end(galley: Galley, slot: Size, kept: [Size?], unplaced: [Chosen]) -> Size {
-  var due = List.filled(units.max_days + 1, 0), spare = 0
-  for each in unplaced {
-    if each.choice.sitting == galley.sitting_of(slot) { due[each.choice.until] += each.times }
-  }
-
-  for later in slot..kept.size by sittings_a_day {
-    end = galley.day_of(later) + 1
-    spare += (if kept[later] is none { 1 } else { 0 }) - due[end]
-    if spare == 0 { return end }
-  }
-
-  panic("each sitting has as many servings as slots")
 }
