@@ -8,7 +8,7 @@ import ./units { Unit }
 
 pub data LockerToOpen { locker_id: Int, name: Text, items: List<ItemToTake> }
 
-// A pick from one lot. An undated lot's `use_by` is left out, though a plan's other nones are null.
+// A pick from one lot. The reply leaves out an undated lot's `use_by`.
 pub data ItemToTake is Json { item_id: Int, name: Text, use_by: Date?, amount: Int, unit: Unit }
 
 // How much of an item a list has the cook take, from all of its lockers.

@@ -33,15 +33,15 @@ pub spec fn cooked_from(galley: Galley, meals: [Size], day: Int, item: Int) -> I
   cooked(galley, meals[min(max(3 * day - galley.served_today, 0), meals.size)..], item)
 }
 
-// How much of an item's stock is past its date on a day.
-pub spec fn past_date(galley: Galley, day: Int, item: Int) -> Int {
+// How much of an item's stock the galley's table has as past its date on a day.
+pub spec fn gone_off_by(galley: Galley, day: Int, item: Int) -> Int {
   galley.gone_off.get(day)?.get(item) else 0
 }
 
 // What's gone off by a day, other than the reserve, and what's cooked from then on.
 spec fn used_from(galley: Galley, meals: [Size], day: Int, item: Int) -> Int {
   stock = galley.stocks.get(item) else return 0
-  lost = min(past_date(galley, day, item), max(stock.aboard - stock.reserve, 0))
+  lost = min(gone_off_by(galley, day, item), max(stock.aboard - stock.reserve, 0))
   lost + cooked_from(galley, meals, day, item)
 }
 
@@ -77,7 +77,7 @@ spec fn is_supplied(galley: Galley, meals: [Size], days: Int, item: Int) -> Bool
 // water whole.
 spec fn is_spare(galley: Galley, item: Int, amount: Int, day: Int, days: Int) -> Bool {
   stock = galley.stocks.get(item) else return false
-  left = stock.aboard - past_date(galley, day, item) - amount - stock.reserve
+  left = stock.aboard - gone_off_by(galley, day, item) - amount - stock.reserve
   if amount == 0 { return true }
   if item != water { return left >= 0 }
   left >= thirst(galley.drinking, galley.drinking.days_to_go)

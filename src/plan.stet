@@ -38,6 +38,7 @@ data Plan {
   going_off: List<GoingOff>,
 }
 
+// Only the Plan's own nones are written as null. Those of the records inside it are left out.
 Plan is Json { writes_null = true }
 
 type Outlook = enough | enough_if_early | short
@@ -46,7 +47,7 @@ data Shortage { item_id: Int, name: Text }
 
 data PlannedDay { date: Date, meals: List<PlannedMeal>, lockers: List<LockerToOpen> }
 
-// `instead_of` names the usual meal, if this one stands in for it.
+// `instead_of` names the usual meal that this one stands in for, and is left out if there's none.
 data PlannedMeal { sitting: Sitting, meal_id: Int, name: Text, instead_of: Text? }
 
 // Each of the day's sittings that's still to come has a meal that may be served at it.

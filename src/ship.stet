@@ -108,7 +108,7 @@ pub spec fn Ship.agrees_with(self, tables: Galley) -> Bool {
     and every at, item in @items {
       every day in 0..max_days {
         if @today.plus_days(day) is some(date) {
-          item.aboard - menu.past_date(tables, day, at) == @good_on(item.id, date)
+          item.aboard - menu.gone_off_by(tables, day, at) == @good_on(item.id, date)
         }
       }
     }
@@ -204,11 +204,12 @@ fn Ship.gone_off(self) -> List<List<Total>> {
 
   List.filled_by(max_days, day => {
     date = units.days_after(@today, day)
-    by_item.map(held => past_date(held, date))
+    by_item.map(held => amount_past_date(held, date))
   })
 }
 
-fn past_date(held: [Lot], date: Date) -> Total {
+// How much of some lots is no longer good on a date.
+fn amount_past_date(held: [Lot], date: Date) -> Total {
   claim result == held.sum(lot => if lots.keeps_until(lot.use_by, date) { 0 } else { lot.amount })
 
   held.sum(lot => if lot.is_good_on(date) { 0 } else { lot.amount })
