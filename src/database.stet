@@ -1,7 +1,12 @@
 // The tables, and the rules that the database keeps whichever route writes to them.
+//
+// Every one of db_rules that's written out in this file is in force. The one on drinking water is
+// cooking_spares_what_is_not_yet_drunk. When you drop a rule, move its text to dropped_rules.stet,
+// and leave its step where it is.
 import server/db
 import server/db_rules
 import server/idempotency_sql
+import ./dropped_rules
 
 pub type Migrations {}
 
@@ -56,14 +61,7 @@ pub Migrations is db.Schema {
         create index entry_by_stock on entry (locker_id, item_id)
         """,
     ),
-    db_rules.always(
-      "stock_adds_up",
-      "stock",
-      """
-        amount = (select coalesce(sum(change), 0) from entry
-          where locker_id = stock.locker_id and item_id = stock.item_id)
-        """,
-    ),
+    dropped_rules.stock_adds_up,
     db_rules.on_update("entry_is_final", "entry", "false"),
     db_rules.on_delete("entry_is_kept", "entry", "false"),
     db_rules.on_insert(
@@ -130,29 +128,7 @@ pub Migrations is db.Schema {
       "add_voyage_water_id",
       "alter table voyage add column water_id bigint not null default 1 check (water_id = 1)",
     ),
-
-    // cooking_spares_drink_and_reserve has taken its place.
-    db_rules.on_insert(
-      "cooking_spares_what_is_set_aside",
-      "entry",
-      """
-        new.kind <> 'taken_for_cooking'
-          or (select sum(amount) from stock where item_id = new.item_id)
-            - (select coalesce(sum(amount), 0) from reserve where item_id = new.item_id)
-            >= case when new.item_id <> 1 then 0 else (
-              select ship.ration * (voyage.latest_arrival - ship.today) + greatest(0, ship.ration - (
-                select coalesce(-sum(change), 0) from entry
-                where item_id = new.item_id and kind = 'taken_for_drinking'
-                  and recorded_at >= timezone('UTC', ship.today - ship.clock_shift)
-                  and recorded_at <= new.recorded_at))
-              from voyage, lateral (
-                select voyage.people * voyage.drinking_ml_per_person as ration,
-                  voyage.utc_offset_hours * interval '1 hour' as clock_shift,
-                  (timezone('UTC', new.recorded_at)
-                    + voyage.utc_offset_hours * interval '1 hour')::date as today) ship
-              where voyage.water_id = new.item_id and voyage.latest_arrival >= ship.today) end
-        """,
-    ),
+    dropped_rules.cooking_spares_what_is_set_aside,
 
     // Older records have no transaction. A restored database may use an id again, so the rule also
     // compares the time, which all of a transaction's records share.
@@ -177,6 +153,7 @@ pub Migrations is db.Schema {
     ),
 
     // The rules above know a record by its kind, so one that's misspelled would get past them.
+    // add_entry_undoes replaces this constraint with one that allows for undoing.
     db.step(
       "check_entry_kind",
       """
@@ -207,29 +184,7 @@ pub Migrations is db.Schema {
           for each row execute function set_ship_date()
         """,
     ),
-
-    // cooking_spares_what_is_still_to_drink has taken its place.
-    db_rules.on_insert(
-      "cooking_spares_drink_and_reserve",
-      "entry",
-      """
-        new.kind <> 'taken_for_cooking'
-          or (select sum(amount) from stock where item_id = new.item_id)
-            - (select coalesce(sum(amount), 0) from reserve where item_id = new.item_id)
-            >= case when new.item_id <> 1 then 0 else (
-              select people * drinking_ml_per_person * (latest_arrival - new.ship_date)
-                + greatest(0, people * drinking_ml_per_person - (
-                  select greatest(0, coalesce(-sum(change), 0)) from entry
-                  where item_id = new.item_id and ship_date = new.ship_date
-                    and (kind = 'taken_for_drinking' or kind = 'counted' and change > 0 and exists (
-                      select 1 from entry draw
-                      where draw.item_id = new.item_id and draw.ship_date = new.ship_date
-                        and draw.kind = 'taken_for_drinking'
-                        and draw.locker_id = entry.locker_id and draw.id < entry.id))))
-              from voyage
-              where water_id = new.item_id and latest_arrival >= new.ship_date) end
-        """,
-    ),
+    dropped_rules.cooking_spares_drink_and_reserve,
     db_rules.drop("cooking_spares_what_is_set_aside"),
 
     // Account 1 signs in by SKIPPER_TOKEN alone. A stored token would outlive a change of that.
@@ -384,34 +339,7 @@ pub Migrations is db.Schema {
           execute function check_undo()
         """,
     ),
-
-    // cooking_spares_what_is_not_yet_drunk has taken its place.
-    db_rules.on_insert(
-      "cooking_spares_what_is_still_to_drink",
-      "entry",
-      """
-        new.kind <> 'taken_for_cooking'
-          or (select sum(amount) from stock where item_id = new.item_id)
-            - (select coalesce(sum(amount), 0) from reserve where item_id = new.item_id)
-            >= case when new.item_id <> 1 then 0 else (
-              select people * drinking_ml_per_person * (latest_arrival - new.ship_date)
-                + greatest(0, people * drinking_ml_per_person - (
-                  select greatest(0, coalesce(-sum(change), 0)) from entry
-                  where item_id = new.item_id and ship_date = new.ship_date
-                    and entry.id not in (
-                      select undoes from entry where item_id = new.item_id and undoes is not null)
-                    and (kind = 'taken_for_drinking' or kind = 'counted' and change > 0 and exists (
-                      select 1 from entry draw
-                      where draw.item_id = new.item_id and draw.ship_date = new.ship_date
-                        and draw.kind = 'taken_for_drinking'
-                        and draw.locker_id = entry.locker_id and draw.id < entry.id
-                        and draw.id not in (
-                          select undoes from entry
-                          where item_id = new.item_id and undoes is not null)))))
-              from voyage
-              where water_id = new.item_id and latest_arrival >= new.ship_date) end
-        """,
-    ),
+    dropped_rules.cooking_spares_what_is_still_to_drink,
     db_rules.drop("cooking_spares_drink_and_reserve"),
 
     // This says again what src/set_aside.stet works out, and shares no code with it. It has no
