@@ -6,11 +6,12 @@ import ./menu { Menu }
 import ./planner
 import ./polish
 import ./servings
+import ./small_ships {
+  draw_options, draw_rotation, expect_best_plan, expect_true_shortage, item_count, meal_count,
+}
 import ./supply { Drinking, Stock }
 import ./units
 
-const item_count = 3  // water and two foods
-const meal_count = 4
 const keeps = 99  // the last day of an undated lot
 
 data Lot { item: Size, last_day: Int, amount: Int }
@@ -18,6 +19,7 @@ data Lot { item: Size, last_day: Int, amount: Int }
 // The galley is given its dates by `tables`. The lots are earliest first.
 data Ship { galley: Galley, lots: List<Lot> }
 
+// The items are water and two foods.
 fn draw_ship() -> Ship {
   var lots = [Lot { item: 0, last_day: keeps, amount: Sim.below(25) }] + List<Lot>()
   for item in 1..item_count {
@@ -28,7 +30,7 @@ fn draw_ship() -> Ship {
     lots.push(Lot { item, last_day: keeps, amount: Sim.below(12) })
   }
 
-  usual = List.filled_by(1 + Sim.below(2), _ => [draw_meal(), draw_meal(), draw_meal()])
+  usual = draw_rotation()
   galley = Galley {
     stocks: List.filled_by(item_count, _ => Stock { aboard: 0, reserve: Sim.below(5) }),
     drinking: Drinking {
@@ -41,19 +43,12 @@ fn draw_ship() -> Ship {
       (more, less) = (1 + Sim.below(3), Sim.below(3) / 2)
       if meal % 2 == 0 { [Sim.below(2), more, less] } else { [Sim.below(2), less, more] }
     }),
-    options: [draw_options(usual, 0), draw_options(usual, 1), draw_options(usual, 2)],
+    options: draw_options(usual),
     usual,
     served_today: Sim.below(4),
   }
 
   Ship { galley, lots: lots.sorted_by(lot => lot.last_day) }
-}
-
-fn draw_meal() -> Size { Sim.below(meal_count) }
-
-fn draw_options(usual: [[Size; 3]], sitting: Size) -> List<Size> {
-  all = List.filled_by(meal_count, meal => Size(meal))
-  all.filter(meal => usual.any(day => day[sitting] == meal) or Sim.below(3) > 0)
 }
 
 fn Ship.going_off_before(self, day: Int, item: Size) -> Int {
@@ -130,24 +125,27 @@ fn Ship.can_cook(self, meals: [Size], days: Int) -> Bool {
   true
 }
 
-test "the planner finds as many days, and as few swaps, as trying everything does" (_seed: u64) {
-  ship = draw_ship()
-  found = planner.forecast(ship.tables())
-  days = found.complete_days
-  expect ship.fewest_swaps(days) is not none and ship.fewest_swaps(days + 1) is none
-  expect found.at_most_days == days
-  expect ship.fewest_swaps(found.usual_days) == 0 and ship.fewest_swaps(found.usual_days + 1) != 0
-
-  listed = found.revised
-  expect listed.days == min(days, ship.galley.drinking.days_to_go)
-  expect ship.can_cook(listed.meals, listed.days)
+// How many of these meals are swaps, or none if they can't all be served.
+fn Ship.swaps_in(self, meals: [Size], days: Int) -> Int? {
+  if not @can_cook(meals, days) { return none }
 
   var swaps = 0
-  for slot, meal in listed.meals {
-    if meal != ship.usual_meal(ship.galley.served_today + slot) { swaps += 1 }
+  for slot, meal in meals {
+    if meal != @usual_meal(@galley.served_today + slot) { swaps += 1 }
   }
 
-  expect ship.fewest_swaps(listed.days) == swaps
+  swaps
+}
+
+test "with dates, the planner finds as many days and as few swaps as trying everything" (
+  _seed: u64,
+) {
+  ship = draw_ship()
+  expect_best_plan(
+    ship.tables(),
+    days => ship.fewest_swaps(days),
+    (meals, days) => ship.swaps_in(meals, days),
+  )
 }
 
 // The later day counts even if the meal is only standing in for another there.
@@ -181,7 +179,7 @@ test "a stand-in only comes before its usual meal if they couldn't change places
   }
 }
 
-test "that's so whichever meals a search or a repair comes up with" (_seed: u64) {
+test "polishing any menu puts usual meals before stand-ins whose food keeps" (_seed: u64) {
   drawn = draw_ship()
   for ship in [drawn, drawn.without_dates()] {
     var chosen = Menu.new(ship.tables())
@@ -217,14 +215,5 @@ fn Ship.is_possible_with_plenty_of(self, days: Int, items: Int) -> Bool {
 
 test "more of what runs out first is needed for another day, if it's more that keeps" (_seed: u64) {
   ship = draw_ship()
-  found = planner.forecast(ship.tables())
-  named = found.runs_out else panic("these stores don't last a year")
-  days = found.complete_days + 1
-  expect List.filled_by(1 << item_count, items => items).any(others => {
-    not ship.is_possible_with_plenty_of(days, others)
-      and ship.is_possible_with_plenty_of(days, others | (1 << named))
-  })
-
-  alone = List.filled_by(item_count, item => ship.is_possible_with_plenty_of(days, 1 << item))
-  expect alone[named] or not alone.has(true)
+  expect_true_shortage(ship.tables(), (days, items) => ship.is_possible_with_plenty_of(days, items))
 }

@@ -1,4 +1,4 @@
-// Ships with too many meals for the model to try. Each is stocked for a menu that's drawn at
+// Ships with too many meals for the models to try. Each is stocked for a menu that's drawn at
 // random, so the stores are known to support that many days, with little to spare.
 import random
 import ./galley { Galley }
@@ -53,7 +53,7 @@ test "days that the stores support are never ruled out, and are nearly all found
   expect found.at_most_days >= 25 and found.complete_days >= 23
 }
 
-test "that's so too if every food goes off, in few periods or in too many to search" {
+test "supported days are nearly all found if every food goes off, in few periods or in many" {
   set_time_limit(120s)
   ship = stocked_for(25, seed: u64(each(0..2)), period: each(1, 9))
   found = planner.forecast(Frozen.of(ship), steps: 3_000)

@@ -1,16 +1,16 @@
-// Sets the planner against a model that tries every meal in every slot, on small ships. The model
-// is written from the rules in NOTES.md, and calls nothing of the planner's.
+// Sets the planner against a model that tries every meal in every slot, on small ships with no
+// dates. The model is written from the rules in NOTES.md and README.md, and calls nothing of the
+// planner's.
 import sim { Sim }
 import ./galley { Galley }
-import ./planner
+import ./small_ships {
+  draw_options, draw_rotation, expect_best_plan, expect_true_shortage, item_count, meal_count,
+}
 import ./supply { Drinking, Stock }
 
-const item_count = 3  // water, gas and one food
-const meal_count = 4
-
-// Sim.below spreads its choices more evenly than a test's parameters do.
+// The items are water, gas and one food.
 fn draw_ship() -> Galley {
-  usual = List.filled_by(1 + Sim.below(2), _ => [draw_meal(), draw_meal(), draw_meal()])
+  usual = draw_rotation()
   Galley {
     stocks: List.filled_by(item_count, item => {
       Stock { aboard: Sim.below(if item == 0 { 50 } else { 30 }), reserve: Sim.below(4) }
@@ -22,17 +22,10 @@ fn draw_ship() -> Galley {
       days_to_go: 1 + Sim.below(6),
     },
     needs: List.filled_by(meal_count, _ => [Sim.below(4), Sim.below(5), 1 + Sim.below(3)]),
-    options: [draw_options(usual, 0), draw_options(usual, 1), draw_options(usual, 2)],
+    options: draw_options(usual),
     usual,
     served_today: Sim.below(4),
   }
-}
-
-fn draw_meal() -> Size { Sim.below(meal_count) }
-
-fn draw_options(usual: [[Size; 3]], sitting: Size) -> List<Size> {
-  all = List.filled_by(meal_count, meal => Size(meal))
-  all.filter(meal => usual.any(day => day[sitting] == meal) or Sim.below(3) > 0)
 }
 
 fn to_drink(ship: Galley, days: Int) -> Int {
@@ -82,25 +75,28 @@ fn fewest_swaps(ship: Galley, days: Int) -> Int? {
 
 fn usual_meal(ship: Galley, at: Int) -> Size { ship.usual[at / 3 % ship.usual.size][at % 3] }
 
-test "the planner finds as many days, and as few swaps, as trying everything does" (_seed: u64) {
-  ship = draw_ship()
-  found = planner.forecast(Frozen.of(ship))
-  days = found.complete_days
-  expect fewest_swaps(ship, days) is not none and fewest_swaps(ship, days + 1) is none
-  expect found.at_most_days == days
-  expect fewest_swaps(ship, found.usual_days) == 0 and fewest_swaps(ship, found.usual_days + 1) != 0
-
-  listed = found.revised
-  expect listed.days == min(days, ship.drinking.days_to_go)
-
+// How many of these meals are swaps, or none if they can't all be served.
+fn swaps_in(ship: Galley, meals: [Size], days: Int) -> Int? {
   var used = [0, 0, 0], swaps = 0
-  for slot, meal in listed.meals {
-    expect ship.options[(ship.served_today + slot) % 3].has(meal)
+  for slot, meal in meals {
+    at = ship.served_today + slot
+    if not ship.options[at % 3].has(meal) { return none }
     used = with_meal(ship, used, meal)
-    if meal != usual_meal(ship, ship.served_today + slot) { swaps += 1 }
+    if meal != usual_meal(ship, at) { swaps += 1 }
   }
 
-  expect is_supported(ship, listed.days, used) and fewest_swaps(ship, listed.days) == swaps
+  if is_supported(ship, days, used) { swaps } else { none }
+}
+
+test "with no dates, the planner finds as many days and as few swaps as trying everything" (
+  _seed: u64,
+) {
+  ship = draw_ship()
+  expect_best_plan(
+    Frozen.of(ship),
+    days => fewest_swaps(ship, days),
+    (meals, days) => swaps_in(ship, meals, days),
+  )
 }
 
 // Each bit of `items` gives the ship all that it could use of one item.
@@ -117,14 +113,8 @@ test "more of what runs out first gives another day, and by itself if any one it
   _seed: u64,
 ) {
   ship = draw_ship()
-  found = planner.forecast(Frozen.of(ship))
-  named = found.runs_out else panic("these stores don't last a year")
-  days = found.complete_days + 1
-  expect List.filled_by(1 << item_count, items => items).any(others => {
-    not is_possible_with_plenty_of(ship, days, others)
-      and is_possible_with_plenty_of(ship, days, others | (1 << named))
-  })
-
-  alone = List.filled_by(item_count, item => is_possible_with_plenty_of(ship, days, 1 << item))
-  expect alone[named] or not alone.has(true)
+  expect_true_shortage(
+    Frozen.of(ship),
+    (days, items) => is_possible_with_plenty_of(ship, days, items),
+  )
 }
