@@ -69,7 +69,7 @@ pub fn Shelves.pick_day(edit self, needs: [Size], today: Date) -> List<Pick> {
       and went_earliest_first(@held[item], today, before)
   }
 
-  untouched = copy self
+  untouched = @copy_for(needs)
   var picks = @draw_each_item(needs, today, open_anyway: Set())
 
   // An item may have opened a locker for what one that was opened later could have given. If so,
@@ -79,11 +79,21 @@ pub fn Shelves.pick_day(edit self, needs: [Size], today: Date) -> List<Pick> {
   opened = Set.of(picks.map(pick => pick.locker_id)).keys()
   needed = untouched.lockers_needed(opened, picks)
   if needed.size < opened.size {
-    @held = untouched.held
+    for item, need in needs {
+      if need > 0 { @held[item] = untouched.held[item] }
+    }
+
     picks = @draw_each_item(needs, today, open_anyway: needed)
   }
 
   picks.sorted_by(pick => (pick.locker_id, pick.item, last_day(pick.use_by)))
+}
+
+// A copy that has only the items that are needed, since a day uses few of a large ship's.
+fn Shelves.copy_for(self, needs: [Size]) -> Shelves {
+  Shelves {
+    held: List.filled_by(needs.size, item => if needs[item] > 0 { @held[item] } else { [] }),
+  }
 }
 
 // Takes the needs off the shelves one item at a time, and returns the picks in that order.
@@ -103,6 +113,8 @@ fn Shelves.draw_each_item(
     is_left_by(@held[item], result, item, before)
       and went_earliest_first(@held[item], today, before)
   }
+
+  claim every item, need in needs { need > 0 or @held[item] == (old @held)[item] }
 
   var wanted = List.filled_by(needs.size, item => item).filter(item => needs[item] > 0)
 
@@ -127,6 +139,8 @@ fn Shelves.draw_each_item(
       is_left_by(@held[each], picks, each, before)
         and went_earliest_first(@held[each], today, before)
     }
+
+    invariant every each, need in needs { need > 0 or @held[each] == (old @held)[each] }
 
     picks.extend(draw(edit @held[item], item, needs[item], today, edit opened))
   }
