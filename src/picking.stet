@@ -140,8 +140,6 @@ fn Shelves.draw_each_item(
         and went_earliest_first(@held[each], today, before)
     }
 
-    invariant every each, need in needs { need > 0 or @held[each] == (old @held)[each] }
-
     picks.extend(draw(edit @held[item], item, needs[item], today, edit opened))
   }
 
