@@ -32,15 +32,11 @@ SPEC.md and README.md give the rest.
 - A record's time, and so the day on which a take for cooking is judged, comes from the database's clock, and the plan goes by the server's. The ship's date is UTC's if there's no voyage.
 - A locker that's been written off can be used again, as for what's salvaged. Writing off one that the records show as empty leaves no record, so it overtakes nothing, and if an undo then puts stores back in it, it has to be written off again. A count overtakes earlier requests even if it found no difference.
 - One request is later than another if its records have higher ids, whatever the clock said. The oldest records, from before each had its transaction's id, are taken for one request if they have the same account, kind and time, to the microsecond.
-- A locker holds at most 1,000,000,000 of an item, in all its lots together.
 - Items and lockers are never renamed or removed, so a wrong name or unit stays, and counts toward the ship's limit for good.
 - An item's or a locker's name has 1 to 100 characters once the white space at its ends is dropped, which includes no-break and zero-width spaces. Case goes by Postgres's `lower`, so whether É looks like é depends on the database's locale. An older database's look-alikes can all be used, and a food there called "Water " is a food, so none of it is kept for drinking.
-- A meal can't be removed while it's in the rotation.
-- Account 1 signs in by `SKIPPER_TOKEN` alone, and only changing that setting ends it. That ends no other account's token, even one that was handed out with it.
 
 ### The plan
 - The latest arrival has to be today or within a year. An earliest arrival that has passed counts as today.
-- Once the latest arrival date has passed, there's no plan, and no water may be taken for cooking, until the skipper gives new dates.
 - Every day has breakfast, lunch and dinner, and everyone eats the same meal. A meal may stand in at the sittings that it `suits`, and at any where the rotation has it.
 - The plan has all of today's sittings until the cook marks them as served. Till then, stores that were already taken for them are counted twice, which errs on the safe side.
 - A usual meal keeps its earliest days so that an early arrival spares the crew some swaps, but a stand-in comes early where its food wouldn't keep. Stand-ins take turns as far as the stores allow.
