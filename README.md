@@ -133,10 +133,10 @@ These times were measured on a machine with four cores, where they vary by a thi
 |-|-|-|
 | A plan for 30 meals, with no dates | Under half a second | |
 | A plan for 30 meals, with a dozen dates for each food | Up to 2 or 3 s | |
-| A plan for the largest ship, with no dates | 9 to 14 s | About 60 MB |
-| A plan for the largest ship, with five dates for each food | 6 to 11 s | About 90 MB |
+| A plan for the largest ship, with no dates | 9 to 15 s | About 65 MB |
+| A plan for the largest ship, with five dates for each food | 6 to 11 s | About 95 MB |
 | A write-off of 1,500 lots, or its undo | Up to 2 s | |
-| A write-off of 6,000 lots, or its undo | About 7 s | |
+| A write-off of 6,000 lots, or its undo | 5 to 7 s | |
 
 ### Upgrading
 The server upgrades an older database when it starts. If the build that you're replacing is from before requests could be undone, stop it first. It can't start again on the upgraded database, since it can't read an `undone` record, and would take water for drunk after its draw was undone.
